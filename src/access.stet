@@ -1,12 +1,63 @@
-// Which rows a caller may reach. A statement takes each table from one of these functions, so a
-// handler can't forget a check.
+// Who is calling, and which rows they may reach. A statement takes each table from one of these
+// functions, so a handler can't forget a check. Anyone may read the wiki itself.
 
-import sql
+import json { Json }
+import keys
+import sql { Row, Rows }
+import server/auth
+import server/http
 import server/tables
+import server/verbs
+
+// ## Callers
+
+// In order of rank, since the library knows a role by its number.
+pub type Role = editor | moderator | admin
+pub Role is Json
+pub Role is Row
+
+// Each of these includes the ranks above it.
+pub type Editor = http.SignedIn<Text>
+pub type Moderator = http.Staff<Text>
+pub type Admin = verbs.HasRole<Text, 2>
+
+// A migration adds this account, which is the only admin.
+const admin_id: Str = "1"
+
+data TokenOwner is Row { id: Int, role: Role }
+
+// The admin's token is a setting. Every other is stored, as its hash.
+pub fn sign_in(request: http.SignInRequest, admin_token: keys.Key) -> auth.SignIn<Text> {
+  proof = auth.verify_key("ADMIN_TOKEN", request.bearer(), admin_token) catch e {
+    return auth.key_unavailable(e)
+  }
+
+  if proof is not none {
+    return auth.by_proof_lookup(proof, _ => :found(copy admin_id, Int(Role.admin)))
+  }
+
+  auth.by_hash(request.bearer(), hash => {
+    owner = Accounts.whole().find_by_token<TokenOwner>("token_hash", hash) else return :unknown
+    :found("{owner.id}", Int(owner.role))
+  })
+}
+
+// The wiki is shared, so no table's rows have a single owner.
+type Writable<T> = sql.Writable<T, sql.Everyone>
+
+// ## Accounts
+
+pub type Accounts {}
+Accounts is tables.Shared { name = "account" }
+
+// The admin's own account is out of reach, so it can't be demoted or be given a second token.
+pub fn accounts_to_manage(_: Admin) -> Writable<Accounts> {
+  Accounts.rows().restrict_to("role <> 'admin'")
+}
 
 // ## Patches
 
 pub type Patches {}
 Patches is tables.Shared { name = "patch" }
 
-pub fn patches() -> sql.Rows<Patches> { Patches.rows().read_only() }
+pub fn patches() -> Rows<Patches> { Patches.rows().read_only() }

@@ -1,5 +1,6 @@
 // The tables, and the rules that the database keeps for every route.
 import server/db
+import server/idempotency_sql
 
 pub type Migrations {}
 
@@ -18,6 +19,18 @@ pub Migrations is db.Schema {
           released_on date not null,
           number_in_day integer not null check (number_in_day >= 1),
           constraint one_release_order unique (released_on, number_in_day))
+        """,
+    ),
+    idempotency_sql.create_table,
+    db.step(
+      "create_account",
+      """
+        create table account (
+          id bigserial primary key,
+          name text not null unique,
+          role text not null check (role in ('editor', 'moderator', 'admin')),
+          token_hash bytea unique);
+        insert into account (name, role) values ('admin', 'admin')
         """,
     ),
   ]

@@ -2,23 +2,32 @@
 // database. database.stet has the tables, and access.stet says who may do what.
 
 import cores
+import keys
 import settings
 import server/config
 import server/db { Db }
 import server/http
+import ./access { Role }
+import ./accounts
 import ./database
 import ./patches
 
 fn add_routes(edit router: http.Router<Text>) {
   patches.add_routes(edit router)
+  accounts.add_routes(edit router)
   router.health("/healthz", () => true)
 }
 
 // HOSTS lists the names that the server answers to, and DATABASE_URL names the database.
-fn main() {
+pub fn main() {
   host = settings.host("HOST") else "127.0.0.1"
   port = settings.port("PORT") else 8080
-  http_config = http.Config { max_body: 65_536 }
+  admin_token = Keys.get("ADMIN_TOKEN") else fail config.invalid("ADMIN_TOKEN", "it isn't set")
+  if not keys.has_min_size(admin_token, 16) {
+    fail config.invalid("ADMIN_TOKEN", "it's under 16 bytes, so it could be guessed")
+  }
+
+  http_config = http.Config { max_body: 65_536, staff_role: Int(Role.moderator) }
 
   // Check the settings first, since a migration can't be undone.
   http_config.validate(host)
@@ -30,7 +39,14 @@ fn main() {
 
   cores.each(config.core_count(port), _ => {
     with Db = opened {
-      http.serve(host, port, http_config, _ => :unknown, http.json_errors, add_routes)
+      http.serve(
+        host,
+        port,
+        http_config,
+        request => access.sign_in(request, admin_token),
+        http.json_errors,
+        add_routes,
+      )
     }
   })
 }

@@ -1,14 +1,10 @@
-// These tests run the real server beside an empty database, on a simulated network and clock.
-import keys { FakeKeys }
-import sql
-import server/db { Schema }
+import keys
+import sql { Sql }
 import server/scenarios { anonymous }
-import server/test_db
+import ./scenes { with_rows }
 
 with scenarios
-
-// The test database accepts any client, so its password is empty.
-with Keys, KeyChecks = FakeKeys.with_keys([("DATABASE_URL", "".bytes)])
+with Keys, keys.KeyChecks = scenes.test_keys()
 
 const unsorted_patches: Sql = """
   insert into patch (version, released_on, number_in_day)
@@ -16,7 +12,7 @@ const unsorted_patches: Sql = """
   """
 
 test "patches are listed in the order of their release" {
-  test_db.run(main, database.Migrations.steps, inserts: [unsorted_patches], () => {
+  with_rows([unsorted_patches], () => {
     listed = anonymous().get("/patches")
     for at, version in ["beta", "1.9", "1.10"] {
       expect listed.text_at("patches.{at}.version") == version

@@ -1,0 +1,37 @@
+// Helpers for tests that run the real server beside an empty database, on a simulated network.
+import json
+import keys { FakeKeys }
+import sql { Sql }
+import server/db { Schema }
+import server/scenarios { TestClient, as_user }
+import server/test_db
+import ./database
+import ./main
+
+const admin_token: Str = "the admin's token for tests"
+
+// The test database accepts any client, so its password is empty.
+pub fn test_keys() -> FakeKeys {
+  FakeKeys.with_keys([("DATABASE_URL", "".bytes), ("ADMIN_TOKEN", admin_token.bytes)])
+}
+
+pub fn with_server(scene: fn()) { with_rows([], scene) }
+
+pub fn with_rows(inserts: [Sql], scene: fn()) {
+  test_db.run(main.main, database.Migrations.steps, inserts: inserts, scene)
+}
+
+fn with_token(name: Str, token: Str) -> TestClient {
+  as_user(name).with_header("authorization", "Bearer {token}")
+}
+
+pub fn admin() -> TestClient { with_token("admin", admin_token) }
+
+fn add_account(name: Str, role: Str) -> TestClient {
+  body = json.object().text("name", name).text("role", role).finish()
+  id = admin().post("/accounts", body).int_at("id")
+  with_token(name, admin().post("/accounts/{id}/token", "").text_at("token"))
+}
+
+pub fn add_editor(name: Str) -> TestClient { add_account(name, "editor") }
+pub fn add_moderator(name: Str) -> TestClient { add_account(name, "moderator") }
