@@ -6,6 +6,7 @@ import keys
 import sql { Row, Rows }
 import server/auth
 import server/http
+import server/row_ids
 import server/tables
 import server/verbs
 
@@ -60,4 +61,10 @@ pub fn accounts_to_manage(_: Admin) -> Writable<Accounts> {
 pub type Patches {}
 Patches is tables.Shared { name = "patch" }
 
+pub Patches is row_ids.Table {
+  Key = Int
+  fn column() -> row_ids.Column { Patches.whole().ids_in("id") }
+}
+
 pub fn patches() -> Rows<Patches> { Patches.rows().read_only() }
+pub fn patches_to_manage(_: Moderator) -> Writable<Patches> { Patches.rows() }

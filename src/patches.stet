@@ -1,15 +1,30 @@
 // The game's patches, in the order of their release.
+import error
 import json { Json }
 import sql { Row }
 import time { Date }
 import server/db { Tx }
-import server/http { Anyone }
+import server/http { Anyone, Created }
+import server/row
+import server/row_ids { Id }
 import server/verbs { Verbs }
-import ./access
+import ./access { Moderator, Patches }
+import ./quotas
+import ./words { Slug }
 
-pub fn add_routes(edit router: http.Router<Text>) { router.query("GET /patches", list_patches) }
+pub fn add_routes(edit router: http.Router<Text>) {
+  router.query("GET /patches", list_patches)
+  router.change("POST /patches", add_patch)
+  router.change("PUT /patches/:version", correct_patch)
+  router.change("DELETE /patches/:version", remove_patch)
+}
 
-pub data Patch is Json, Row { id: Int, version: Text, released_on: Date, number_in_day: Int }
+pub data Patch is Json, Row {
+  id: Id<Patches>,
+  version: Text,
+  released_on: Date,
+  number_in_day: Int,
+}
 
 // Every patch, oldest first.
 pub data History is Json { patches: List<Patch> }
@@ -20,4 +35,61 @@ pub fn history(edit tx: Tx) -> History {
   }
 }
 
+pub fn find(edit tx: Tx, version: Str) -> Patch {
+  tx.one<Patch>("select * from {access.patches()} where version = {version}")
+    else fail error.not_found("there's no such patch")
+}
+
 fn list_patches(_: Anyone, edit tx: Tx) -> History { history(edit tx) }
+
+// Readers can use this word in place of the newest patch's version.
+const latest: Str = "latest"
+
+type Version = Slug where it != latest, "can't be \"latest\""
+
+// This orders patches that came out on the same day, such as a release and its hotfix.
+type NumberInDay = Int where 1 <= it <= 1000
+
+data NewPatch is Json { version: Version, released_on: Date, number_in_day: NumberInDay = 1 }
+
+fn add_patch(moderator: Moderator, edit tx: Tx, new: NewPatch) -> Created<Patch> {
+  patches = access.patches_to_manage(moderator)
+  quotas.check_room(row.required(tx.one<Int>("select count(*) from {patches}")), quotas.patches)
+  check_is_distinct(edit tx, new, except: none)
+  Created(row.required(tx.execute_one<Patch>("""
+    insert into {patches} (version, released_on, number_in_day)
+    values ({new.version}, {new.released_on}, {new.number_in_day}) returning *
+    """)))
+}
+
+// The patch keeps its reports, wherever its new date puts it.
+fn correct_patch(moderator: Moderator, edit tx: Tx, version: Slug, new: NewPatch) -> Patch {
+  id = find(edit tx, version).id
+  check_is_distinct(edit tx, new, except: id)
+  row.required(tx.execute_one<Patch>("""
+    update {access.patches_to_manage(moderator)}
+    set version = {new.version}, released_on = {new.released_on}, number_in_day = {new.number_in_day}
+    where id = {id} returning *
+    """))
+}
+
+// The table's unique keys would refuse these too, but couldn't say what to do about it.
+fn check_is_distinct(edit tx: Tx, new: NewPatch, except: Id<Patches>?) {
+  others = history(edit tx).patches.filter(patch => some(patch.id) != except)
+  if others.any(other => other.version == new.version) {
+    fail error.conflict("another patch has that version", code: "version_taken")
+  }
+
+  if others.any(
+    other => other.released_on == new.released_on and other.number_in_day == new.number_in_day
+  ) {
+    fail error.conflict(
+      "another patch has that date, so give a different number_in_day",
+      code: "date_taken",
+    )
+  }
+}
+
+fn remove_patch(moderator: Moderator, edit tx: Tx, version: Slug) {
+  tx.must_change("delete from {access.patches_to_manage(moderator)} where version = {version}")
+}

@@ -3,7 +3,7 @@ import json
 import keys { FakeKeys }
 import sql { Sql }
 import server/db { Schema }
-import server/scenarios { TestClient, as_user }
+import server/scenarios { Reply, TestClient, as_user }
 import server/test_db
 import ./database
 import ./main
@@ -35,3 +35,8 @@ fn add_account(name: Str, role: Str) -> TestClient {
 
 pub fn add_editor(name: Str) -> TestClient { add_account(name, "editor") }
 pub fn add_moderator(name: Str) -> TestClient { add_account(name, "moderator") }
+
+pub fn release(version: Str, released_on: Str) -> Reply {
+  body = json.object().text("version", version).text("released_on", released_on).finish()
+  admin().post("/patches", body)
+}

@@ -1,0 +1,13 @@
+// How much the wiki stores. These also bound the work of each read.
+import error
+
+pub const patches = 1000
+
+// Refuses to add one more to `count` things, if `most` are allowed.
+pub fn check_room(count: Int, most: Int) {
+  claim fails == (count >= most)
+
+  if count >= most {
+    fail error.conflict("there's only room for {most}", code: "quota_reached")
+  }
+}
