@@ -15,17 +15,95 @@ pub type Fact = confirmed(Value) | presumed(Value) | unknown
 pub type Timeline { pub readonly findings: List<Finding>, pub readonly facts: List<Fact> }
   claim @facts.size == @findings.size
 
+spec fn is_tested(tests: [Test], patch: Int) -> Bool {
+  any test in tests { test.patch == patch }
+}
+
+// The patch was tested, and every test of it found this value.
+spec fn all_found(tests: [Test], patch: Int, value: Value) -> Bool {
+  is_tested(tests, patch) and every test in tests {
+    if test.patch == patch { test.value == value }
+  }
+}
+
+spec fn none_between(tests: [Test], earlier: Int, later: Int) -> Bool {
+  every test in tests { not (earlier < test.patch < later) }
+}
+
+spec fn sums_up(finding: Finding, tests: [Test], patch: Int) -> Bool {
+  match finding {
+    :untested => not is_tested(tests, patch)
+    :agreed(value) => all_found(tests, patch, value)
+    :disputed => any a in tests {
+      any b in tests { a.patch == patch and b.patch == patch and a.value != b.value }
+    }
+  }
+}
+
 // The tests may be in any order.
 pub fn Timeline.new(patch_count: Size, tests: [Test]) -> Timeline {
   require tests.all(test => test.patch < patch_count)
+
+  // Each patch has exactly one status.
+  claim result.facts.size == patch_count
+  claim every patch in 0..patch_count { sums_up(result.findings[patch], tests, patch) }
+
+  // A value is confirmed exactly where it was tested, and no test says otherwise.
+  claim every patch in 0..patch_count {
+    if result.facts[patch] is :confirmed(value) { all_found(tests, patch, value) }
+  }
+
+  claim every test in tests {
+    result.facts[test.patch]
+      == if all_found(tests, test.patch, test.value) { :confirmed(test.value) } else { :unknown }
+  }
+
+  // From one test to the next, the patches are presumed if all the tests at both ends agree, and
+  // are otherwise unknown.
+  claim every a in tests {
+    every b in tests {
+      if none_between(tests, a.patch, b.patch) {
+        every patch in a.patch + 1..b.patch {
+          result.facts[patch]
+            == if all_found(tests, a.patch, a.value) and all_found(tests, b.patch, a.value) {
+              :presumed(a.value)
+            } else {
+              :unknown
+            }
+        }
+      }
+    }
+  }
+
+  // After the last test its value is presumed, unless it's disputed.
+  claim every last in tests {
+    if none_between(tests, last.patch, patch_count) {
+      every patch in last.patch + 1..patch_count {
+        result.facts[patch]
+          == if all_found(tests, last.patch, last.value) { :presumed(last.value) } else { :unknown }
+      }
+    }
+  }
+
+  // Nothing is known before the first test.
+  claim every patch in 0..patch_count {
+    if none_between(tests, -1, patch + 1) { result.facts[patch] == :unknown }
+  }
 
   findings = findings_of(patch_count, tests)
   Timeline { findings, facts: facts_of(findings) }
 }
 
 fn findings_of(patch_count: Size, tests: [Test]) -> List<Finding> {
+  require tests.all(test => test.patch < patch_count)
+  claim result.size == patch_count
+  claim every patch in 0..patch_count { sums_up(result[patch], tests, patch) }
+
   var findings = List.filled(patch_count, Finding.untested)
-  for test in tests {
+  for at, test in tests {
+    invariant findings.size == patch_count
+    invariant every patch in 0..patch_count { sums_up(findings[patch], tests[..at], patch) }
+
     findings[test.patch] = match findings[test.patch] {
       :untested => :agreed(test.value)
       :agreed(value) => if value == test.value { :agreed(value) } else { :disputed }
@@ -36,9 +114,46 @@ fn findings_of(patch_count: Size, tests: [Test]) -> List<Finding> {
   findings
 }
 
+// The finding at `patch`, which may be just past either end.
+spec fn finding_at(findings: [Finding], patch: Int) -> Finding {
+  if 0 <= patch < findings.size { findings[patch] } else { :untested }
+}
+
+// The patches between these two are a whole run of untested ones.
+spec fn is_gap(findings: [Finding], earlier: Int, later: Int) -> Bool {
+  -1 <= earlier < later <= findings.size
+    and (earlier == -1 or findings[earlier] is not :untested)
+    and (later == findings.size or findings[later] is not :untested)
+    and every patch in earlier + 1..later { findings[patch] is :untested }
+}
+
+// Whether `facts` is right as far as it goes.
+spec fn follow_from(facts: [Fact], findings: [Finding]) -> Bool {
+  facts.size <= findings.size and every patch in 0..facts.size {
+    match findings[patch] {
+      :agreed(value) => facts[patch] == :confirmed(value)
+      :disputed => facts[patch] == :unknown
+      :untested => facts[patch] is not :confirmed(_) and every earlier in -1..patch {
+        every later in patch + 1..=findings.size {
+          if is_gap(findings, earlier, later) {
+            facts[patch] == fact_between(finding_at(findings, earlier), finding_at(findings, later))
+          }
+        }
+      }
+    }
+  }
+}
+
 fn facts_of(findings: [Finding]) -> List<Fact> {
+  claim result.size == findings.size and follow_from(result, findings)
+
   var facts = List<Fact>(), earlier = Finding.untested
   for patch, finding in findings {
+    invariant facts.size <= patch and follow_from(facts, findings)
+    invariant earlier == finding_at(findings, facts.size - 1)
+    invariant facts.is_empty() or earlier is not :untested
+    invariant every skipped in facts.size..patch { findings[skipped] is :untested }
+
     if finding is :untested { continue }
     facts.grow_to(patch, fact_between(earlier, finding))
     facts.push(if finding is :agreed(value) { :confirmed(value) } else { :unknown })
