@@ -68,3 +68,37 @@ pub Patches is row_ids.Table {
 
 pub fn patches() -> Rows<Patches> { Patches.rows().read_only() }
 pub fn patches_to_manage(_: Moderator) -> Writable<Patches> { Patches.rows() }
+
+// ## Items and their statistics
+
+pub type Items {}
+
+Items is tables.Shared {
+  name = "item"
+  fixed = ["slug"]
+}
+
+pub Items is row_ids.Table {
+  Key = Int
+  fn column() -> row_ids.Column { Items.whole().ids_in("id") }
+}
+
+pub fn items() -> Rows<Items> { Items.rows().read_only() }
+pub fn items_to_add(_: Editor) -> Writable<Items> { Items.rows() }
+pub fn items_to_manage(_: Moderator) -> Writable<Items> { Items.rows() }
+
+pub type Statistics {}
+
+Statistics is tables.Shared {
+  name = "statistic"
+  fixed = ["item_id", "slug"]
+}
+
+pub Statistics is row_ids.Table {
+  Key = Int
+  fn column() -> row_ids.Column { Statistics.whole().ids_in("id") }
+}
+
+pub fn statistics() -> Rows<Statistics> { Statistics.rows().read_only() }
+pub fn statistics_to_add(_: Editor) -> Writable<Statistics> { Statistics.rows() }
+pub fn statistics_to_manage(_: Moderator) -> Writable<Statistics> { Statistics.rows() }

@@ -33,5 +33,16 @@ pub Migrations is db.Schema {
         insert into account (name, role) values ('admin', 'admin')
         """,
     ),
+    db.step(
+      "create_item",
+      """
+        create table item (id bigserial primary key, slug text not null unique, name text not null);
+        create table statistic (
+          id bigserial primary key,
+          item_id bigint not null references item on delete cascade,
+          slug text not null,
+          unique (item_id, slug))
+        """,
+    ),
   ]
 }

@@ -10,11 +10,13 @@ import server/http
 import ./access { Role }
 import ./accounts
 import ./database
+import ./items
 import ./patches
 
 fn add_routes(edit router: http.Router<Text>) {
   patches.add_routes(edit router)
   accounts.add_routes(edit router)
+  items.add_routes(edit router)
   router.health("/healthz", () => true)
 }
 
