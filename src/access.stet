@@ -43,6 +43,10 @@ pub fn sign_in(request: http.SignInRequest, admin_token: keys.Key) -> auth.SignI
   })
 }
 
+pub fn account_id(caller_id: Str) -> Int {
+  caller_id.to_int() else panic("sign_in gives each caller their account's id")
+}
+
 // The wiki is shared, so no table's rows have a single owner.
 type Writable<T> = sql.Writable<T, sql.Everyone>
 
@@ -50,6 +54,10 @@ type Writable<T> = sql.Writable<T, sql.Everyone>
 
 pub type Accounts {}
 Accounts is tables.Shared { name = "account" }
+
+pub data AccountName is Row { id: Int, name: Text }
+
+pub fn account_names() -> Rows<AccountName> { "select id, name from {Accounts.rows()}" }
 
 // The admin's own account is out of reach, so it can't be demoted or be given a second token.
 pub fn accounts_to_manage(_: Admin) -> Writable<Accounts> {
@@ -102,3 +110,14 @@ pub Statistics is row_ids.Table {
 pub fn statistics() -> Rows<Statistics> { Statistics.rows().read_only() }
 pub fn statistics_to_add(_: Editor) -> Writable<Statistics> { Statistics.rows() }
 pub fn statistics_to_manage(_: Moderator) -> Writable<Statistics> { Statistics.rows() }
+
+// ## Reports
+
+pub type Reports {}
+Reports is tables.Shared { name = "report" }
+
+pub fn reports() -> Rows<Reports> { Reports.rows().read_only() }
+
+pub fn own_reports(editor: Editor) -> Writable<Reports> {
+  Reports.rows().restrict_to("author_id = {account_id(editor.id)}")
+}

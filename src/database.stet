@@ -1,5 +1,6 @@
 // The tables, and the rules that the database keeps for every route.
 import server/db
+import server/db_rules
 import server/idempotency_sql
 
 pub type Migrations {}
@@ -44,5 +45,35 @@ pub Migrations is db.Schema {
           unique (item_id, slug))
         """,
     ),
+    db.step(
+      "create_report",
+      """
+        create table report (
+          id bigserial primary key,
+          statistic_id bigint not null references statistic,
+          patch_id bigint not null references patch,
+          author_id bigint not null references account,
+          value text not null,
+          note text not null,
+          state text not null default 'standing'
+            check (state in ('standing', 'withdrawn', 'overruled')),
+          reported_at timestamptz not null default now());
+        create unique index reported_once on report (statistic_id, patch_id, value, author_id)
+          where state <> 'withdrawn';
+        create index report_by_statistic on report (statistic_id, id);
+        create index report_by_patch on report (patch_id);
+        create index report_by_author on report (author_id)
+        """,
+    ),
+    db_rules.on_update(
+      "report_is_never_rewritten",
+      "report",
+      """
+        (new.statistic_id, new.patch_id, new.author_id, new.value, new.note, new.reported_at)
+          = (old.statistic_id, old.patch_id, old.author_id, old.value, old.note, old.reported_at)
+        """,
+    ),
+    db_rules.on_update("withdrawal_is_final", "report", "old.state <> 'withdrawn'"),
+    db_rules.on_delete("report_is_never_deleted", "report", "false"),
   ]
 }

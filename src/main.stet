@@ -12,11 +12,13 @@ import ./accounts
 import ./database
 import ./items
 import ./patches
+import ./reports
 
 fn add_routes(edit router: http.Router<Text>) {
   patches.add_routes(edit router)
   accounts.add_routes(edit router)
   items.add_routes(edit router)
+  reports.add_routes(edit router)
   router.health("/healthz", () => true)
 }
 

@@ -3,7 +3,7 @@ import json
 import keys { FakeKeys }
 import sql { Sql }
 import server/db { Schema }
-import server/scenarios { Reply, TestClient, as_user }
+import server/scenarios { Reply, TestClient, anonymous, as_user }
 import server/test_db
 import ./database
 import ./main
@@ -39,4 +39,37 @@ pub fn add_moderator(name: Str) -> TestClient { add_account(name, "moderator") }
 pub fn release(version: Str, released_on: Str) -> Reply {
   body = json.object().text("version", version).text("released_on", released_on).finish()
   admin().post("/patches", body)
+}
+
+pub const damage: Str = "/items/sword/statistics/damage"
+pub const weight: Str = "/items/sword/statistics/weight"
+
+// Adds a sword with those two statistics, and patches named p0, p1 and so on, two days apart.
+pub fn add_sword(patch_count: Int) {
+  for n in 0..patch_count {
+    expect release("p{n}", "2026-01-{(2 * n + 2).zero_pad(2)}").status() == 201
+  }
+
+  sword = `{"slug":"sword","name":"Sword","statistics":["damage","weight"]}`
+  expect admin().post("/items", sword).status() == 201
+}
+
+pub fn report(editor: TestClient, patch: Str, value: Str, statistic: Str = damage) -> Reply {
+  body = json.object().text("patch", patch).text("value", value).finish()
+  editor.post("{statistic}/reports", body)
+}
+
+// The state of each report of the sword's damage, oldest first.
+pub fn states() -> List<Text> {
+  listed = anonymous().get("{damage}/reports")
+  List.filled_by(listed.int_at("items.size"), at => listed.text_at("items.{at}.state"))
+}
+
+// Sends a statement straight to the database, as a faulty route might.
+pub fn is_refused(statement: Sql) -> Bool {
+  with db.Pool = db.new_pool(), db.Db = test_db.of_scene() {
+    _ = db.execute(db.unchecked(statement)) catch _ { return true }
+  }
+
+  false
 }

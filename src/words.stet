@@ -5,6 +5,9 @@ import unicode
 pub type Name = Text
   where it.char_count() <= 200 and not unicode.trim(it).is_empty(), "must have 1 to 200 characters"
 
+// How a test was done, or why a moderator ruled as they did.
+pub type Note = Text where it.char_count() <= 2000, "must have at most 2,000 characters"
+
 // What a path calls a patch, an item or a statistic. Each has just one spelling.
 pub type Slug = Text
   where is_slug(it),

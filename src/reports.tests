@@ -1,0 +1,111 @@
+import keys
+import sql { Sql }
+import tasks
+import server/scenarios { anonymous }
+import ./scenes {
+  add_editor, add_moderator, add_sword, admin, damage, is_refused, report, states, with_rows,
+  with_server,
+}
+
+with scenarios
+with Keys, keys.KeyChecks = scenes.test_keys()
+
+test "anyone can read who reported what" {
+  with_server(() => {
+    add_sword(patch_count: 2)
+    ann = add_editor("ann")
+    expect ann.post("{damage}/reports", `{"patch":"p1","value":12.50,"note":"on a dummy"}`).status()
+      == 201
+    expect report(ann, "p0", "absent").status() == 201
+
+    listed = anonymous().get("{damage}/reports?patch=p1")
+    expect listed.int_at("items.size") == 1
+    expect listed.text_at("items.0.value") == "12.5" and listed.text_at("items.0.author") == "ann"
+    expect listed.text_at("items.0.note") == "on a dummy"
+    expect anonymous().get("{damage}/reports").text_at("items.1.value") == "absent"
+  })
+}
+
+test "a report needs an editor, a patch, a statistic and a new value" {
+  with_server(() => {
+    add_sword(patch_count: 1)
+    ann = add_editor("ann")
+    expect report(anonymous(), "p0", "1").status() == 401
+    expect report(ann, "p9", "1").status() == 404
+    expect report(ann, "latest", "1").status() == 404
+    expect report(ann, "p0", "1", "/items/sword/statistics/luck").status() == 404
+    expect report(ann, "p0", "lots").status() == 400
+    expect report(ann, "p0", "1").status() == 201
+    expect report(ann, "p0", "1.0").text_at("code") == "already_reported"
+  })
+}
+
+test "only its author withdraws a report, and it stays on the record" {
+  with_server(() => {
+    add_sword(patch_count: 1)
+    ann = add_editor("ann")
+    path = "/reports/{report(ann, "p0", "1").int_at("id")}/withdraw"
+    for other in [add_editor("bo"), add_moderator("mo")] {
+      expect other.post(path, "").status() == 404
+    }
+
+    expect states() == ["standing"]
+    expect ann.post(path, "").status() == 204 and ann.post(path, "").status() == 204
+    expect report(ann, "p0", "1").status() == 201
+    expect states() == ["withdrawn", "standing"]
+  })
+}
+
+test "nothing that has a report can be removed" {
+  with_server(() => {
+    add_sword(patch_count: 1)
+    _ = report(admin(), "p0", "1")
+    for path in ["/patches/p0", "/items/sword", damage] {
+      expect admin().delete(path).status() == 409
+    }
+  })
+}
+
+test "the database refuses to rewrite, revive or delete a report" {
+  with_server(() => {
+    add_sword(patch_count: 2)
+    _ = report(admin(), "p0", "1")
+    expect is_refused("update report set value = '2'")
+    expect is_refused("update report set patch_id = 2")
+    expect is_refused("delete from report")
+    expect not is_refused("update report set state = 'withdrawn'")
+    expect is_refused("update report set state = 'standing'")
+  })
+}
+
+test "a retry doesn't report twice, even if a reply is lost" {
+  with_server(() => {
+    add_sword(patch_count: 1)
+    ann = add_editor("ann").with_header("idempotency-key", "k")
+    _ = simulate(only: [:lost_reply], () => report(ann, "p0", "1"))
+    expect report(ann, "p0", "1").status() == 201
+    expect states() == ["standing"]
+  })
+}
+
+test "a report that's sent twice at once is saved once" {
+  with_server(() => {
+    add_sword(patch_count: 1)
+    expect tasks.map_index(2, _ => report(admin(), "p0", "1").status()).sorted() == [201, 409]
+  })
+}
+
+const reports_up_to_quota: Sql = """
+  insert into patch (version, released_on, number_in_day) values ('p0', '2020-01-01', 1);
+  insert into item (slug, name) values ('sword', 'Sword');
+  insert into statistic (item_id, slug) values (1, 'damage');
+  insert into report (statistic_id, patch_id, author_id, value, note)
+  select 1, 1, 1, n, '' from generate_series(1, 100000) n
+  """
+
+test "one account's full quota doesn't stop another's reports" {
+  with_rows([reports_up_to_quota], () => {
+    expect report(admin(), "p0", "0").text_at("code") == "quota_reached"
+    expect report(add_editor("ann"), "p0", "0").status() == 201
+  })
+}
