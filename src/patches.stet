@@ -35,15 +35,32 @@ pub fn history(edit tx: Tx) -> History {
   }
 }
 
+// Readers can use this word in place of the newest patch's version.
+const latest: Str = "latest"
+
+pub fn History.position(self, version: Str) -> Size {
+  @patches.find_last_where(patch => version == latest or patch.version == version)
+    else fail error.not_found("there's no such patch")
+}
+
+pub fn History.version(self, position: Size) -> Text { @patches[position].version }
+
+pub fn History.versions_where(self, is_wanted: fn(Size) -> Bool) -> List<Text> {
+  var versions = List<Text>()
+  for position, patch in @patches {
+    if is_wanted(position) { versions.push(patch.version) }
+  }
+
+  versions
+}
+
+// A write has to name its patch, since the newest may have changed since its sender looked.
 pub fn find(edit tx: Tx, version: Str) -> Patch {
   tx.one<Patch>("select * from {access.patches()} where version = {version}")
     else fail error.not_found("there's no such patch")
 }
 
 fn list_patches(_: Anyone, edit tx: Tx) -> History { history(edit tx) }
-
-// Readers can use this word in place of the newest patch's version.
-const latest: Str = "latest"
 
 type Version = Slug where it != latest, "can't be \"latest\""
 

@@ -73,3 +73,12 @@ pub fn is_refused(statement: Sql) -> Bool {
 
   false
 }
+
+data Period is json.Json { first: Text, last: Text, status: Text, value: Text? }
+
+// The periods of a statistic or a guide, each like "p0-p2 confirmed 10".
+pub fn periods(path: Str) -> List<Text> {
+  json.decode<List<Period>>(anonymous().get(path).json_at("periods")).map(period => {
+    "{period.first}-{period.last} {period.status}" + (period.value.map(value => " {value}") else "")
+  })
+}

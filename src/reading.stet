@@ -1,0 +1,74 @@
+// What readers are told about statistics.
+import format { Flat }
+import json { Json }
+import server/db { Page, Tx }
+import server/http { Anyone }
+import server/owned
+import server/verbs { Verbs }
+import ./access
+import ./facts { Fact }
+import ./items { Item }
+import ./patches
+import ./periods
+import ./timelines
+import ./values { Value }
+import ./words { Slug }
+
+pub fn add_routes(edit router: http.Router<Text>) {
+  router.query("GET /items/:item/statistics/:statistic", show_periods)
+  router.query("GET /patches/:version/items", show_item_table)
+}
+
+pub type Status = confirmed | presumed | unknown
+
+// A Fact, as it's sent.
+pub data FactView is Json { status: Status, value: Value? }
+
+pub fn view(fact: Fact) -> FactView {
+  match fact {
+    :confirmed(value) => FactView { status: :confirmed, value }
+    :presumed(value) => FactView { status: :presumed, value }
+    :unknown => FactView { status: :unknown, value: none }
+  }
+}
+
+data PeriodView is Json { first: Text, last: Text, fact: Flat<FactView> }
+data Periods is Json { periods: List<PeriodView>, disputed_on: List<Text> }
+
+fn show_periods(_: Anyone, edit tx: Tx, item: Slug, statistic: Slug) -> Periods {
+  found = items.find_statistic(edit tx, item, statistic)
+  history = patches.history(edit tx)
+  timeline = timelines.of(edit tx, history, found)
+  Periods {
+    periods: periods.of(timeline.facts).map(period => PeriodView {
+      first: history.version(period.first),
+      last: history.version(period.last),
+      fact: Flat(view(period.status)),
+    }),
+    disputed_on: history.versions_where(patch => timeline.findings[patch] is :disputed),
+  }
+}
+
+data TableRow is Json { slug: Text, name: Text, statistics: Map<Text, FactView> }
+data ItemTable is Json { patch: Text, page: Flat<Page<TableRow>> }
+
+fn show_item_table(_: Anyone, edit tx: Tx, version: Slug, paging: owned.Wanted<20>) -> ItemTable {
+  history = patches.history(edit tx)
+  patch = history.position(version)
+  page = tx.page<Item>(access.items(), "slug", paging.page())
+  statistics = items.statistics_of(edit tx, page.items)
+
+  var rows = Map.of(page.items, item => {
+    (item.slug, TableRow { slug: item.slug, name: item.name, statistics: Map() })
+  })
+
+  timelines.each_of(edit tx, history, statistics, (statistic, timeline) => {
+    edit row = rows.get(statistic.item) else panic("the statistic's item is on the page")
+    row.statistics[statistic.slug] = view(timeline.facts[patch])
+  })
+
+  ItemTable {
+    patch: history.version(patch),
+    page: Flat(Page { items: rows.values(), next: page.next }),
+  }
+}
