@@ -121,3 +121,18 @@ pub fn reports() -> Rows<Reports> { Reports.rows().read_only() }
 pub fn own_reports(editor: Editor) -> Writable<Reports> {
   Reports.rows().restrict_to("author_id = {account_id(editor.id)}")
 }
+
+pub fn reports_to_rule_on(_: Moderator) -> Writable<Reports> {
+  Reports.rows().restrict_to("state <> 'withdrawn'")
+}
+
+// ## Rulings
+
+pub type Rulings {}
+Rulings is tables.Shared { name = "ruling" }
+
+pub fn rulings() -> Rows<Rulings> { Rulings.rows().read_only() }
+
+pub fn own_rulings(moderator: Moderator) -> Writable<Rulings> {
+  Rulings.rows().restrict_to("moderator_id = {account_id(moderator.id)}")
+}

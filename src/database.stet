@@ -75,5 +75,23 @@ pub Migrations is db.Schema {
     ),
     db_rules.on_update("withdrawal_is_final", "report", "old.state <> 'withdrawn'"),
     db_rules.on_delete("report_is_never_deleted", "report", "false"),
+    db.step(
+      "create_ruling",
+      """
+        create table ruling (
+          id bigserial primary key,
+          report_id bigint not null references report,
+          moderator_id bigint not null references account,
+          verdict text not null check (verdict in ('uphold', 'overrule')),
+          reason text not null,
+          ruled_at timestamptz not null default now());
+        create index ruling_by_report on ruling (report_id)
+        """,
+    ),
+    db_rules.on_update(
+      "overruled_report_is_never_withdrawn",
+      "report",
+      "not (old.state = 'overruled' and new.state = 'withdrawn')",
+    ),
   ]
 }

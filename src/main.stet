@@ -14,6 +14,7 @@ import ./items
 import ./patches
 import ./reading
 import ./reports
+import ./rulings
 
 fn add_routes(edit router: http.Router<Text>) {
   patches.add_routes(edit router)
@@ -21,6 +22,7 @@ fn add_routes(edit router: http.Router<Text>) {
   items.add_routes(edit router)
   reports.add_routes(edit router)
   reading.add_routes(edit router)
+  rulings.add_routes(edit router)
   router.health("/healthz", () => true)
 }
 

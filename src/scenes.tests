@@ -59,6 +59,11 @@ pub fn report(editor: TestClient, patch: Str, value: Str, statistic: Str = damag
   editor.post("{statistic}/reports", body)
 }
 
+pub fn rule(moderator: TestClient, report_id: Int, verdict: Str) -> Reply {
+  body = json.object().text("verdict", verdict).text("reason", "I watched the video").finish()
+  moderator.post("/reports/{report_id}/rulings", body)
+}
+
 // The state of each report of the sword's damage, oldest first.
 pub fn states() -> List<Text> {
   listed = anonymous().get("{damage}/reports")

@@ -1,0 +1,104 @@
+// Moderators settle contradictions: standing reports that disagree about one statistic on one
+// patch. Reports on different patches never contradict each other, since the game may have changed.
+import error
+import json { Json }
+import sql { Row }
+import server/db { Page, Tx }
+import server/http { Anyone, Created }
+import server/owned
+import server/row
+import server/verbs { Verbs }
+import ./access { Editor, Moderator }
+import ./items
+import ./reports { State }
+import ./values { Value }
+import ./words { Note, Slug }
+
+pub fn add_routes(edit router: http.Router<Text>) {
+  router.read("GET /contradictions", list_contradictions)
+  router.change("POST /reports/:id/rulings", add_ruling)
+  router.query("GET /items/:item/statistics/:statistic/rulings", list_rulings)
+}
+
+// The statistic's list of reports has the details.
+data Contradiction is Json, Row {
+  item: Text,
+  statistic: Text,
+  patch: Text,
+  report_count: Int,
+  first_report_id: Int,
+}
+
+// Editors see these too, since another test helps a moderator to decide.
+fn list_contradictions(_: Editor, paging: owned.Wanted<100>) -> Page<Contradiction> {
+  rows: sql.Rows<Contradiction> = """
+    select item.slug as item, statistic.slug as statistic, patch.version as patch,
+      report_count, first_report_id
+    from (
+      select statistic_id, patch_id, count(*) as report_count, min(id) as first_report_id
+      from {access.reports()} where state = 'standing'
+      group by statistic_id, patch_id having min(value) <> max(value)) disputed
+    join {access.statistics()} on statistic.id = disputed.statistic_id
+    join {access.items()} on item.id = statistic.item_id
+    join {access.patches()} on patch.id = disputed.patch_id
+    """
+  db.page<Contradiction>(rows, "first_report_id", paging.page())
+}
+
+// To uphold a report overrules all that contradict it, and restores any overruled ones that agree.
+// To overrule one leaves the rest alone.
+type Verdict = uphold | overrule
+Verdict is Row
+
+type Reason = Note where not it.is_blank(), "can't be blank"
+data NewRuling is Json { verdict: Verdict, reason: Reason }
+data Subject is Row { id: Int, statistic_id: Int, patch_id: Int, value: Value, state: State }
+data Added is Json, Row { id: Int }
+
+fn add_ruling(moderator: Moderator, edit tx: Tx, id: Int, new: NewRuling) -> Created<Added> {
+  open = access.reports_to_rule_on(moderator)
+  subject = error.found(tx.find<Subject>(access.reports(), id))
+  if subject.state is :withdrawn {
+    fail error.conflict("its author has withdrawn it", code: "withdrawn")
+  }
+
+  match new.verdict {
+    :overrule => tx.must_change("update {open} set state = 'overruled' where id = {id}")
+    :uphold => tx.must_change("""
+      update {open} set state = case when value = {subject.value} then 'standing' else 'overruled' end
+      where statistic_id = {subject.statistic_id} and patch_id = {subject.patch_id}
+      """)
+  }
+
+  Created(row.required(tx.execute_one<Added>("""
+    insert into {access.own_rulings(moderator)} (report_id, moderator_id, verdict, reason)
+    values ({id}, {access.account_id(moderator.id)}, {new.verdict}, {new.reason}) returning id
+    """)))
+}
+
+data Ruling is Json, Row {
+  id: Int,
+  report_id: Int,
+  verdict: Verdict,
+  reason: Text,
+  moderator: Text,
+  ruled_at: Moment,
+}
+
+fn list_rulings(
+  _: Anyone,
+  edit tx: Tx,
+  item: Slug,
+  statistic: Slug,
+  paging: owned.Wanted<100>,
+) -> Page<Ruling> {
+  statistic_id = items.find_statistic(edit tx, item, statistic).id
+  rows: sql.Rows<Ruling> = """
+    select ruling.id, report_id, verdict, reason, moderator.name as moderator, ruled_at
+    from {access.rulings()}
+    join {access.reports()} on report.id = ruling.report_id
+    join {access.account_names()} moderator on moderator.id = ruling.moderator_id
+    where report.statistic_id = {statistic_id}
+    """
+  tx.page<Ruling>(rows, "id", paging.page())
+}

@@ -1,0 +1,98 @@
+import keys
+import tasks
+import server/scenarios { TestClient, anonymous }
+import ./scenes {
+  add_editor, add_moderator, add_sword, admin, damage, is_refused, periods, report, rule, states,
+  weight, with_server,
+}
+
+with scenarios
+with Keys, keys.KeyChecks = scenes.test_keys()
+
+// On the only patch, Ann's report 1 says 10, and Bo's report 2 says 12.
+fn with_contradiction(scene: fn(TestClient, TestClient)) {
+  with_server(() => {
+    add_sword(patch_count: 1)
+    (ann, bo) = (add_editor("ann"), add_editor("bo"))
+    expect report(ann, "p0", "10").int_at("id") == 1 and report(bo, "p0", "12").int_at("id") == 2
+    scene(ann, bo)
+  })
+}
+
+test "a moderator settles a contradiction, on the record" {
+  with_contradiction((ann, _) => {
+    expect ann.get("/contradictions").json_at("items")
+      == `[{"item":"sword","statistic":"damage","patch":"p0","report_count":2,"first_report_id":1}]`
+    expect rule(ann, 1, "uphold").status() == 403
+    expect rule(add_moderator("mo"), 2, "uphold").status() == 201
+
+    expect periods(damage) == ["p0-p0 confirmed 12"]
+    expect states() == ["overruled", "standing"]
+    expect ann.get("/contradictions").int_at("items.size") == 0
+    expect anonymous().get("{damage}/rulings").text_at("items.0.moderator") == "mo"
+    expect anonymous().get("{weight}/rulings").int_at("items.size") == 0
+  })
+}
+
+test "an overruled editor can't undo the ruling, but another's test reopens it" {
+  with_contradiction((ann, _) => {
+    _ = rule(admin(), 2, "uphold")
+    expect ann.post("/reports/1/withdraw", "").text_at("code") == "overruled"
+    expect report(ann, "p0", "10").text_at("code") == "already_reported"
+    expect is_refused("update report set state = 'withdrawn' where id = 1")
+    expect periods(damage) == ["p0-p0 confirmed 12"]
+
+    _ = report(add_editor("cy"), "p0", "10")
+    expect periods(damage) == ["p0-p0 unknown"]
+  })
+}
+
+test "a ruling can be reversed" {
+  with_contradiction((_, _) => {
+    _ = report(admin(), "p0", "10")
+    _ = rule(admin(), 2, "uphold")
+    _ = rule(admin(), 1, "uphold")
+    expect states() == ["standing", "overruled", "standing"]
+    expect periods(damage) == ["p0-p0 confirmed 10"]
+  })
+}
+
+test "overruling every report leaves the patch untested" {
+  with_contradiction((_, _) => {
+    _ = rule(admin(), 1, "overrule")
+    expect periods(damage) == ["p0-p0 confirmed 12"]
+    _ = rule(admin(), 2, "overrule")
+    expect periods(damage) == ["p0-p0 unknown"]
+    expect anonymous().get(damage).json_at("disputed_on") == "[]"
+  })
+}
+
+test "a ruling needs a reason, and a report that isn't withdrawn" {
+  with_contradiction((ann, _) => {
+    _ = ann.post("/reports/1/withdraw", "")
+    expect rule(admin(), 1, "uphold").text_at("code") == "withdrawn"
+    expect rule(admin(), 9, "uphold").status() == 404
+    expect admin().post("/reports/2/rulings", `{"verdict":"uphold","reason":""}`).status() == 400
+    expect rule(admin(), 2, "uphold").status() == 201
+    expect states() == ["withdrawn", "standing"]
+  })
+}
+
+test "when two moderators uphold opposite sides at once, one side stands" {
+  with_contradiction((_, _) => {
+    moderators = [add_moderator("mo"), add_moderator("max")]
+    expect tasks.map_index(2, n => rule(moderators[n], n + 1, "uphold").status()) == [201, 201]
+    expect states().sorted() == ["overruled", "standing"]
+  })
+}
+
+test "a withdrawal and a ruling at once don't both go through" {
+  with_contradiction((ann, _) => {
+    statuses = tasks.map_index(2, n => {
+      if n == 0 { return ann.post("/reports/1/withdraw", "").status() }
+      rule(admin(), 1, "overrule").status()
+    })
+
+    expect statuses == if states()[0] == "withdrawn" { [204, 409] } else { [409, 201] }
+  })
+}
