@@ -49,6 +49,10 @@ pub fn statistics_of(edit tx: Tx, items: [Item]) -> List<Statistic> {
   )
 }
 
+pub fn all_statistics(edit tx: Tx) -> List<Statistic> {
+  tx.all<Statistic>("select * from {statistics()} named order by item, slug")
+}
+
 fn list_items(_: Anyone, paging: owned.Wanted<100>) -> Page<Item> {
   db.page<Item>(access.items(), "slug", paging.page())
 }

@@ -15,6 +15,7 @@ import ./patches
 import ./reading
 import ./reports
 import ./rulings
+import ./suggestions
 
 fn add_routes(edit router: http.Router<Text>) {
   patches.add_routes(edit router)
@@ -23,6 +24,7 @@ fn add_routes(edit router: http.Router<Text>) {
   reports.add_routes(edit router)
   reading.add_routes(edit router)
   rulings.add_routes(edit router)
+  suggestions.add_routes(edit router)
   router.health("/healthz", () => true)
 }
 

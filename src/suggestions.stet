@@ -1,0 +1,60 @@
+// Tells editors which patch to test next, for a statistic, an item or the whole wiki.
+import json { Json }
+import server/db { Tx }
+import server/http
+import server/verbs { Verbs }
+import ./access { Editor }
+import ./items { Statistic }
+import ./patches
+import ./timelines
+import ./usefulness { Tally }
+import ./words { Slug }
+
+pub fn add_routes(edit router: http.Router<Text>) {
+  router.query("GET /items/:item/statistics/:statistic/next-test", for_statistic)
+  router.query("GET /items/:item/next-test", for_item)
+  router.query("GET /next-test", for_wiki)
+}
+
+data StartWith { item: Text, statistic: Text }
+data Suggestion { patch: Text, clears_unknown: Int, checks_presumed: Int, start_with: StartWith }
+
+// There's no suggestion once every patch has been tested.
+data Advice { suggestion: Suggestion? }
+Advice is Json { writes_null = true }
+
+fn for_statistic(_: Editor, edit tx: Tx, item: Slug, statistic: Slug) -> Advice {
+  found = items.find_statistic(edit tx, item, statistic)
+  advise(edit tx, [found])
+}
+
+fn for_item(_: Editor, edit tx: Tx, item: Slug) -> Advice {
+  found = items.find_item(edit tx, item)
+  statistics = items.statistics_of(edit tx, [found])
+  advise(edit tx, statistics)
+}
+
+fn for_wiki(_: Editor, edit tx: Tx) -> Advice {
+  statistics = items.all_statistics(edit tx)
+  advise(edit tx, statistics)
+}
+
+fn advise(edit tx: Tx, statistics: [Statistic]) -> Advice {
+  history = patches.history(edit tx)
+  var tally = Tally(history.patches.size), position = 0
+  timelines.each_of(edit tx, history, statistics, (_, timeline) => {
+    tally.add(position, timeline)
+    position += 1
+  })
+
+  best = tally.best() else return Advice { suggestion: none }
+  lead = statistics[best.lead.statistic]
+  Advice {
+    suggestion: Suggestion {
+      patch: history.version(best.patch),
+      clears_unknown: best.total.clears,
+      checks_presumed: best.total.checks,
+      start_with: StartWith { item: lead.item, statistic: lead.slug },
+    },
+  }
+}

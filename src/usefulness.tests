@@ -1,0 +1,73 @@
+import ./sketches
+
+fn choose(drawn: [Str]) -> Choice? {
+  var tally = Tally(drawn[0].size)
+  for statistic, sketch in drawn { tally.add(statistic, sketches.timeline(sketch)) }
+  tally.best()
+}
+
+fn next_patch(sketch: Str) -> Size? { choose([sketch])?.patch }
+
+expect next_patch("1.....2") == 3
+expect next_patch("1.2.....3") == 5
+
+// Unknown patches come before presumed ones, however many those are.
+expect next_patch("1.2........") == 1
+expect next_patch("1....") == 4
+expect next_patch("1...1") == 2
+
+// The oldest patch may clear all that follow it.
+expect next_patch("....") == 0
+expect next_patch("...1") == 0
+
+// A disputed patch is for a moderator, so the test goes next to it.
+expect next_patch("1...!") == 3
+expect next_patch("!...1") == 1
+expect next_patch("1!2") is none
+expect next_patch("") is none
+
+test "the patch that helps several statistics wins, and leads with the one that it helps most" {
+  expect choose(["1.2222", "111.22", "11...2"]) == Choice {
+    patch: 3,
+    total: Gain { clears: 3 },
+    lead: Lead { statistic: 2, gain: Gain { clears: 2 } },
+  }
+}
+
+fn with_test(sketch: Str, patch: Size, digit: Str) -> Text {
+  "{sketch[..patch]}{digit}{sketch[patch + 1..]}"
+}
+
+fn unknown_count(sketch: Str) -> Int {
+  sketches.timeline(sketch).facts.count(fact => fact is :unknown)
+}
+
+test "following the suggestions finds a change among 127 patches in 7 tests" {
+  changed_at = each(1..=128)
+  var sketch = "1{".".repeat(127)}2"
+  for _ in 0..7 {
+    patch = next_patch(sketch) else panic("some patches are untested")
+    sketch = with_test(sketch, patch, if patch < changed_at { "1" } else { "2" })
+  }
+
+  expect unknown_count(sketch) == 0
+}
+
+// This measures each gain by making the test, for every timeline of five patches.
+test "a test clears as many unknown patches as it promised" {
+  var sketch = ""
+  for _ in 0..5 { sketch.add(each(".", "1", "2", "!")) }
+
+  for patch, gain in gains(sketches.timeline(sketch)) {
+    if gain.clears == 0 { continue }
+    ends = [
+      sketch[..patch].trim_chars(".").last_bytes(1),
+      sketch[patch..].trim_chars(".").first_bytes(1),
+    ]
+    neighbors = ends.filter(mark => mark == "1" or mark == "2")
+    outcomes: List<Str> = if neighbors.is_empty() { ["3"] } else { neighbors }
+    cleared =
+      outcomes.map(digit => unknown_count(sketch) - unknown_count(with_test(sketch, patch, digit)))
+    expect cleared.min() == gain.clears
+  }
+}
