@@ -12,11 +12,30 @@ fn Gain.is_at_least(self, other: Gain) -> Bool {
   @clears > other.clears or (@clears == other.clears and @checks >= other.checks)
 }
 
+// Every untested patch has something to teach, and no other does.
+spec fn suits(gain: Gain, timeline: Timeline, patch: Int) -> Bool {
+  is_untested = timeline.findings[patch] is :untested
+  is_unknown = timeline.facts[patch] is :unknown
+  (gain.clears > 0) == (is_untested and is_unknown)
+    and (gain.checks > 0) == (is_untested and not is_unknown)
+}
+
 // The gain from testing one statistic on each patch.
 fn gains(timeline: Timeline) -> List<Gain> {
+  claim result.size == timeline.findings.size
+  claim every patch, gain in result { suits(gain, timeline, patch) }
+
   var found = List<Gain>()
-  for run in periods.of(timeline.findings) {
+  runs = periods.of(timeline.findings)
+  for at, run in runs {
+    invariant found.size == if at == 0 { 0 } else { runs[at - 1].last + 1 }
+    invariant found.size <= timeline.findings.size
+    invariant every done, gain in found { suits(gain, timeline, done) }
+
     for patch in run.first..run.last + 1 {
+      invariant found.size == patch
+      invariant every done, gain in found { suits(gain, timeline, done) }
+
       count = if run.status is :untested { reach(timeline.findings, run, patch) } else { 0 }
       found.push(
         if timeline.facts[patch] is :unknown {
@@ -61,13 +80,35 @@ data Prospect { total: Gain = Gain {}, lead: Lead? = none }
 pub type Tally { prospects: List<Prospect> }
 
 pub fn Tally.new(patch_count: Size) -> Tally {
+  claim result.prospects.size == patch_count
+  claim every prospect in result.prospects { prospect.lead is none }
+
   Tally { prospects: List.filled(patch_count, Prospect {}) }
 }
 
 pub fn Tally.add(edit self, statistic: Size, timeline: Timeline) {
   require timeline.facts.size == @prospects.size
+  claim @prospects.size == (old @prospects).size
+  claim every patch, prospect in @prospects {
+    follows(prospect, (old @prospects)[patch], statistic, timeline.findings[patch])
+  }
 
-  for patch, gain in gains(timeline) { @prospects[patch] = @prospects[patch].plus(statistic, gain) }
+  for patch, gain in gains(timeline) {
+    invariant @prospects.size == (old @prospects).size
+    invariant every done in 0..patch {
+      follows(@prospects[done], (old @prospects)[done], statistic, timeline.findings[done])
+    }
+
+    invariant every left in patch..@prospects.size { @prospects[left] == (old @prospects)[left] }
+
+    @prospects[patch] = @prospects[patch].plus(statistic, gain)
+  }
+}
+
+// A statistic only becomes the lead where it's untested, and such a patch always has a lead.
+spec fn follows(after: Prospect, before: Prospect, statistic: Size, finding: Finding) -> Bool {
+  if finding is not :untested { return after == before }
+  after.lead is some(lead) and (lead.statistic == statistic or after.lead == before.lead)
 }
 
 fn Prospect.plus(self, statistic: Size, gain: Gain) -> Prospect {
@@ -83,12 +124,27 @@ pub data Choice { patch: Size, total: Gain, lead: Lead }
 
 // A tie goes to the newer patch.
 pub fn Tally.best(self) -> Choice? {
+  claim is_best(result, @prospects)
+
   var best: Choice? = none
   for patch, prospect in @prospects {
+    invariant is_best(best, @prospects[..patch])
+
     lead = prospect.lead else continue
     if best is some(so_far) and not prospect.total.is_at_least(so_far.total) { continue }
     best = Choice { patch, total: prospect.total, lead }
   }
 
   best
+}
+
+spec fn is_best(best: Choice?, prospects: [Prospect]) -> Bool {
+  choice = best else return every prospect in prospects { prospect.lead is none }
+  choice.patch < prospects.size
+    and prospects[choice.patch] == Prospect { total: choice.total, lead: choice.lead }
+    and every other in prospects {
+      other.lead is none
+        or other.total.clears < choice.total.clears
+        or (other.total.clears == choice.total.clears and other.total.checks <= choice.total.checks)
+    }
 }
