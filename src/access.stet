@@ -136,3 +136,32 @@ pub fn rulings() -> Rows<Rulings> { Rulings.rows().read_only() }
 pub fn own_rulings(moderator: Moderator) -> Writable<Rulings> {
   Rulings.rows().restrict_to("moderator_id = {account_id(moderator.id)}")
 }
+
+// ## Guides
+
+pub type Guides {}
+
+Guides is tables.Shared {
+  name = "guide"
+  fixed = ["author_id"]
+}
+
+pub fn guides() -> Rows<Guides> { Guides.rows().read_only() }
+
+pub fn own_guides(editor: Editor) -> Writable<Guides> {
+  Guides.rows().restrict_to("author_id = {account_id(editor.id)}")
+}
+
+pub fn guides_to_edit(editor: Editor) -> Writable<Guides> {
+  if editor.role >= Int(Role.moderator) { Guides.rows() } else { own_guides(editor) }
+}
+
+pub type Citations {}
+Citations is tables.Shared { name = "citation" }
+
+pub fn citations() -> Rows<Citations> { Citations.rows().read_only() }
+
+pub fn citations_to_edit(editor: Editor) -> Writable<Citations> {
+  Citations.rows()
+    .restrict_to("citation.guide_id in (select guide.id from {guides_to_edit(editor)})")
+}

@@ -93,5 +93,27 @@ pub Migrations is db.Schema {
       "report",
       "not (old.state = 'overruled' and new.state = 'withdrawn')",
     ),
+    db.step(
+      "create_guide",
+      """
+        create table guide (
+          id bigserial primary key,
+          author_id bigint not null references account,
+          title text not null,
+          text text not null);
+        create index guide_by_author on guide (author_id);
+        create table citation (
+          guide_id bigint not null references guide on delete cascade,
+          statistic_id bigint not null references statistic,
+          value text not null,
+          primary key (guide_id, statistic_id));
+        create index citation_by_statistic on citation (statistic_id)
+        """,
+    ),
+    db_rules.always(
+      "guide_cites_something",
+      "guide",
+      "exists (select 1 from citation where guide_id = guide.id)",
+    ),
   ]
 }

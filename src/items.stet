@@ -23,9 +23,9 @@ pub fn add_routes(edit router: http.Router<Text>) {
 }
 
 pub data Item is Json, Row { id: Id<Items>, slug: Text, name: Text }
-pub data Statistic is Row { id: Id<Statistics>, item: Text, slug: Text }
+pub data Statistic is Row { id: Id<Statistics>, item: Slug, slug: Slug }
 
-fn statistics() -> sql.Rows<Statistic> {
+pub fn statistics() -> sql.Rows<Statistic> {
   """
     select statistic.id, item.slug as item, statistic.slug
     from {access.statistics()} join {access.items()} on item.id = statistic.item_id

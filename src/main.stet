@@ -10,6 +10,7 @@ import server/http
 import ./access { Role }
 import ./accounts
 import ./database
+import ./guides
 import ./items
 import ./patches
 import ./reading
@@ -25,6 +26,7 @@ fn add_routes(edit router: http.Router<Text>) {
   reading.add_routes(edit router)
   rulings.add_routes(edit router)
   suggestions.add_routes(edit router)
+  guides.add_routes(edit router)
   router.health("/healthz", () => true)
 }
 

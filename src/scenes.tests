@@ -70,6 +70,18 @@ pub fn states() -> List<Text> {
   List.filled_by(listed.int_at("items.size"), at => listed.text_at("items.{at}.state"))
 }
 
+data Cited is json.Json { item: Text, statistic: Text, value: Text }
+
+// The body of a guide that cites these values of the sword's statistics.
+pub fn draft(cited: [(Str, Str)]) -> Text {
+  citations = cited.map(((statistic, value)) => Cited { item: "sword", statistic, value })
+  json.object()
+    .text("title", "Trolls")
+    .text("text", "Swing twice.")
+    .put("citations", citations)
+    .finish()
+}
+
 // Sends a statement straight to the database, as a faulty route might.
 pub fn is_refused(statement: Sql) -> Bool {
   with db.Pool = db.new_pool(), db.Db = test_db.of_scene() {
