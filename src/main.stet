@@ -10,6 +10,7 @@ import server/http
 import ./access { Role }
 import ./accounts
 import ./database
+import ./guide_status
 import ./guides
 import ./items
 import ./patches
@@ -27,6 +28,7 @@ fn add_routes(edit router: http.Router<Text>) {
   rulings.add_routes(edit router)
   suggestions.add_routes(edit router)
   guides.add_routes(edit router)
+  guide_status.add_routes(edit router)
   router.health("/healthz", () => true)
 }
 

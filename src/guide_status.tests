@@ -1,0 +1,66 @@
+import keys
+import server/scenarios { anonymous }
+import ./scenes { add_sword, admin, draft, release, report, weight, with_server }
+
+with scenarios
+with Keys, keys.KeyChecks = scenes.test_keys()
+
+fn write_guide(cited: [(Str, Str)]) -> Text {
+  "/guides/{admin().post("/guides", draft(cited)).int_at("id")}/releases"
+}
+
+test "a guide is only confirmed where all that it cites is" {
+  with_server(() => {
+    add_sword(patch_count: 6)
+    for (patch, value) in [("p0", "10"), ("p1", "10"), ("p2", "10"), ("p4", "12")] {
+      _ = report(admin(), patch, value)
+    }
+
+    _ = report(admin(), "p1", "3", weight)
+    guide = write_guide([("damage", "10"), ("weight", "3")])
+    expect scenes.periods(guide)
+      == ["p0-p0 unknown", "p1-p1 confirmed", "p2-p2 presumed", "p3-p3 unknown", "p4-p5 outdated"]
+    expect anonymous().get(guide).json_at("holds_on") == `["p1","p2"]`
+    expect anonymous().get("/guides/9/releases").status() == 404
+  })
+}
+
+test "a guide is flagged when a new test finds another value, until that's overruled" {
+  with_server(() => {
+    add_sword(patch_count: 0)
+    guide = write_guide([("damage", "10"), ("weight", "3")])
+    expect anonymous().get(guide).body == `{"is_outdated":false,"holds_on":[],"periods":[]}`
+
+    for (version, day) in [("old", "2026-01-01"), ("new", "2026-02-01")] {
+      _ = release(version, day)
+    }
+
+    _ = report(admin(), "old", "10")
+    id = report(admin(), "new", "12").int_at("id")
+    expect anonymous().get(guide).json_at("is_outdated") == "true"
+    _ = scenes.rule(admin(), id, "overrule")
+    expect anonymous().get(guide).json_at("is_outdated") == "false"
+  })
+}
+
+test "a release's list of guides says which values are outdated" {
+  with_server(() => {
+    add_sword(patch_count: 3)
+    for (patch, value) in [("p0", "10"), ("p1", "12")] { _ = report(admin(), patch, value) }
+    for value in ["12", "10"] { _ = write_guide([("damage", value)]) }
+
+    old_release = anonymous().get("/patches/p0/guides")
+    expect old_release.text_at("items.0.status") == "outdated"
+    expect old_release.text_at("items.1.status") == "confirmed"
+
+    flagged = anonymous().get("/patches/latest/guides?status=outdated")
+    expect flagged.int_at("items.size") == 1 and flagged.int_at("items.0.id") == 2
+    expect flagged.json_at("items.0.citations.0")
+      == `{"item":"sword","statistic":"damage","cited":"10","status":"presumed","value":"12","is_outdated":true}`
+
+    empty = anonymous().get("/patches/latest/guides?status=outdated&limit=1")
+    expect empty.int_at("items.size") == 0
+    rest = anonymous().get("/patches/latest/guides?status=outdated&after={empty.text_at("next")}")
+    expect rest.int_at("items.0.id") == 2
+  })
+}
