@@ -1,7 +1,11 @@
 // Tests of the whole server: against a plain model, and with requests that are made up for it.
 import json { Json }
 import keys
+import sql { Sql }
+import server/access_test { Customer }
+import server/request_search
 import server/scenarios { TestClient, anonymous, kill, start }
+import server/test_db
 import ./scenes { add_editor, add_sword, admin, damage, draft, report, rule, weight, with_server }
 
 with scenarios
@@ -177,4 +181,68 @@ test "the server agrees with a plain list of reports" (steps: Steps) {
 
     model.compare()
   })
+}
+
+// ## Requests that are made up for each route, including any that's added later
+
+fn with_wiki(scene: fn()) {
+  with_server(() => {
+    add_sword(patch_count: 3)
+    scene()
+  })
+}
+
+fn set_up_people(name: Str) -> Customer {
+  (editor, moderator) = (add_editor(name), scenes.add_moderator("{name} the moderator"))
+  _ = editor.post("/items", json.object().text("slug", name).text("name", name).finish())
+  _ = editor.post("/items/{name}/statistics", `{"slug":"reach"}`)
+  _ = editor.post("/reports/{report(editor, "p0", "1").int_at("id")}/withdraw", "")
+  _ = rule(moderator, report(editor, "p0", "2").int_at("id"), "uphold")
+  for value in ["1", "2"] { _ = report(editor, "p1", value) }
+  for author in [editor, moderator] {
+    guide = draft([("damage", "2")])
+    _ = author.put("/guides/{author.post("/guides", guide).int_at("id")}", guide)
+  }
+
+  for path in [damage, "{damage}/rulings", "{damage}/next-test"] { _ = editor.get(path) }
+
+  // A moderator makes some mistakes, and removes them.
+  patch = json.object().text("version", name).text("released_on", "2026-06-01").finish()
+  _ = moderator.post("/patches", patch)
+  _ = moderator.put("/patches/{name}", patch)
+  _ = moderator.delete("/patches/{name}")
+  _ = moderator.post("/items/{name}/statistics", `{"slug":"typo"}`)
+  _ = moderator.delete("/items/{name}/statistics/typo")
+  _ = moderator.put("/items/{name}", json.object().text("name", "{name}'s axe").finish())
+
+  others: Sql = "author_id not in (select id from account where name = {name})"
+  Customer {
+    people: [admin(), moderator, editor],
+    never_changes: [
+      ([editor], "select * from patch"),
+      ([editor], "select * from ruling"),
+      ([editor], "select * from item where slug in ('sword', {name})"),
+      ([editor], "select * from report where (state = 'overruled' or {others})"),
+      ([editor], "select * from guide where {others}"),
+      ([editor], "select citation.* from citation join guide on id = guide_id where {others}"),
+      ([editor, moderator], "select id, name, role, token_hash::text from account"),
+    ],
+  }
+}
+
+test "no route lets a role change what it mustn't" {
+  set_time_limit(5m)
+
+  // Everyone works on one wiki, and guests may read it.
+  access_test.run(with_wiki, set_up_people, read_rows: test_db.rows, [
+    :shared("/*"),
+    :shared_reply("GET /items/*"),
+    :shared_reply("GET /guides/*"),
+    :shared_reply("GET /patches/*"),
+  ])
+}
+
+test "no request breaks a rule or gets a 500" (seed: request_search.Seed) {
+  set_time_limit(5m)
+  request_search.run(with_wiki, seed, set_up_people, requests: 150)
 }
