@@ -24,11 +24,16 @@ fn add_routes(edit router: http.Router<Text>) {
   accounts.add_routes(edit router)
   items.add_routes(edit router)
   reports.add_routes(edit router)
-  reading.add_routes(edit router)
   rulings.add_routes(edit router)
-  suggestions.add_routes(edit router)
   guides.add_routes(edit router)
-  guide_status.add_routes(edit router)
+
+  // These read many timelines. Other requests get a turn after each batch of them.
+  router.with(http.Options { cpu: 10s }, group => {
+    reading.add_routes(edit group)
+    guide_status.add_routes(edit group)
+    suggestions.add_routes(edit group)
+  })
+
   router.health("/healthz", () => true)
 }
 

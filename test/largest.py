@@ -1,0 +1,98 @@
+#!/usr/bin/env python3
+"""Fills the wiki to its quotas, and sends the built program its largest requests."""
+import json
+import os
+import subprocess
+import time
+import urllib.error
+import urllib.request
+
+TOKEN = "the-admin-token-for-this-script"
+
+# Every statistic is tested on every hundredth patch. Those on the first page of the item table,
+# which are also the ones that the guides cite, are tested on every patch. Each changes at p500.
+FILL = """
+insert into patch (version, released_on, number_in_day)
+select 'p' || n, date '2020-01-01' + n, 1 from generate_series(0, 999) n;
+insert into item (slug, name)
+select 'i' || lpad(n::text, 5, '0'), 'Item ' || n from generate_series(1, 9999) n;
+insert into statistic (item_id, slug)
+select item, 's' || n from generate_series(1, 399) item, generate_series(1, 50) n order by item, n;
+insert into account (name, role) select 'editor ' || n, 'editor' from generate_series(1, 20) n;
+insert into report (statistic_id, patch_id, author_id, value, note)
+select statistic.id, patch.id, 2 + statistic.id % 20, case when patch.id <= 500 then 1 else 2 end, ''
+from statistic, patch where statistic.id <= 1000 or patch.id % 100 = 1;
+analyze patch, item, statistic, report;
+"""
+
+
+def call(method, path, body=None, token=TOKEN):
+    headers = {"content-type": "application/json"}
+    if token:
+        headers["authorization"] = f"Bearer {token}"
+    data = None if body is None else json.dumps(body).encode()
+    request = urllib.request.Request(os.environ["URL"] + path, data, headers, method=method)
+    began = time.monotonic()
+    with urllib.request.urlopen(request, timeout=60) as response:
+        reply = response.read()
+    print(f"{time.monotonic() - began:6.2f} s  {method} {path}", flush=True)
+    return json.loads(reply) if reply.startswith(b"{") else None
+
+
+def read(path):
+    return call("GET", path, token=None)
+
+
+def wait_for_server():
+    for _ in range(300):
+        try:
+            return read("/healthz")
+        except urllib.error.URLError:
+            time.sleep(0.1)
+    raise SystemExit("the server didn't start")
+
+
+def check_writes():
+    slugs = [f"s{n}" for n in range(1, 51)]
+    call("POST", "/items", {"slug": "last", "name": "🗡" * 200, "statistics": slugs})
+    report = {"patch": "p999", "value": "-1000000000000", "note": "🗡" * 2000}
+    added = call("POST", "/items/last/statistics/s1/reports", report)
+    call("POST", f"/reports/{added['id']}/rulings", {"verdict": "uphold", "reason": "🗡" * 2000})
+    call("PUT", "/patches/p999", {"version": "p999", "released_on": "2030-01-01"})
+    for item in range(1, 21):
+        citations = [{"item": f"i{item:05}", "statistic": slug, "value": 1} for slug in slugs]
+        guide = {"title": "🗡" * 200, "text": "🗡" * 50_000, "citations": citations}
+        call("POST", "/guides", guide)
+    call("PUT", "/guides/20", guide)
+
+
+def check_reads():
+    assert len(read("/patches")["patches"]) == 1000
+    assert len(read("/items")["items"]) == 100
+    assert len(read("/items/i00001/statistics/s1")["periods"]) == 2
+    assert len(read("/items/i00001/statistics/s1/reports")["items"]) == 100
+    assert len(read("/items/last/statistics/s1/rulings")["items"]) == 1
+
+    table = read("/patches/latest/items")["items"]
+    cells = [cell for item in table for cell in item["statistics"].values()]
+    assert cells == [{"status": "confirmed", "value": "2"}] * 1000
+
+    assert len(read("/guides/1")["text"]) == 50_000
+    assert read("/guides/1/releases")["holds_on"] == [f"p{n}" for n in range(500)]
+    assert len(read("/patches/latest/guides?status=outdated")["items"]) == 20
+
+    assert call("GET", "/contradictions")["items"] == []
+    assert call("GET", "/items/i00001/next-test")["suggestion"] is None
+    assert call("GET", "/next-test")["suggestion"]["patch"] == "p450"
+
+
+server = subprocess.Popen([os.environ["PROGRAM"]], env={**os.environ, "ADMIN_TOKEN": TOKEN})
+try:
+    wait_for_server()
+    psql = ["psql", "--quiet", "--set=ON_ERROR_STOP=1", os.environ["DATABASE_URL"]]
+    subprocess.run(psql, input=FILL.encode(), check=True)
+    check_writes()
+    check_reads()
+finally:
+    server.terminate()
+    server.wait()
