@@ -13,3 +13,20 @@
 4. A guide is confirmed only where every fact that it cites is confirmed, and it's flagged wherever it cites a value that the wiki shows to be different.
 5. Nobody is sent to test a patch that's been tested already.
 6. My report is never rewritten or lost. Only I can withdraw it, and only a moderator can overrule it.
+
+## Other rules
+- Patches are ordered by date, and then by `number_in_day`, which is 1 if it's left out. No two share both. The date only sets the order, so `latest` may be one that's dated in the future.
+- Adding a patch late, or correcting its date, changes the periods around it at once.
+- Versions and slugs have up to 64 of a-z, 0-9, `.`, `_` and `-`, and begin with a letter or a digit.
+- A number is within a trillion of zero, and has up to 6 decimal places. It's never rounded, and 12.50 is the same as 12.5.
+- A contradiction is two standing reports with different values for one statistic on one patch. A majority doesn't settle it. Until it's settled, the untested patches on either side are unknown too.
+- Upholding a report overrules those that contradict it, and restores any overruled ones that agree with it. Overruling one leaves the rest alone. A withdrawn report can't be ruled on.
+- An editor can't report the same value twice for one statistic and patch, unless they've withdrawn the first. They can't withdraw an overruled report.
+- Moderators may rule on their own reports. Every ruling is public, with its reason, and so are authors' names.
+- A test's score is the patches that it would speak for if it agreed with a neighboring test, taking the worse case if there's one on each side. Scores are added up over the statistics, and a tie goes to the newer patch. A disputed statistic isn't suggested on that patch, but is listed as a contradiction.
+- A guide's `is_outdated` is about the newest patch. It's false while the cited values are unknown there, though the guide doesn't hold either. A guide also counts as outdated on patches from before its values came in.
+- A guide cites 1 to 50 statistics, once each, and may cite a value that nobody has tested. If two people edit it, the later edit replaces all of the earlier.
+- `?status=` filters each page of guides, so a page may be empty and still have a `next`.
+- A patch, an item or a statistic can't be removed once it has any report, or while a guide cites it.
+- A change of role or token applies from the account's next request.
+- The wiki holds 1,000 patches, 10,000 items and 20,000 statistics, with 50 to an item. An account may make 100,000 reports and have 1,000 guides. Names have up to 200 characters, notes 2,000 and a guide's text 50,000.
