@@ -100,10 +100,7 @@ fn findings_of(patch_count: Size, tests: [Test]) -> List<Finding> {
   claim every patch in 0..patch_count { sums_up(result[patch], tests, patch) }
 
   var findings = List.filled(patch_count, Finding.untested)
-  for at, test in tests {
-    invariant findings.size == patch_count
-    invariant every patch in 0..patch_count { sums_up(findings[patch], tests[..at], patch) }
-
+  for test in tests {
     findings[test.patch] = match findings[test.patch] {
       :untested => :agreed(test.value)
       :agreed(value) => if value == test.value { :agreed(value) } else { :disputed }

@@ -18,14 +18,9 @@ pub fn of<T: Equal + Copy + Owned>(statuses: [T]) -> List<Period<T>> {
 
   var periods = List<Period<T>>()
   for patch, status in statuses {
-    invariant periods.is_empty() == (patch == 0)
     invariant if patch > 0 {
       periods[0].first == 0 and periods[periods.size - 1].last == patch - 1
     }
-
-    invariant every at in 1..periods.size { periods[at].first == periods[at - 1].last + 1 }
-    invariant every period in periods { fits(period, statuses) }
-    invariant every at in 1..periods.size { periods[at].status != periods[at - 1].status }
 
     if edit periods.last() is some(open) and open.status == status {
       open.last = patch

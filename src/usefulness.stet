@@ -93,16 +93,7 @@ pub fn Tally.add(edit self, statistic: Size, timeline: Timeline) {
     follows(prospect, (old @prospects)[patch], statistic, timeline.findings[patch])
   }
 
-  for patch, gain in gains(timeline) {
-    invariant @prospects.size == (old @prospects).size
-    invariant every done in 0..patch {
-      follows(@prospects[done], (old @prospects)[done], statistic, timeline.findings[done])
-    }
-
-    invariant every left in patch..@prospects.size { @prospects[left] == (old @prospects)[left] }
-
-    @prospects[patch] = @prospects[patch].plus(statistic, gain)
-  }
+  for patch, gain in gains(timeline) { @prospects[patch] = @prospects[patch].plus(statistic, gain) }
 }
 
 // A statistic only becomes the lead where it's untested, and such a patch always has a lead.
@@ -128,8 +119,6 @@ pub fn Tally.best(self) -> Choice? {
 
   var best: Choice? = none
   for patch, prospect in @prospects {
-    invariant is_best(best, @prospects[..patch])
-
     lead = prospect.lead else continue
     if best is some(so_far) and not prospect.total.is_at_least(so_far.total) { continue }
     best = Choice { patch, total: prospect.total, lead }
