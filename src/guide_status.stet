@@ -10,7 +10,7 @@ import ./access { Statistics }
 import ./facts { Fact }
 import ./guides { Citation, Heading }
 import ./items { Statistic }
-import ./patches
+import ./patches { History }
 import ./periods
 import ./reading { FactView }
 import ./standings { Check, Standing }
@@ -33,18 +33,69 @@ fn show_releases(_: Anyone, edit tx: Tx, id: Int) -> Releases {
   citations = guides.citations_of(edit tx, [id])
   history = patches.history(edit tx)
 
-  var facts = Map<Id<Statistics>, List<Fact>>()
+  var facts: CitedFacts = Map()
   timelines.each_of(edit tx, history, cited_statistics(citations), (statistic, timeline) => {
     facts[statistic.id] = timeline.facts
   })
 
-  statuses = List.filled_by(history.patches.size, patch => {
-    standings.of(citations.map(citation => Check {
-      cited: citation.value,
-      fact: of_cited(facts, citation)[patch],
-    }))
+  releases(history, citations, facts)
+}
+
+// Each cited statistic's fact on every patch.
+type CitedFacts = Map<Id<Statistics>, List<Fact>>
+
+spec fn fact_for(citation: Citation, facts: CitedFacts, patch: Int) -> Fact {
+  found = facts.get(citation.statistic.id) else return :unknown
+  found.get(patch) else :unknown
+}
+
+spec fn is_earned(status: Standing, citations: [Citation], facts: CitedFacts, patch: Int) -> Bool {
+  (status is :confirmed) == all_confirmed(citations, facts, patch)
+    and (status is :confirmed | :presumed) == all_shown(citations, facts, patch)
+    and (status is :outdated) == any_differs(citations, facts, patch)
+}
+
+spec fn all_confirmed(citations: [Citation], facts: CitedFacts, patch: Int) -> Bool {
+  every citation in citations {
+    fact_for(citation, facts, patch) == :confirmed(citation.value)
+  }
+}
+
+spec fn all_shown(citations: [Citation], facts: CitedFacts, patch: Int) -> Bool {
+  every citation in citations {
+    fact_for(citation, facts, patch) == :confirmed(citation.value)
+      or fact_for(citation, facts, patch) == :presumed(citation.value)
+  }
+}
+
+spec fn any_differs(citations: [Citation], facts: CitedFacts, patch: Int) -> Bool {
+  any citation in citations {
+    fact_for(citation, facts, patch) is :confirmed(value) | :presumed(value)
+      and value != citation.value
+  }
+}
+
+fn releases(history: History, citations: [Citation], facts: CitedFacts) -> Releases {
+  spec count = history.patches.size
+
+  // Only the newest patch decides the flag, so a guide for today's values never has it.
+  claim result.is_outdated == (count > 0 and any_differs(citations, facts, count - 1))
+  claim if all_shown(citations, facts, count - 1) { not result.is_outdated }
+
+  // It holds on just those patches where the wiki shows every value that it cites.
+  claim result.holds_on
+    == range_list(0, count)
+      .filter(patch => all_shown(citations, facts, patch))
+      .map(patch => history.patches[patch].version)
+
+  spec runs = periods.of(statuses_of(count, citations, facts))
+  claim result.periods == runs.map(run => PeriodView {
+    first: history.patches[run.first].version,
+    last: history.patches[run.last].version,
+    status: run.status,
   })
 
+  statuses = statuses_of(history.patches.size, citations, facts)
   Releases {
     is_outdated: statuses.last() is some(:outdated),
     holds_on: history.versions_where(patch => statuses[patch].holds()),
@@ -54,6 +105,18 @@ fn show_releases(_: Anyone, edit tx: Tx, id: Int) -> Releases {
       status: period.status,
     }),
   }
+}
+
+fn statuses_of(patch_count: Size, citations: [Citation], facts: CitedFacts) -> List<Standing> {
+  claim result.size == patch_count
+  claim every patch, status in result { is_earned(status, citations, facts, patch) }
+
+  List.filled_by(patch_count, patch => {
+    standings.of(citations.map(citation => Check {
+      cited: citation.value,
+      fact: of_cited(facts, citation)[patch],
+    }))
+  })
 }
 
 data CheckView {

@@ -9,6 +9,8 @@ fn write_guide(cited: [(Str, Str)]) -> Text {
   "/guides/{admin().post("/guides", draft(cited)).int_at("id")}/releases"
 }
 
+fn is_flagged(releases: Str) -> Bool { anonymous().get(releases).json_at("is_outdated") == "true" }
+
 test "a guide is only confirmed where all that it cites is" {
   with_server(() => {
     add_sword(patch_count: 6)
@@ -40,6 +42,27 @@ test "a guide is flagged when a new test finds another value, until that's overr
     expect anonymous().get(guide).json_at("is_outdated") == "true"
     _ = scenes.rule(admin(), id, "overrule")
     expect anonymous().get(guide).json_at("is_outdated") == "false"
+  })
+}
+
+test "only the newest patch decides whether a guide is flagged" {
+  with_server(() => {
+    add_sword(patch_count: 3)
+    for (patch, value) in [("p0", "10"), ("p2", "12")] { _ = report(admin(), patch, value) }
+    (for_old, for_today) = (write_guide([("damage", "10")]), write_guide([("damage", "12")]))
+    expect scenes.periods(for_today) == ["p0-p0 outdated", "p1-p1 unknown", "p2-p2 confirmed"]
+    expect not is_flagged(for_today) and is_flagged(for_old)
+
+    // The value is changed back, in a patch that's dated in the future.
+    _ = release("next", "2999-01-01")
+    _ = report(admin(), "next", "10")
+    expect is_flagged(for_today) and not is_flagged(for_old)
+
+    // While it's disputed there, neither guide is flagged, and neither holds.
+    _ = report(admin(), "next", "11")
+    expect not is_flagged(for_today) and not is_flagged(for_old)
+    expect anonymous().get(for_old).json_at("holds_on") == `["p0"]`
+    expect anonymous().get(for_today).json_at("holds_on") == `["p2"]`
   })
 }
 
