@@ -115,5 +115,7 @@ pub Migrations is db.Schema {
       "guide",
       "exists (select 1 from citation where guide_id = guide.id)",
     ),
+    db_rules.on_update("ruling_is_never_rewritten", "ruling", "false"),
+    db_rules.on_delete("ruling_is_never_deleted", "ruling", "false"),
   ]
 }

@@ -3,7 +3,7 @@ import sql { Sql }
 import tasks
 import server/scenarios { anonymous }
 import ./scenes {
-  add_editor, add_moderator, add_sword, admin, damage, draft, is_refused, with_rows, with_server,
+  add_editor, add_moderator, add_sword, admin, broken_rule, damage, draft, with_rows, with_server,
 }
 
 with scenarios
@@ -38,7 +38,7 @@ test "a guide cites one or more real statistics, once each" {
     }
 
     expect anonymous().get(path).body == before
-    expect is_refused("delete from citation")
+    expect broken_rule("delete from citation") == "guide_cites_something"
   })
 }
 

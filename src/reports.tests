@@ -3,7 +3,7 @@ import sql { Sql }
 import tasks
 import server/scenarios { anonymous }
 import ./scenes {
-  add_editor, add_moderator, add_sword, admin, damage, is_refused, report, states, with_rows,
+  add_editor, add_moderator, add_sword, admin, broken_rule, damage, report, states, with_rows,
   with_server,
 }
 
@@ -70,11 +70,11 @@ test "the database refuses to rewrite, revive or delete a report" {
   with_server(() => {
     add_sword(patch_count: 2)
     _ = report(admin(), "p0", "1")
-    expect is_refused("update report set value = '2'")
-    expect is_refused("update report set patch_id = 2")
-    expect is_refused("delete from report")
-    expect not is_refused("update report set state = 'withdrawn'")
-    expect is_refused("update report set state = 'standing'")
+    expect broken_rule("update report set value = '2'") == "report_is_never_rewritten"
+    expect broken_rule("update report set patch_id = 2") == "report_is_never_rewritten"
+    expect broken_rule("delete from report") == "report_is_never_deleted"
+    expect broken_rule("update report set state = 'withdrawn'") is none
+    expect broken_rule("update report set state = 'standing'") == "withdrawal_is_final"
   })
 }
 

@@ -1,8 +1,9 @@
+import json
 import keys
 import tasks
 import server/scenarios { TestClient, anonymous }
 import ./scenes {
-  add_editor, add_moderator, add_sword, admin, damage, is_refused, periods, report, rule, states,
+  add_editor, add_moderator, add_sword, admin, broken_rule, damage, periods, report, rule, states,
   weight, with_server,
 }
 
@@ -34,12 +35,48 @@ test "a moderator settles a contradiction, on the record" {
   })
 }
 
+data Listed is json.Json { moderator: Text, verdict: Text, report_id: Int, reason: Text }
+
+// Each like "mo: uphold 2, because", oldest first.
+fn record() -> List<Text> {
+  listed = anonymous().get("{damage}/rulings").json_at("items")
+  json.decode<List<Listed>>(listed).map(ruling => {
+    "{ruling.moderator}: {ruling.verdict} {ruling.report_id}, {ruling.reason}"
+  })
+}
+
+test "anyone can read each ruling as it was made, even once it's reversed" {
+  with_contradiction((_, _) => {
+    (mo, max) = (add_moderator("mo"), add_moderator("max"))
+    _ = rule(mo, 2, "overrule", reason: "a mod was on")
+    _ = rule(max, 2, "uphold", reason: "it's the same with none")
+    _ = rule(mo, 2, "overrule", reason: "wrong patch")
+    expect record() == [
+      "mo: overrule 2, a mod was on",
+      "max: uphold 2, it's the same with none",
+      "mo: overrule 2, wrong patch",
+    ]
+  })
+}
+
+test "the database refuses to rewrite or delete a ruling" {
+  with_contradiction((_, _) => {
+    _ = rule(add_moderator("mo"), 2, "overrule", reason: "a mod was on")
+    expect broken_rule("update ruling set verdict = 'uphold'") == "ruling_is_never_rewritten"
+    expect broken_rule("update ruling set reason = 'no reason'") == "ruling_is_never_rewritten"
+    expect broken_rule("update ruling set moderator_id = 1") == "ruling_is_never_rewritten"
+    expect broken_rule("delete from ruling") == "ruling_is_never_deleted"
+    expect record() == ["mo: overrule 2, a mod was on"]
+  })
+}
+
 test "an overruled editor can't undo the ruling, but another's test reopens it" {
   with_contradiction((ann, _) => {
     _ = rule(admin(), 2, "uphold")
     expect ann.post("/reports/1/withdraw", "").text_at("code") == "overruled"
     expect report(ann, "p0", "10").text_at("code") == "already_reported"
-    expect is_refused("update report set state = 'withdrawn' where id = 1")
+    expect broken_rule("update report set state = 'withdrawn' where id = 1")
+      == "overruled_report_is_never_withdrawn"
     expect periods(damage) == ["p0-p0 confirmed 12"]
 
     _ = report(add_editor("cy"), "p0", "10")

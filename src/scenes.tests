@@ -59,8 +59,13 @@ pub fn report(editor: TestClient, patch: Str, value: Str, statistic: Str = damag
   editor.post("{statistic}/reports", body)
 }
 
-pub fn rule(moderator: TestClient, report_id: Int, verdict: Str) -> Reply {
-  body = json.object().text("verdict", verdict).text("reason", "I watched the video").finish()
+pub fn rule(
+  moderator: TestClient,
+  report_id: Int,
+  verdict: Str,
+  reason: Str = "I watched the video",
+) -> Reply {
+  body = json.object().text("verdict", verdict).text("reason", reason).finish()
   moderator.post("/reports/{report_id}/rulings", body)
 }
 
@@ -82,13 +87,17 @@ pub fn draft(cited: [(Str, Str)]) -> Text {
     .finish()
 }
 
-// Sends a statement straight to the database, as a faulty route might.
-pub fn is_refused(statement: Sql) -> Bool {
+// Sends a statement straight to the database, as a faulty route might, and returns the rule that it
+// broke. Any other failure, such as a typo in the statement, fails the test.
+pub fn broken_rule(statement: Sql) -> Text? {
   with db.Pool = db.new_pool(), db.Db = test_db.of_scene() {
-    _ = db.execute(db.unchecked(statement)) catch _ { return true }
+    _ = db.execute(db.unchecked(statement)) catch e {
+      expect e.cause is :rejected
+      return "{e.log_tag()}"
+    }
   }
 
-  false
+  none
 }
 
 data Period is json.Json { first: Text, last: Text, status: Text, value: Text? }
