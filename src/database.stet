@@ -117,5 +117,55 @@ pub Migrations is db.Schema {
     ),
     db_rules.on_update("ruling_is_never_rewritten", "ruling", "false"),
     db_rules.on_delete("ruling_is_never_deleted", "ruling", "false"),
+    db.step(
+      "index_ruling_by_time",
+      "create index concurrently if not exists ruling_by_time on ruling (ruled_at)",
+    ),
+    db_rules.on_insert("report_starts_standing", "report", "new.state = 'standing'"),
+    // The next two are plain triggers, since a rule from db_rules with these subqueries would make
+    // new reports take turns, and double the time that each takes to save. They raise the same code
+    // as those rules do, so a route that breaks one gets a 500, and the log names it.
+    //
+    // now() is when this transaction began. An older ruling won't do, as it doesn't cover later
+    // reports. One ruling may change very many reports, so the search starts from the ruling.
+    db.step(
+      "only_a_ruling_overrules_or_restores",
+      """
+        create function only_a_ruling_overrules_or_restores() returns trigger language plpgsql as $$ begin
+          if exists (
+            select 1 from ruling where ruled_at = now() and (
+              select case ruling.verdict
+                when 'overrule' then subject.id = new.id and new.state = 'overruled'
+                else (subject.statistic_id, subject.patch_id) = (new.statistic_id, new.patch_id)
+                  and (subject.value = new.value) = (new.state = 'standing') end
+              from report subject where subject.id = ruling.report_id))
+          then return null; end if;
+          raise sqlstate '23R01' using constraint = tg_name;
+        end $$;
+        create constraint trigger only_a_ruling_overrules_or_restores after update on report
+          initially deferred for each row when (new.state not in (old.state, 'withdrawn'))
+          execute function only_a_ruling_overrules_or_restores()
+        """,
+    ),
+    db.step(
+      "ruling_is_carried_out",
+      """
+        create function ruling_is_carried_out() returns trigger language plpgsql as $$ begin
+          if exists (
+            select 1 from report subject
+            where subject.id = new.report_id and case new.verdict
+              when 'overrule' then subject.state = 'overruled'
+              else subject.state = 'standing' and not exists (
+                select 1 from report other
+                where other.statistic_id = subject.statistic_id and other.patch_id = subject.patch_id
+                  and other.state <> 'withdrawn'
+                  and (other.value = subject.value) <> (other.state = 'standing')) end)
+          then return null; end if;
+          raise sqlstate '23R01' using constraint = tg_name;
+        end $$;
+        create constraint trigger ruling_is_carried_out after insert on ruling
+          initially deferred for each row execute function ruling_is_carried_out()
+        """,
+    ),
   ]
 }

@@ -74,7 +74,15 @@ test "the database refuses to rewrite, revive or delete a report" {
     expect broken_rule("update report set patch_id = 2") == "report_is_never_rewritten"
     expect broken_rule("delete from report") == "report_is_never_deleted"
     expect broken_rule("update report set state = 'withdrawn'") is none
-    expect broken_rule("update report set state = 'standing'") == "withdrawal_is_final"
+    expect broken_rule("update report set state = 'standing'")
+      == "only_a_ruling_overrules_or_restores"
+
+    // Not even a ruling revives it.
+    expect broken_rule("""
+      with revived as (update report set state = 'standing')
+      insert into ruling (report_id, moderator_id, verdict, reason) values (1, 1, 'uphold', 'why')
+      """)
+      == "withdrawal_is_final"
   })
 }
 

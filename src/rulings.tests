@@ -1,10 +1,10 @@
 import json
 import keys
 import tasks
-import server/scenarios { TestClient, anonymous }
+import server/scenarios { TestClient, anonymous, wait }
 import ./scenes {
-  add_editor, add_moderator, add_sword, admin, broken_rule, damage, periods, report, rule, states,
-  weight, with_server,
+  add_editor, add_moderator, add_sword, admin, broken_rule, damage, periods, release, report, rule,
+  states, weight, with_server,
 }
 
 with scenarios
@@ -70,6 +70,55 @@ test "the database refuses to rewrite or delete a ruling" {
   })
 }
 
+const unruled: Str = "only_a_ruling_overrules_or_restores"
+
+test "the database refuses to overrule or restore a report with no new ruling" {
+  with_contradiction((_, _) => {
+    expect broken_rule("update report set state = 'overruled' where id = 1") == unruled
+    expect broken_rule("""
+      insert into report (statistic_id, patch_id, author_id, value, note, state)
+      values (1, 1, 1, '10', '', 'overruled')
+      """)
+      == "report_starts_standing"
+
+    // This ruling would have overruled the later report, if that had come first.
+    _ = rule(admin(), 2, "uphold")
+    wait(1s)
+    later = report(admin(), "p0", "10").int_at("id")
+    expect broken_rule("update report set state = 'overruled' where id = {later}") == unruled
+    expect broken_rule("update report set state = 'standing' where id = 1") == unruled
+    expect states() == ["overruled", "standing", "standing"]
+  })
+}
+
+// Saves a ruling on report 2, and overrules these reports, whatever the verdict calls for.
+fn save_ruling(verdict: Str, overruled: [Int]) -> Text? {
+  broken_rule("""
+    with changed as (update report set state = 'overruled' where id = any({overruled}))
+    insert into ruling (report_id, moderator_id, verdict, reason) values (2, 1, {verdict}, 'why')
+    """)
+}
+
+test "the database refuses a ruling that does more or less than it says" {
+  with_contradiction((_, _) => {
+    // Reports 3 and 4 are about another statistic and another patch.
+    _ = release("p1", "2026-02-01")
+    _ = report(admin(), "p0", "10", weight)
+    _ = report(admin(), "p1", "10")
+
+    for verdict in ["uphold", "overrule"] {
+      expect save_ruling(verdict, overruled: []) == "ruling_is_carried_out"
+    }
+
+    expect save_ruling("uphold", overruled: [2]) == "ruling_is_carried_out"
+    expect save_ruling("overrule", overruled: [1]) == "ruling_is_carried_out"
+    expect save_ruling("overrule", overruled: [1, 2]) == unruled
+    expect save_ruling("uphold", overruled: [1, 3]) == unruled
+    expect save_ruling("uphold", overruled: [1, 4]) == unruled
+    expect save_ruling("uphold", overruled: [1]) is none
+  })
+}
+
 test "an overruled editor can't undo the ruling, but another's test reopens it" {
   with_contradiction((ann, _) => {
     _ = rule(admin(), 2, "uphold")
@@ -131,5 +180,18 @@ test "a withdrawal and a ruling at once don't both go through" {
     })
 
     expect statuses == if states()[0] == "withdrawn" { [204, 409] } else { [409, 201] }
+  })
+}
+
+test "a report that arrives during a ruling is either overruled or reopens it" {
+  with_contradiction((_, _) => {
+    cy = add_editor("cy")
+    statuses = simulate(only: [], () => tasks.map_index(2, n => {
+      if n == 0 { rule(admin(), 2, "uphold").status() } else { report(cy, "p0", "10").status() }
+    }))
+
+    expect statuses == [201, 201] and states()[..2] == ["overruled", "standing"]
+    is_reopened = states()[2] == "standing"
+    expect periods(damage) == [if is_reopened { "p0-p0 unknown" } else { "p0-p0 confirmed 12" }]
   })
 }

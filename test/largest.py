@@ -1,13 +1,6 @@
 #!/usr/bin/env python3
 """Fills the wiki to its quotas, and sends the built program its largest requests."""
-import json
-import os
-import subprocess
-import time
-import urllib.error
-import urllib.request
-
-TOKEN = "the-admin-token-for-this-script"
+from wiki import call, read, serving
 
 # Every statistic is tested on every hundredth patch. Those on the first page of the item table,
 # which are also the ones that the guides cite, are tested on every patch. Each changes at p500.
@@ -24,32 +17,6 @@ select statistic.id, patch.id, 2 + statistic.id % 20, case when patch.id <= 500 
 from statistic, patch where statistic.id <= 1000 or patch.id % 100 = 1;
 analyze patch, item, statistic, report;
 """
-
-
-def call(method, path, body=None, token=TOKEN):
-    headers = {"content-type": "application/json"}
-    if token:
-        headers["authorization"] = f"Bearer {token}"
-    data = None if body is None else json.dumps(body).encode()
-    request = urllib.request.Request(os.environ["URL"] + path, data, headers, method=method)
-    began = time.monotonic()
-    with urllib.request.urlopen(request, timeout=60) as response:
-        reply = response.read()
-    print(f"{time.monotonic() - began:6.2f} s  {method} {path}", flush=True)
-    return json.loads(reply) if reply.startswith(b"{") else None
-
-
-def read(path):
-    return call("GET", path, token=None)
-
-
-def wait_for_server():
-    for _ in range(300):
-        try:
-            return read("/healthz")
-        except urllib.error.URLError:
-            time.sleep(0.1)
-    raise SystemExit("the server didn't start")
 
 
 def check_writes():
@@ -86,13 +53,6 @@ def check_reads():
     assert call("GET", "/next-test")["suggestion"]["patch"] == "p450"
 
 
-server = subprocess.Popen([os.environ["PROGRAM"]], env={**os.environ, "ADMIN_TOKEN": TOKEN})
-try:
-    wait_for_server()
-    psql = ["psql", "--quiet", "--set=ON_ERROR_STOP=1", os.environ["DATABASE_URL"]]
-    subprocess.run(psql, input=FILL.encode(), check=True)
+with serving(FILL):
     check_writes()
     check_reads()
-finally:
-    server.terminate()
-    server.wait()

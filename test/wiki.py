@@ -1,0 +1,50 @@
+"""Starts the built program for a script, and calls it."""
+import contextlib
+import json
+import os
+import subprocess
+import time
+import urllib.error
+import urllib.request
+
+TOKEN = "the-admin-token-for-this-script"
+
+
+def call(method, path, body=None, token=TOKEN):
+    headers = {"content-type": "application/json"}
+    if token:
+        headers["authorization"] = f"Bearer {token}"
+    data = None if body is None else json.dumps(body).encode()
+    request = urllib.request.Request(os.environ["URL"] + path, data, headers, method=method)
+    began = time.monotonic()
+    with urllib.request.urlopen(request, timeout=60) as response:
+        reply = response.read()
+    print(f"{time.monotonic() - began:6.2f} s  {method} {path}", flush=True)
+    return json.loads(reply) if reply.startswith(b"{") else None
+
+
+def read(path):
+    return call("GET", path, token=None)
+
+
+def wait_for_server():
+    for _ in range(300):
+        try:
+            return read("/healthz")
+        except urllib.error.URLError:
+            time.sleep(0.1)
+    raise SystemExit("the server didn't start")
+
+
+@contextlib.contextmanager
+def serving(rows):
+    """Runs the server on a database that the SQL in `rows` has filled."""
+    server = subprocess.Popen([os.environ["PROGRAM"]], env={**os.environ, "ADMIN_TOKEN": TOKEN})
+    try:
+        wait_for_server()
+        psql = ["psql", "--quiet", "--set=ON_ERROR_STOP=1", os.environ["DATABASE_URL"]]
+        subprocess.run(psql, input=rows.encode(), check=True)
+        yield
+    finally:
+        server.terminate()
+        server.wait()
