@@ -1,0 +1,210 @@
+// Takes the same steps in the server and in model.tests, and compares what each then says.
+import json { Json }
+import keys
+import server/scenarios { Reply, TestClient, anonymous, kill, start }
+import ./model { Model, Person, Release, Sent, Stat, Verdict, Version }
+import ./scenes { add_editor, admin, with_server }
+
+with scenarios
+with Keys, keys.KeyChecks = scenes.test_keys()
+
+// ## Steps
+
+// A number picks one of the reports so far.
+type Step =
+  | report(Sent)
+  | withdraw(Person, u8)
+  | rule(Verdict, u8)
+  | add_patch(Release)
+  | correct_patch(Version, Release)
+  | remove_patch(Version)
+  | restart
+
+fn path(stat: Stat) -> Text { "/items/{stat.item}/statistics/{stat.slug}" }
+
+fn patch_body(release: Release) -> Text {
+  json.object()
+    .text("version", release.version.name)
+    .text("released_on", "2026-01-0{release.day}")
+    .put("number_in_day", release.number)
+    .finish()
+}
+
+// Nothing has the id 0, so a refused request stays refused if the model keeps it by mistake.
+fn new_id(reply: Reply) -> Int {
+  if reply.status() == 201 { reply.int_at("id") } else { 0 }
+}
+
+fn picked(ids: [Int], pick: u8) -> Int {
+  if ids.is_empty() { 0 } else { ids[pick % ids.size] }
+}
+
+fn take_step(edit model: Model, editors: [TestClient], step: Step) {
+  report_ids = model.reports.map(report => report.id)
+  match step {
+    :report(sent) => {
+      reply =
+        scenes.report(editors[Int(sent.by)], sent.patch.name, sent.amount.value, path(sent.stat))
+      expect reply.status() == model.add_report(new_id(reply), sent)
+    }
+    :withdraw(by, pick) => {
+      id = picked(report_ids, pick)
+      expect editors[Int(by)].post("/reports/{id}/withdraw", "").status() == model.withdraw(by, id)
+    }
+    :rule(verdict, pick) => {
+      id = picked(report_ids, pick)
+      expect scenes.rule(admin(), id, verdict.name).status() == model.rule(id, verdict)
+    }
+    :add_patch(new) => {
+      expect admin().post("/patches", patch_body(new)).status() == model.add_patch(new)
+    }
+    :correct_patch(version, new) => {
+      reply = admin().put("/patches/{version.name}", patch_body(new))
+      expect reply.status() == model.correct_patch(version, new)
+    }
+    :remove_patch(version) => {
+      expect admin().delete("/patches/{version.name}").status() == model.remove_patch(version)
+    }
+    :restart => {
+      kill()
+      start([])
+    }
+  }
+}
+
+// ## The server's answers, beside the model's
+
+fn names(versions: [Version]) -> Text { json.encode(versions.map(version => copy version.name)) }
+
+// Joins neighbors that have the same status, as in "a-c presumed 1".
+fn as_periods(versions: [Version], statuses: [Text]) -> List<Text> {
+  var periods = List<Text>(), first = 0
+  for at, status in statuses {
+    if at + 1 < statuses.size and statuses[at + 1] == status { continue }
+    periods.push("{versions[first].name}-{versions[at].name} {status}")
+    first = at + 1
+  }
+
+  periods
+}
+
+data Cell is Json { status: Text, value: Text? }
+
+fn Cell.fact(self) -> Text { "{@status} {@value else ""}".trim() }
+
+data TableRow is Json { slug: Text, statistics: Map<Text, Cell> }
+
+fn compare_facts(model: Model) {
+  versions = model.versions()
+  for stat in Stat.all {
+    expect scenes.periods(path(stat)) == as_periods(versions, model.facts(stat))
+    expect anonymous().get(path(stat)).json_at("disputed_on") == names(model.disputed_on(stat))
+  }
+
+  for at, version in versions {
+    reply = anonymous().get("/patches/{version.name}/items")
+    cells = json.decode<List<TableRow>>(reply.json_at("items")).flat_map(row => {
+      row.statistics.map((slug, cell) => "{row.slug} {slug} {cell.fact()}")
+    })
+
+    expect cells == Stat.all.map(stat => "{stat.item} {stat.slug} {model.facts(stat)[at]}")
+    if at + 1 == versions.size {
+      expect anonymous().get("/patches/latest/items").body == reply.body
+    }
+  }
+}
+
+fn compare_guides(model: Model) {
+  versions = model.versions()
+  statuses = List.filled_by(versions.size, at => model.guide(at))
+  expect scenes.periods("/guides/1/releases") == as_periods(versions, statuses)
+  for at, version in versions {
+    expect anonymous().get("/patches/{version.name}/guides").text_at("items.0.status")
+      == statuses[at]
+  }
+}
+
+fn compare_work(model: Model) {
+  disputed = Stat.all.sum(stat => model.disputed_on(stat).size)
+  expect admin().get("/contradictions").int_at("items.size") == disputed
+
+  untested = Stat.all.flat_map(stat => {
+    model.versions()
+      .filter(patch => model.standing(stat, patch).is_empty())
+      .map(patch => "{stat.item} {stat.slug} {patch.name}")
+  })
+
+  advice = admin().get("/next-test")
+  if untested.is_empty() {
+    expect advice.json_at("suggestion") == "null"
+  } else {
+    fields = ["start_with.item", "start_with.statistic", "patch"]
+    expect untested.has(fields.map(field => advice.text_at("suggestion.{field}")).join(" "))
+  }
+}
+
+fn compare(model: Model) {
+  compare_facts(model)
+  compare_guides(model)
+  compare_work(model)
+}
+
+// ## Tests
+
+// The order of release is d, a, e, b, c, which isn't that of their names or of their entry. There's
+// a change, a presumed period and a contradiction for later steps to disturb.
+const opening: List<Step> = [
+  :add_patch(Release { version: :b, day: 4, number: 2 }),
+  :add_patch(Release { version: :a, day: 2 }),
+  :add_patch(Release { version: :c, day: 5 }),
+  :add_patch(Release { version: :e, day: 4 }),
+  :add_patch(Release { version: :d, day: 1, number: 2 }),
+  :report(Sent { by: :ann, stat: :sword_damage, patch: :d, amount: :low }),
+  :report(Sent { by: :bo, stat: :sword_damage, patch: :b, amount: :high }),
+  :report(Sent { by: :ann, stat: :sword_damage, patch: :b, amount: :low }),
+  :report(Sent { by: :bo, stat: :sword_weight, patch: :d, amount: :low }),
+  :report(Sent { by: :bo, stat: :axe_damage, patch: :a, amount: :high }),
+]
+
+// Takes the opening and then each list of steps, and compares the answers after each list.
+fn play(rounds: [List<Step>]) {
+  with_server(() => {
+    scenes.add_sword(patch_count: 0)
+    expect admin().post("/items", `{"slug":"axe","name":"Axe","statistics":["damage"]}`).status()
+      == 201
+    editors = [add_editor("ann"), add_editor("bo")]
+    _ = admin().post("/guides", scenes.draft([("damage", "1"), ("weight", "1")]))
+
+    var model = Model {}
+    for step in opening { take_step(edit model, editors, step) }
+    for steps in rounds {
+      for step in steps { take_step(edit model, editors, step) }
+      compare(model)
+    }
+  })
+}
+
+test "the server agrees with a plain model after each kind of step" {
+  set_time_limit(5m)
+  steps: List<Step> = [
+    :restart,
+    :rule(:uphold, 1),
+    :add_patch(Release { version: :f, day: 3 }),
+    :report(Sent { by: :ann, stat: :axe_damage, patch: :c, amount: :low }),
+    :correct_patch(:d, Release { version: :g, day: 6 }),
+    :rule(:uphold, 2),
+    :correct_patch(:b, Release { version: :b, day: 1 }),
+    :remove_patch(:e),
+    :withdraw(:bo, 4),
+    :rule(:overrule, 0),
+  ]
+
+  play(steps.map(step => List.filled(1, step)))
+}
+
+type Steps = List<Step> where it.size <= 20
+
+test "the server agrees with a plain model after any steps" (steps: Steps) {
+  set_time_limit(5m)
+  play([steps])
+}

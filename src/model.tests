@@ -1,0 +1,142 @@
+// A plain model of the wiki, written from NOTES.md. It shares no code with the server, and each of
+// its changes returns the status that the server should send.
+
+// With few choices of each kind, generated steps often overlap.
+pub type Person = ann | bo
+pub type Version = a | b | c | d | e | f | g | h
+pub type Day = Int where 1 <= it <= 6
+pub type NumberInDay = Int where 1 <= it <= 2
+
+pub table Amount | value: Str {
+  low            | "1"
+  high           | "2"
+}
+
+// In the order of their slugs. Both items have a statistic that's called damage.
+pub table Stat | item: Str | slug: Str {
+  axe_damage   | "axe"     | "damage"
+  sword_damage | "sword"   | "damage"
+  sword_weight | "sword"   | "weight"
+}
+
+pub data Release { version: Version, day: Day, number: NumberInDay = 1 }
+pub data Sent { by: Person, stat: Stat, patch: Version, amount: Amount }
+
+pub type State = standing | withdrawn | overruled
+pub type Verdict = uphold | overrule
+
+// `id` is the one that the server gave it.
+pub data Report { id: Int, sent: Sent, state: State = :standing }
+
+pub data Model { releases: List<Release> = [], reports: List<Report> = [] }
+
+// ## Changes
+
+fn clash(a: Release, b: Release) -> Bool {
+  a.version == b.version or (a.day == b.day and a.number == b.number)
+}
+
+pub fn Model.add_patch(edit self, new: Release) -> Int {
+  if @releases.any(other => clash(other, new)) { return 409 }
+  @releases.push(new)
+  201
+}
+
+pub fn Model.correct_patch(edit self, version: Version, new: Release) -> Int {
+  at = @releases.find_where(release => release.version == version) else return 404
+  if @releases.any(other => other.version != version and clash(other, new)) { return 409 }
+  @releases[at] = new
+  for edit report in @reports {
+    if report.sent.patch == version { report.sent.patch = new.version }
+  }
+
+  200
+}
+
+pub fn Model.remove_patch(edit self, version: Version) -> Int {
+  if not @versions().has(version) { return 404 }
+  if @reports.any(report => report.sent.patch == version) { return 409 }
+  @releases.retain(release => release.version != version)
+  204
+}
+
+pub fn Model.add_report(edit self, id: Int, sent: Sent) -> Int {
+  if not @versions().has(sent.patch) { return 404 }
+  if @reports.any(report => report.sent == sent and report.state is not :withdrawn) { return 409 }
+  @reports.push(Report { id, sent })
+  201
+}
+
+pub fn Model.withdraw(edit self, by: Person, id: Int) -> Int {
+  edit report = @reports.first_where(each => each.id == id and each.sent.by == by) else return 404
+  if report.state is :overruled { return 409 }
+  report.state = :withdrawn
+  204
+}
+
+pub fn Model.rule(edit self, id: Int, verdict: Verdict) -> Int {
+  subject = @reports.first_where(report => report.id == id) else return 404
+  if subject.state is :withdrawn { return 409 }
+
+  for edit report in @reports {
+    is_rival = report.sent.stat == subject.sent.stat and report.sent.patch == subject.sent.patch
+    if verdict is :uphold and is_rival and report.state is not :withdrawn {
+      report.state = if report.sent.amount == subject.sent.amount { :standing } else { :overruled }
+    } else if report.id == id {
+      report.state = :overruled
+    }
+  }
+
+  201
+}
+
+// ## What readers are told
+
+// Oldest first.
+pub fn Model.versions(self) -> List<Version> {
+  @releases.sorted_by(release => (release.day, release.number)).map(release => release.version)
+}
+
+pub fn Model.standing(self, stat: Stat, patch: Version) -> List<Report> {
+  @reports.filter(
+    report => report.state is :standing and report.sent.stat == stat and report.sent.patch == patch
+  )
+}
+
+// The values that one statistic's standing reports give, for each patch in order.
+type Evidence = List<List<Text>>
+
+fn Model.evidence(self, stat: Stat) -> Evidence {
+  @versions().map(patch => @standing(stat, patch).map(report => copy report.sent.amount.value))
+}
+
+fn fact(evidence: Evidence, patch: Int) -> Text {
+  here = evidence[patch]
+  if not here.is_empty() {
+    return if Set.of(here).size == 1 { "confirmed {here[0]}" } else { "unknown" }
+  }
+
+  earlier = evidence[..patch].last_where(found => not found.is_empty()) else return "unknown"
+  later = evidence[patch..].first_where(found => not found.is_empty()) else earlier
+  if Set.of(earlier + later).size == 1 { "presumed {earlier[0]}" } else { "unknown" }
+}
+
+// One for each patch, such as "presumed 1".
+pub fn Model.facts(self, stat: Stat) -> List<Text> {
+  evidence = @evidence(stat)
+  List.filled_by(evidence.size, patch => fact(evidence, patch))
+}
+
+pub fn Model.disputed_on(self, stat: Stat) -> List<Version> {
+  @versions().filter(patch => {
+    Set.of(@standing(stat, patch).map(report => report.sent.amount)).size > 1
+  })
+}
+
+// The guide cites 1 for both of the sword's statistics.
+pub fn Model.guide(self, patch: Int) -> Text {
+  cited = [@facts(:sword_damage)[patch], @facts(:sword_weight)[patch]]
+  if cited.all(fact => fact == "confirmed 1") { return "confirmed" }
+  if cited.all(fact => fact.ends_with("1")) { return "presumed" }
+  if cited.any(fact => fact.ends_with("2")) { "outdated" } else { "unknown" }
+}
