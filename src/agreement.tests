@@ -1,8 +1,9 @@
 // Takes the same steps in the server and in model.tests, and compares what each then says.
+import format { Flat }
 import json { Json }
 import keys
 import server/scenarios { Reply, TestClient, anonymous, kill, start }
-import ./model { Model, Person, Release, Sent, Stat, Verdict, Version }
+import ./model { Cite, Cites, Guide, Model, Person, Release, Sent, Stat, Verdict, Version }
 import ./scenes { add_editor, admin, with_server }
 
 with scenarios
@@ -10,7 +11,7 @@ with Keys, keys.KeyChecks = scenes.test_keys()
 
 // ## Steps
 
-// A number picks one of the reports so far.
+// A number picks one of the reports or the guides so far.
 type Step =
   | report(Sent)
   | withdraw(Person, u8)
@@ -18,6 +19,9 @@ type Step =
   | add_patch(Release)
   | correct_patch(Version, Release)
   | remove_patch(Version)
+  | add_guide(Person, Cites)
+  | replace_guide(Person, u8, Cites)
+  | remove_guide(Person, u8)
   | restart
 
 fn path(stat: Stat) -> Text { "/items/{stat.item}/statistics/{stat.slug}" }
@@ -30,7 +34,13 @@ fn patch_body(release: Release) -> Text {
     .finish()
 }
 
-// Nothing has the id 0, so a refused request stays refused if the model keeps it by mistake.
+fn guide_body(cites: [Cite]) -> Text {
+  scenes.draft_of(cites.map(cite => {
+    scenes.Cited { item: cite.stat.item, statistic: cite.stat.slug, value: cite.amount.value }
+  }))
+}
+
+// Nothing has the id 0.
 fn new_id(reply: Reply) -> Int {
   if reply.status() == 201 { reply.int_at("id") } else { 0 }
 }
@@ -41,6 +51,7 @@ fn picked(ids: [Int], pick: u8) -> Int {
 
 fn take_step(edit model: Model, editors: [TestClient], step: Step) {
   report_ids = model.reports.map(report => report.id)
+  guide_ids = model.guides.map(guide => guide.id)
   match step {
     :report(sent) => {
       reply =
@@ -65,6 +76,19 @@ fn take_step(edit model: Model, editors: [TestClient], step: Step) {
     :remove_patch(version) => {
       expect admin().delete("/patches/{version.name}").status() == model.remove_patch(version)
     }
+    :add_guide(by, cites) => {
+      reply = editors[Int(by)].post("/guides", guide_body(cites))
+      expect reply.status() == model.add_guide(Guide { id: new_id(reply), by, cites })
+    }
+    :replace_guide(by, pick, cites) => {
+      id = picked(guide_ids, pick)
+      reply = editors[Int(by)].put("/guides/{id}", guide_body(cites))
+      expect reply.status() == model.replace_guide(Guide { id, by, cites })
+    }
+    :remove_guide(by, pick) => {
+      id = picked(guide_ids, pick)
+      expect editors[Int(by)].delete("/guides/{id}").status() == model.remove_guide(by, id)
+    }
     :restart => {
       kill()
       start([])
@@ -75,6 +99,10 @@ fn take_step(edit model: Model, editors: [TestClient], step: Step) {
 // ## The server's answers, beside the model's
 
 fn names(versions: [Version]) -> Text { json.encode(versions.map(version => copy version.name)) }
+
+fn items_of<T: Json + Owned>(path: Str) -> List<T> {
+  json.decode<List<T>>(anonymous().get(path).json_at("items"))
+}
 
 // Joins neighbors that have the same status, as in "a-c presumed 1".
 fn as_periods(versions: [Version], statuses: [Text]) -> List<Text> {
@@ -114,13 +142,61 @@ fn compare_facts(model: Model) {
   }
 }
 
-fn compare_guides(model: Model) {
+fn compare_releases(model: Model, guide: Guide) {
   versions = model.versions()
-  statuses = List.filled_by(versions.size, at => model.guide(at))
-  expect scenes.periods("/guides/1/releases") == as_periods(versions, statuses)
-  for at, version in versions {
-    expect anonymous().get("/patches/{version.name}/guides").text_at("items.0.status")
-      == statuses[at]
+  statuses = List.filled_by(versions.size, at => model.guide_status(guide, at))
+  var holds_on = List<Version>()
+  for at, status in statuses {
+    if status == "confirmed" or status == "presumed" { holds_on.push(versions[at]) }
+  }
+
+  releases = "/guides/{guide.id}/releases"
+  expect scenes.periods(releases) == as_periods(versions, statuses)
+  reply = anonymous().get(releases)
+  expect reply.json_at("holds_on") == names(holds_on)
+  expect reply.json_at("is_outdated") == "{statuses.last() is some("outdated")}"
+}
+
+data Reason is Json {
+  item: Text,
+  statistic: Text,
+  cited: Text,
+  cell: Flat<Cell>,
+  is_outdated: Bool,
+}
+
+data Listed is Json { id: Int, author: Text, status: Text, citations: List<Reason> }
+
+fn listed(model: Model, guide: Guide, patch: Int) -> Listed {
+  citations = guide.cites.sorted_by(cite => Int(cite.stat)).map(cite => {
+    (status, value) = model.facts(cite.stat)[patch].cut(' ')
+    Reason {
+      item: cite.stat.item,
+      statistic: cite.stat.slug,
+      cited: cite.amount.value,
+      cell: Flat(Cell { status, value }),
+      is_outdated: model.is_outdated(cite, patch),
+    }
+  })
+
+  Listed {
+    id: guide.id,
+    author: guide.by.name,
+    status: model.guide_status(guide, patch),
+    citations,
+  }
+}
+
+fn compare_guides(model: Model) {
+  for guide in model.guides { compare_releases(model, guide) }
+  for at, version in model.versions() {
+    guides = model.guides.map(guide => listed(model, guide, at))
+    expect items_of<Listed>("/patches/{version.name}/guides") == guides
+
+    // Each patch tries one of the filters.
+    wanted = ["outdated", "confirmed", "presumed", "unknown"][at % 4]
+    expect items_of<Listed>("/patches/{version.name}/guides?status={wanted}")
+      == guides.filter(guide => guide.status == wanted)
   }
 }
 
@@ -164,6 +240,15 @@ const opening: List<Step> = [
   :report(Sent { by: :ann, stat: :sword_damage, patch: :b, amount: :low }),
   :report(Sent { by: :bo, stat: :sword_weight, patch: :d, amount: :low }),
   :report(Sent { by: :bo, stat: :axe_damage, patch: :a, amount: :high }),
+  :add_guide(:ann, [
+    Cite { stat: :sword_damage, amount: :low },
+    Cite { stat: :sword_weight, amount: :low },
+  ]),
+  :add_guide(:bo, [
+    Cite { stat: :sword_damage, amount: :low },
+    Cite { stat: :axe_damage, amount: :high },
+  ]),
+  :add_guide(:bo, [Cite { stat: :sword_damage, amount: :high }]),
 ]
 
 // Takes the opening and then each list of steps, and compares the answers after each list.
@@ -173,7 +258,6 @@ fn play(rounds: [List<Step>]) {
     expect admin().post("/items", `{"slug":"axe","name":"Axe","statistics":["damage"]}`).status()
       == 201
     editors = [add_editor("ann"), add_editor("bo")]
-    _ = admin().post("/guides", scenes.draft([("damage", "1"), ("weight", "1")]))
 
     var model = Model {}
     for step in opening { take_step(edit model, editors, step) }
@@ -196,7 +280,9 @@ test "the server agrees with a plain model after each kind of step" {
     :correct_patch(:b, Release { version: :b, day: 1 }),
     :remove_patch(:e),
     :withdraw(:bo, 4),
+    :replace_guide(:ann, 0, [Cite { stat: :axe_damage, amount: :low }]),
     :rule(:overrule, 0),
+    :remove_guide(:bo, 1),
   ]
 
   play(steps.map(step => List.filled(1, step)))

@@ -28,7 +28,15 @@ pub type Verdict = uphold | overrule
 // `id` is the one that the server gave it.
 pub data Report { id: Int, sent: Sent, state: State = :standing }
 
-pub data Model { releases: List<Release> = [], reports: List<Report> = [] }
+pub data Cite { stat: Stat, amount: Amount }
+pub type Cites = List<Cite> where it.size <= 3
+pub data Guide { id: Int, by: Person, cites: List<Cite> }
+
+pub data Model {
+  releases: List<Release> = [],
+  reports: List<Report> = [],
+  guides: List<Guide> = [],
+}
 
 // ## Changes
 
@@ -90,6 +98,30 @@ pub fn Model.rule(edit self, id: Int, verdict: Verdict) -> Int {
   201
 }
 
+fn is_valid(cites: [Cite]) -> Bool {
+  not cites.is_empty() and Set.of(cites.map(cite => cite.stat)).size == cites.size
+}
+
+pub fn Model.add_guide(edit self, new: Guide) -> Int {
+  if not is_valid(new.cites) { return 400 }
+  @guides.push(new)
+  201
+}
+
+pub fn Model.replace_guide(edit self, new: Guide) -> Int {
+  if new.cites.is_empty() { return 400 }
+  at = @guides.find_where(guide => guide.id == new.id and guide.by == new.by) else return 404
+  if not is_valid(new.cites) { return 400 }
+  @guides[at] = new
+  204
+}
+
+pub fn Model.remove_guide(edit self, by: Person, id: Int) -> Int {
+  at = @guides.find_where(guide => guide.id == id and guide.by == by) else return 404
+  @guides.remove(at)
+  204
+}
+
 // ## What readers are told
 
 // Oldest first.
@@ -133,10 +165,14 @@ pub fn Model.disputed_on(self, stat: Stat) -> List<Version> {
   })
 }
 
-// The guide cites 1 for both of the sword's statistics.
-pub fn Model.guide(self, patch: Int) -> Text {
-  cited = [@facts(:sword_damage)[patch], @facts(:sword_weight)[patch]]
-  if cited.all(fact => fact == "confirmed 1") { return "confirmed" }
-  if cited.all(fact => fact.ends_with("1")) { return "presumed" }
-  if cited.any(fact => fact.ends_with("2")) { "outdated" } else { "unknown" }
+pub fn Model.is_outdated(self, cite: Cite, patch: Int) -> Bool {
+  shown = @facts(cite.stat)[patch]
+  shown != "unknown" and not shown.ends_with(" {cite.amount.value}")
+}
+
+pub fn Model.guide_status(self, guide: Guide, patch: Int) -> Text {
+  if guide.cites.any(cite => @is_outdated(cite, patch)) { return "outdated" }
+  shown = guide.cites.map(cite => copy @facts(cite.stat)[patch])
+  if shown.has("unknown") { return "unknown" }
+  if shown.all(fact => fact.starts_with("confirmed")) { "confirmed" } else { "presumed" }
 }

@@ -75,11 +75,14 @@ pub fn states() -> List<Text> {
   List.filled_by(listed.int_at("items.size"), at => listed.text_at("items.{at}.state"))
 }
 
-data Cited is json.Json { item: Text, statistic: Text, value: Text }
+pub data Cited is json.Json { item: Text, statistic: Text, value: Text }
 
 // The body of a guide that cites these values of the sword's statistics.
 pub fn draft(cited: [(Str, Str)]) -> Text {
-  citations = cited.map(((statistic, value)) => Cited { item: "sword", statistic, value })
+  draft_of(cited.map(((statistic, value)) => Cited { item: "sword", statistic, value }))
+}
+
+pub fn draft_of(citations: [Cited]) -> Text {
   json.object()
     .text("title", "Trolls")
     .text("text", "Swing twice.")
