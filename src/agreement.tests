@@ -3,7 +3,7 @@ import format { Flat }
 import json { Json }
 import keys
 import server/scenarios { Reply, TestClient, anonymous, kill, start }
-import ./model { Cite, Cites, Guide, Model, Person, Release, Sent, Stat, Verdict, Version }
+import ./model { Cite, Cites, Guide, Model, Person, Release, Ruling, Sent, Stat, Verdict, Version }
 import ./scenes { add_editor, admin, with_server }
 
 with scenarios
@@ -63,8 +63,9 @@ fn take_step(edit model: Model, editors: [TestClient], step: Step) {
       expect editors[Int(by)].post("/reports/{id}/withdraw", "").status() == model.withdraw(by, id)
     }
     :rule(verdict, pick) => {
-      id = picked(report_ids, pick)
-      expect scenes.rule(admin(), id, verdict.name).status() == model.rule(id, verdict)
+      (report_id, reason) = (picked(report_ids, pick), "reason {model.rulings.size}")
+      reply = scenes.rule(admin(), report_id, verdict.name, reason)
+      expect reply.status() == model.rule(Ruling { report_id, verdict, reason })
     }
     :add_patch(new) => {
       expect admin().post("/patches", patch_body(new)).status() == model.add_patch(new)
@@ -100,8 +101,8 @@ fn take_step(edit model: Model, editors: [TestClient], step: Step) {
 
 fn names(versions: [Version]) -> Text { json.encode(versions.map(version => copy version.name)) }
 
-fn items_of<T: Json + Owned>(path: Str) -> List<T> {
-  json.decode<List<T>>(anonymous().get(path).json_at("items"))
+fn items_of<T: Json + Owned>(path: Str, reader: TestClient = anonymous()) -> List<T> {
+  json.decode<List<T>>(reader.get(path).json_at("items"))
 }
 
 // Joins neighbors that have the same status, as in "a-c presumed 1".
@@ -200,29 +201,77 @@ fn compare_guides(model: Model) {
   }
 }
 
-fn compare_work(model: Model) {
-  disputed = Stat.all.sum(stat => model.disputed_on(stat).size)
-  expect admin().get("/contradictions").int_at("items.size") == disputed
+data ReportRow is Json { id: Int, patch: Text, value: Text, state: Text, author: Text }
+data RulingRow is Json { report_id: Int, verdict: Text, reason: Text }
 
-  untested = Stat.all.flat_map(stat => {
-    model.versions()
-      .filter(patch => model.standing(stat, patch).is_empty())
-      .map(patch => "{stat.item} {stat.slug} {patch.name}")
+fn compare_evidence(model: Model, stat: Stat) {
+  reports = model.reports.filter(report => report.sent.stat == stat)
+  expect items_of<ReportRow>("{path(stat)}/reports") == reports.map(report => ReportRow {
+    id: report.id,
+    patch: report.sent.patch.name,
+    value: report.sent.amount.value,
+    state: report.state.name,
+    author: report.sent.by.name,
   })
 
-  advice = admin().get("/next-test")
-  if untested.is_empty() {
-    expect advice.json_at("suggestion") == "null"
-  } else {
-    fields = ["start_with.item", "start_with.statistic", "patch"]
-    expect untested.has(fields.map(field => advice.text_at("suggestion.{field}")).join(" "))
-  }
+  rulings = model.rulings.filter(ruling => reports.any(report => report.id == ruling.report_id))
+  expect items_of<RulingRow>("{path(stat)}/rulings") == rulings.map(ruling => RulingRow {
+    report_id: ruling.report_id,
+    verdict: ruling.verdict.name,
+    reason: ruling.reason,
+  })
+}
+
+data Contradiction is Json {
+  item: Text,
+  statistic: Text,
+  patch: Text,
+  report_count: Int,
+  first_report_id: Int,
+}
+
+fn compare_contradictions(model: Model) {
+  open = Stat.all.flat_map(stat => model.disputed_on(stat).map(patch => {
+    reports = model.standing(stat, patch)
+    Contradiction {
+      item: stat.item,
+      statistic: stat.slug,
+      patch: patch.name,
+      report_count: reports.size,
+      first_report_id: reports[0].id,
+    }
+  }))
+
+  expect items_of<Contradiction>("/contradictions", admin())
+    == open.sorted_by(each => each.first_report_id)
+}
+
+fn compare_suggestion(model: Model, scope: Str, stats: [Stat]) {
+  expected = model.suggestion(stats).map(best => {
+    json.object()
+      .text("patch", best.patch.name)
+      .put("clears_unknown", best.clears)
+      .put("checks_presumed", best.checks)
+      .object(
+        "start_with",
+        json.object().text("item", best.start_with.item).text("statistic", best.start_with.slug),
+      )
+      .finish()
+  })
+
+  expect admin().get("{scope}/next-test").json_at("suggestion") == (expected else "null")
 }
 
 fn compare(model: Model) {
   compare_facts(model)
   compare_guides(model)
-  compare_work(model)
+  compare_contradictions(model)
+  compare_suggestion(model, "", Stat.all)
+  compare_suggestion(model, "/items/sword", [:sword_damage, :sword_weight])
+  for stat in Stat.all {
+    compare_evidence(model, stat)
+    compare_suggestion(model, path(stat), [stat])
+  }
 }
 
 // ## Tests

@@ -27,6 +27,7 @@ pub type Verdict = uphold | overrule
 
 // `id` is the one that the server gave it.
 pub data Report { id: Int, sent: Sent, state: State = :standing }
+pub data Ruling { report_id: Int, verdict: Verdict, reason: Text }
 
 pub data Cite { stat: Stat, amount: Amount }
 pub type Cites = List<Cite> where it.size <= 3
@@ -35,6 +36,7 @@ pub data Guide { id: Int, by: Person, cites: List<Cite> }
 pub data Model {
   releases: List<Release> = [],
   reports: List<Report> = [],
+  rulings: List<Ruling> = [],
   guides: List<Guide> = [],
 }
 
@@ -82,7 +84,8 @@ pub fn Model.withdraw(edit self, by: Person, id: Int) -> Int {
   204
 }
 
-pub fn Model.rule(edit self, id: Int, verdict: Verdict) -> Int {
+pub fn Model.rule(edit self, ruling: Ruling) -> Int {
+  (id, verdict) = (ruling.report_id, ruling.verdict)
   subject = @reports.first_where(report => report.id == id) else return 404
   if subject.state is :withdrawn { return 409 }
 
@@ -95,6 +98,7 @@ pub fn Model.rule(edit self, id: Int, verdict: Verdict) -> Int {
     }
   }
 
+  @rulings.push(ruling)
   201
 }
 
@@ -175,4 +179,54 @@ pub fn Model.guide_status(self, guide: Guide, patch: Int) -> Text {
   shown = guide.cites.map(cite => copy @facts(cite.stat)[patch])
   if shown.has("unknown") { return "unknown" }
   if shown.all(fact => fact.starts_with("confirmed")) { "confirmed" } else { "presumed" }
+}
+
+// ## What editors are told
+
+// Unknown patches cleared, and presumed ones checked.
+type Score = (Int, Int)
+
+fn unknown_count(evidence: Evidence) -> Int {
+  List.filled_by(evidence.size, patch => fact(evidence, patch)).count(shown => shown == "unknown")
+}
+
+// For a patch that's unknown, this makes the test, with each value that it could agree with.
+fn score(evidence: Evidence, patch: Int) -> Score {
+  if not evidence[patch].is_empty() { return (0, 0) }
+  earlier = evidence[..patch].find_last_where(found => not found.is_empty())
+  later = evidence[patch..].find_where(found => not found.is_empty()).map(ahead => patch + ahead)
+  neighbors = [earlier, later].filter_map(at => at)
+  if fact(evidence, patch) != "unknown" {
+    return (
+      0,
+      neighbors.map(at => (at - patch).abs()).min() else panic("it's presumed from a test"),
+    )
+  }
+
+  var outcomes = neighbors.map(at => evidence[at]).filter(found => Set.of(found).size == 1)
+  if outcomes.is_empty() { outcomes.push(["a new value"]) }
+  cleared = outcomes.map(found => {
+    var tested = copy evidence
+    tested[patch] = found
+    unknown_count(evidence) - unknown_count(tested)
+  })
+
+  (cleared.min() else panic("there's an outcome"), 0)
+}
+
+pub data Suggestion { patch: Version, clears: Int, checks: Int, start_with: Stat }
+
+pub fn Model.suggestion(self, stats: [Stat]) -> Suggestion? {
+  var best: Suggestion? = none
+  for at, patch in @versions() {
+    untested = stats.filter(stat => @standing(stat, patch).is_empty())
+    scores = untested.map(stat => score(@evidence(stat), at))
+    top = scores.max() else continue
+    (clears, checks) = (scores.sum(each => each.0), scores.sum(each => each.1))
+    if best is some(older) and (older.clears, older.checks) > (clears, checks) { continue }
+    start_with = untested[scores.find(top) else panic("it's one of them")]
+    best = Suggestion { patch, clears, checks, start_with }
+  }
+
+  best
 }
