@@ -5,7 +5,7 @@ import server/row_ids { Id }
 import ./access { Patches, Statistics }
 import ./facts { Test, Timeline }
 import ./items { Statistic }
-import ./patches { History }
+import ./patches { History, Patch }
 import ./values { Value }
 
 data Found is Row { statistic_id: Id<Statistics>, patch_id: Id<Patches>, value: Value }
@@ -21,7 +21,7 @@ pub fn each_of(
   statistics: [Statistic],
   visit: fn(Statistic, Timeline),
 ) {
-  positions = Map.of_pairs(List.filled_by(history.patches.size, at => (history.patches[at].id, at)))
+  positions = Positions(history)
   for batch in statistics.chunks(batch_size) {
     ids = batch.map(statistic => statistic.id)
     rows = tx.all<Found>("""
@@ -29,16 +29,55 @@ pub fn each_of(
       where statistic_id = any({ids}) and state = 'standing'
       """)
 
-    var tests = Map<Id<Statistics>, List<Test>>()
-    for found in rows {
-      patch = positions.get(found.patch_id) else panic("a report's patch is in the history")
-      tests.get_or_insert(found.statistic_id, []).push(Test { patch, value: found.value })
-    }
-
+    var tests = tests_by_statistic(rows, positions)
     for statistic in batch {
       visit(statistic, Timeline(history.patches.size, tests.get_or_insert(statistic.id, [])))
     }
   }
+}
+
+// Where each patch comes in the order of release.
+type Positions { by_id: Map<Id<Patches>, Size>, patches: ProofOnly<List<Patch>> }
+  claim every id, at in @by_id { at < @patches.size and @patches[at].id == id }
+
+fn Positions.new(history: History) -> Positions {
+  claim result.patches == history.patches
+
+  Positions {
+    by_id: Map.of_pairs(List.filled_by(history.patches.size, at => (history.patches[at].id, at))),
+    patches: proof_only(history.patches),
+  }
+}
+
+spec fn stands_for(test: Test, found: Found, patches: [Patch]) -> Bool {
+  test.value == found.value
+    and test.patch < patches.size
+    and patches[test.patch].id == found.patch_id
+}
+
+fn tests_by_statistic(rows: [Found], positions: Positions) -> Map<Id<Statistics>, List<Test>> {
+  // No report is left out.
+  claim every found in rows {
+    result.get(found.statistic_id) is some(tests)
+      and any test in tests { stands_for(test, found, positions.patches) }
+  }
+
+  // None counts for another statistic or another patch.
+  claim every id, tests in result {
+    every test in tests {
+      any found in rows {
+        found.statistic_id == id and stands_for(test, found, positions.patches)
+      }
+    }
+  }
+
+  var by_statistic = Map<Id<Statistics>, List<Test>>()
+  for found in rows {
+    patch = positions.by_id.get(found.patch_id) else panic("a report's patch is in the history")
+    by_statistic.get_or_insert(found.statistic_id, []).push(Test { patch, value: found.value })
+  }
+
+  by_statistic
 }
 
 pub fn of(edit tx: Tx, history: History, statistic: Statistic) -> Timeline {

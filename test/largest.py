@@ -3,7 +3,8 @@
 from wiki import call, read, serving
 
 # Every statistic is tested on every hundredth patch. Those on the first page of the item table,
-# which are also the ones that the guides cite, are tested on every patch. Each changes at p500.
+# which are also the ones that the guides cite, are tested on every patch. Each has its id
+# for a value, until that turns negative at p500.
 FILL = """
 insert into patch (version, released_on, number_in_day)
 select 'p' || n, date '2020-01-01' + n, 1 from generate_series(0, 999) n;
@@ -13,10 +14,15 @@ insert into statistic (item_id, slug)
 select item, 's' || n from generate_series(1, 399) item, generate_series(1, 50) n order by item, n;
 insert into account (name, role) select 'editor ' || n, 'editor' from generate_series(1, 20) n;
 insert into report (statistic_id, patch_id, author_id, value, note)
-select statistic.id, patch.id, 2 + statistic.id % 20, case when patch.id <= 500 then 1 else 2 end, ''
+select statistic.id, patch.id, 2 + statistic.id % 20,
+  case when patch.id <= 500 then statistic.id else -statistic.id end, ''
 from statistic, patch where statistic.id <= 1000 or patch.id % 100 = 1;
 analyze patch, item, statistic, report;
 """
+
+
+def first_value(item, statistic):
+    return 50 * (item - 1) + statistic
 
 
 def check_writes():
@@ -27,7 +33,10 @@ def check_writes():
     call("POST", f"/reports/{added['id']}/rulings", {"verdict": "uphold", "reason": "🗡" * 2000})
     call("PUT", "/patches/p999", {"version": "p999", "released_on": "2030-01-01"})
     for item in range(1, 21):
-        citations = [{"item": f"i{item:05}", "statistic": slug, "value": 1} for slug in slugs]
+        citations = [
+            {"item": f"i{item:05}", "statistic": f"s{n}", "value": first_value(item, n)}
+            for n in range(1, 51)
+        ]
         guide = {"title": "🗡" * 200, "text": "🗡" * 50_000, "citations": citations}
         call("POST", "/guides", guide)
     call("PUT", "/guides/20", guide)
@@ -41,12 +50,15 @@ def check_reads():
     assert len(read("/items/last/statistics/s1/rulings")["items"]) == 1
 
     table = read("/patches/latest/items")["items"]
-    cells = [cell for item in table for cell in item["statistics"].values()]
-    assert cells == [{"status": "confirmed", "value": "2"}] * 1000
+    assert [row["statistics"] for row in table] == [
+        {f"s{n}": {"status": "confirmed", "value": f"-{first_value(item, n)}"} for n in range(1, 51)}
+        for item in range(1, 21)
+    ]
 
     assert len(read("/guides/1")["text"]) == 50_000
     assert read("/guides/1/releases")["holds_on"] == [f"p{n}" for n in range(500)]
     assert len(read("/patches/latest/guides?status=outdated")["items"]) == 20
+    assert len(read("/patches/p499/guides?status=confirmed")["items"]) == 20
 
     assert call("GET", "/contradictions")["items"] == []
     assert call("GET", "/items/i00001/next-test")["suggestion"] is None
