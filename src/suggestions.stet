@@ -41,11 +41,8 @@ fn for_wiki(_: Editor, edit tx: Tx) -> Advice {
 
 fn advise(edit tx: Tx, statistics: [Statistic]) -> Advice {
   history = patches.history(edit tx)
-  var tally = Tally(history.patches.size), position = 0
-  timelines.each_of(edit tx, history, statistics, (_, timeline) => {
-    tally.add(position, timeline)
-    position += 1
-  })
+  var tally = Tally(history.patches.size)
+  timelines.each_of(edit tx, history, statistics, (_, timeline) => tally.add(timeline))
 
   best = tally.best() else return Advice { suggestion: none }
   lead = statistics[best.lead.statistic]

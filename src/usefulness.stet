@@ -70,36 +70,73 @@ fn reach(findings: [Finding], gap: Period<Finding>, patch: Size) -> Size {
   }
 }
 
-// The statistic that gains most from a patch, by the number that it was added with.
+// The statistic that gains most from a patch, by its place in the order they were added.
 pub data Lead { statistic: Size, gain: Gain }
 
 // What there is to gain on one patch. It has no lead if every statistic has been tested there.
 data Prospect { total: Gain = Gain {}, lead: Lead? = none }
 
+// A statistic that's in a tally. Only proofs keep these.
+data Added { timeline: Timeline, gains: List<Gain> }
+
+spec fn gain_on(added: Added, patch: Int) -> Gain { added.gains.get(patch) else Gain {} }
+
+spec fn is_untested(added: Added, patch: Int) -> Bool {
+  added.timeline.findings.get(patch) is some(:untested)
+}
+
+spec fn total_clears(added: [Added], patch: Int) -> Int {
+  added.sum(each => gain_on(each, patch).clears)
+}
+
+spec fn total_checks(added: [Added], patch: Int) -> Int {
+  added.sum(each => gain_on(each, patch).checks)
+}
+
+spec fn adds_up(total: Gain, added: [Added], patch: Int) -> Bool {
+  total.clears == total_clears(added, patch) and total.checks == total_checks(added, patch)
+}
+
+// The lead is untested on the patch, and no statistic gains more there.
+spec fn leads(lead: Lead?, added: [Added], patch: Int) -> Bool {
+  chosen = lead else return every each in added {
+    not is_untested(each, patch) and gain_on(each, patch) == Gain {}
+  }
+
+  chosen.statistic < added.size
+    and is_untested(added[chosen.statistic], patch)
+    and chosen.gain == gain_on(added[chosen.statistic], patch)
+    and every each in added {
+      gain = gain_on(each, patch)
+      (chosen.gain.clears, chosen.gain.checks) >= (gain.clears, gain.checks)
+    }
+}
+
 // Adds up the gains of several statistics, since someone who installs a patch can test them all.
-pub type Tally { prospects: List<Prospect> }
+pub type Tally {
+  prospects: List<Prospect>,
+  count: Size = 0,
+  added: ProofOnly<List<Added>> = proof_only([]),
+}
+  claim @count == @added.size
+  claim every patch, prospect in @prospects { adds_up(prospect.total, @added, patch) }
+  claim every patch, prospect in @prospects { leads(prospect.lead, @added, patch) }
 
 pub fn Tally.new(patch_count: Size) -> Tally {
-  claim result.prospects.size == patch_count
-  claim every prospect in result.prospects { prospect.lead is none }
+  claim result.prospects.size == patch_count and result.added.is_empty()
 
   Tally { prospects: List.filled(patch_count, Prospect {}) }
 }
 
-pub fn Tally.add(edit self, statistic: Size, timeline: Timeline) {
+pub fn Tally.add(edit self, timeline: Timeline) {
   require timeline.facts.size == @prospects.size
   claim @prospects.size == (old @prospects).size
-  claim every patch, prospect in @prospects {
-    follows(prospect, (old @prospects)[patch], statistic, timeline.findings[patch])
-  }
+  claim @added == old @added + [Added { timeline, gains: gains(timeline) }]
 
-  for patch, gain in gains(timeline) { @prospects[patch] = @prospects[patch].plus(statistic, gain) }
-}
-
-// A statistic only becomes the lead where it's untested, and such a patch always has a lead.
-spec fn follows(after: Prospect, before: Prospect, statistic: Size, finding: Finding) -> Bool {
-  if finding is not :untested { return after == before }
-  after.lead is some(lead) and (lead.statistic == statistic or after.lead == before.lead)
+  found = gains(timeline)
+  for patch, gain in found { @prospects[patch] = @prospects[patch].plus(@count, gain) }
+  @count += 1
+  @added = proof_only(@added + [Added { timeline, gains: found }])
 }
 
 fn Prospect.plus(self, statistic: Size, gain: Gain) -> Prospect {
@@ -113,8 +150,17 @@ fn Prospect.plus(self, statistic: Size, gain: Gain) -> Prospect {
 
 pub data Choice { patch: Size, total: Gain, lead: Lead }
 
-// A tie goes to the newer patch.
 pub fn Tally.best(self) -> Choice? {
+  // Nobody is sent to repeat a test, and there's a choice as long as any test is left to do.
+  claim if result is some(choice) { leads(choice.lead, @added, choice.patch) }
+  claim if result is none {
+    every patch in 0..@prospects.size {
+      every each in @added { not is_untested(each, patch) }
+    }
+  }
+
+  // The counts are those of all the statistics. No patch scores more, and a tie goes to the newer.
+  claim if result is some(choice) { adds_up(choice.total, @added, choice.patch) }
   claim is_best(result, @prospects)
 
   var best: Choice? = none
@@ -131,9 +177,9 @@ spec fn is_best(best: Choice?, prospects: [Prospect]) -> Bool {
   choice = best else return every prospect in prospects { prospect.lead is none }
   choice.patch < prospects.size
     and prospects[choice.patch] == Prospect { total: choice.total, lead: choice.lead }
-    and every other in prospects {
+    and every patch, other in prospects {
       other.lead is none
-        or other.total.clears < choice.total.clears
-        or (other.total.clears == choice.total.clears and other.total.checks <= choice.total.checks)
+        or (other.total.clears, other.total.checks, patch)
+          <= (choice.total.clears, choice.total.checks, choice.patch)
     }
 }

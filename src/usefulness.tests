@@ -2,7 +2,7 @@ import ./sketches
 
 fn choose(drawn: [Str]) -> Choice? {
   var tally = Tally(drawn[0].size)
-  for statistic, sketch in drawn { tally.add(statistic, sketches.timeline(sketch)) }
+  for sketch in drawn { tally.add(sketches.timeline(sketch)) }
   tally.best()
 }
 
