@@ -157,7 +157,31 @@ fn list_guides(
   GuideList { patch: history.version(patch), page: Flat(Page { items, next: page.next }) }
 }
 
+spec fn explains(sent: CheckView, citation: Citation, fact: Fact) -> Bool {
+  sent.item == citation.statistic.item
+    and sent.statistic == citation.statistic.slug
+    and sent.cited == citation.value
+    and reading.shows(sent.fact.value, fact)
+    and sent.is_outdated == (sent.fact.value.value is some(shown) and shown != sent.cited)
+}
+
 fn listed(heading: Heading, citations: [Citation], facts: Map<Id<Statistics>, Fact>) -> Listed {
+  // Each citation is listed beside its own statistic's fact, and is flagged if that differs.
+  claim result.citations.size == citations.size
+  claim every at, citation in citations {
+    facts.get(citation.statistic.id) is some(fact)
+      and explains(result.citations[at], citation, fact)
+  }
+
+  // The guide's status follows from what's listed under it.
+  claim (result.status is :outdated) == any sent in result.citations { sent.is_outdated }
+  claim (result.status is :confirmed) == every sent in result.citations {
+    sent.fact.value == FactView { status: :confirmed, value: sent.cited }
+  }
+
+  claim (result.status is :confirmed | :presumed)
+    == every sent in result.citations { sent.fact.value.value == sent.cited }
+
   checks =
     citations.map(citation => Check { cited: citation.value, fact: of_cited(facts, citation) })
   Listed {

@@ -39,6 +39,16 @@ pub fn history(edit tx: Tx) -> History {
 const latest: Str = "latest"
 
 pub fn History.position(self, version: Str) -> Size {
+  claim if succeeds {
+    if version == "latest" {
+      result == @patches.size - 1
+    } else {
+      @patches[result].version == version
+    }
+  }
+
+  claim succeeds == any patch in @patches { version == "latest" or patch.version == version }
+
   @patches.find_last_where(patch => version == latest or patch.version == version)
     else fail error.not_found("there's no such patch")
 }

@@ -6,9 +6,9 @@ import server/http { Anyone }
 import server/owned
 import server/verbs { Verbs }
 import ./access
-import ./facts { Fact }
+import ./facts { Fact, Timeline }
 import ./items { Item }
-import ./patches
+import ./patches { History }
 import ./periods
 import ./timelines
 import ./values { Value }
@@ -24,7 +24,16 @@ pub type Status = confirmed | presumed | unknown
 // A Fact, as it's sent.
 pub data FactView is Json { status: Status, value: Value? }
 
+// An unknown patch shows no value, and any other shows the one that the tests gave it.
+pub spec fn shows(sent: FactView, fact: Fact) -> Bool {
+  value = sent.value else return sent.status is :unknown and fact is :unknown
+  (sent.status is :confirmed and fact == :confirmed(value))
+    or (sent.status is :presumed and fact == :presumed(value))
+}
+
 pub fn view(fact: Fact) -> FactView {
+  claim shows(result, fact)
+
   match fact {
     :confirmed(value) => FactView { status: :confirmed, value }
     :presumed(value) => FactView { status: :presumed, value }
@@ -38,7 +47,26 @@ data Periods is Json { periods: List<PeriodView>, disputed_on: List<Text> }
 fn show_periods(_: Anyone, edit tx: Tx, item: Slug, statistic: Slug) -> Periods {
   found = items.find_statistic(edit tx, item, statistic)
   history = patches.history(edit tx)
-  timeline = timelines.of(edit tx, history, found)
+  periods_of(history, timelines.of(edit tx, history, found))
+}
+
+fn periods_of(history: History, timeline: Timeline) -> Periods {
+  require timeline.facts.size == history.patches.size
+
+  spec runs = periods.of(timeline.facts)
+  claim result.periods.size == runs.size
+  claim every at, run in runs {
+    sent = result.periods[at]
+    sent.first == history.patches[run.first].version
+      and sent.last == history.patches[run.last].version
+      and every patch in run.first..=run.last { shows(sent.fact.value, timeline.facts[patch]) }
+  }
+
+  claim result.disputed_on
+    == range_list(0, history.patches.size)
+      .filter(patch => timeline.findings[patch] is :disputed)
+      .map(patch => history.patches[patch].version)
+
   Periods {
     periods: periods.of(timeline.facts).map(period => PeriodView {
       first: history.version(period.first),
