@@ -1,3 +1,4 @@
+import json
 import keys
 import sql { Sql }
 import tasks
@@ -18,6 +19,36 @@ test "anyone can read a guide and what it cites" {
     expect guide.text_at("author") == "ann" and guide.text_at("text") == "Swing twice."
     expect guide.json_at("citations") == `[{"item":"sword","statistic":"damage","value":"10"}]`
     expect admin().delete(damage).status() == 409
+    expect admin().delete("/items/sword").status() == 409
+
+    _ = admin().delete("/guides/{id}")
+    expect admin().delete("/items/sword").status() == 204
+  })
+}
+
+const many_statistics: Sql = """
+  insert into item (slug, name) values ('0', 'Axe'), ('1', 'Sword');
+  insert into statistic (item_id, slug) select 1 + n % 2, n from generate_series(0, 50) n
+  """
+
+fn post_guide(title_size: Size, text_size: Size, citation_count: Size) -> Int {
+  citations = List.filled_by(citation_count, n => {
+    scenes.Cited { item: "{n % 2}", statistic: "{n}", value: "1" }
+  })
+
+  body = json.object()
+    .text("title", "é".repeat(title_size))
+    .text("text", "é".repeat(text_size))
+    .put("citations", citations)
+  admin().post("/guides", body.finish()).status()
+}
+
+test "a guide may reach each of its limits, but not pass one" {
+  with_rows([many_statistics], () => {
+    expect post_guide(200, 50_000, 50) == 201
+    expect post_guide(201, 50_000, 50) == 400
+    expect post_guide(200, 50_001, 50) == 400
+    expect post_guide(200, 50_000, 51) == 400
   })
 }
 

@@ -39,6 +39,11 @@ fn set_up_people(name: Str) -> Customer {
   _ = moderator.delete("/patches/{name}")
   _ = moderator.post("/items/{name}/statistics", `{"slug":"typo"}`)
   _ = moderator.delete("/items/{name}/statistics/typo")
+  _ = moderator.post(
+    "/items",
+    json.object().text("slug", "{name}-typo").text("name", name).finish(),
+  )
+  _ = moderator.delete("/items/{name}-typo")
   _ = moderator.put("/items/{name}", json.object().text("name", "{name}'s axe").finish())
 
   others: Sql = "author_id not in (select id from account where name = {name})"

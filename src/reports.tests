@@ -1,7 +1,9 @@
+import json
 import keys
 import sql { Sql }
 import tasks
 import server/scenarios { anonymous }
+import server/test_db
 import ./scenes {
   add_editor, add_moderator, add_sword, admin, broken_rule, damage, report, states, with_rows,
   with_server,
@@ -59,9 +61,46 @@ test "only its author withdraws a report, and it stays on the record" {
 test "nothing that has a report can be removed" {
   with_server(() => {
     add_sword(patch_count: 1)
-    _ = report(admin(), "p0", "1")
+    id = report(admin(), "p0", "1").int_at("id")
+    state = each("standing", "withdrawn", "overruled")
+    if state == "withdrawn" { _ = admin().post("/reports/{id}/withdraw", "") }
+    if state == "overruled" { _ = scenes.rule(admin(), id, "overrule") }
     for path in ["/patches/p0", "/items/sword", damage] {
       expect admin().delete(path).status() == 409
+    }
+
+    expect states() == [state]
+  })
+}
+
+test "a report isn't lost if what it's about is removed at the same moment" {
+  path = each("/patches/p0", "/items/sword", damage)
+  with_server(() => {
+    add_sword(patch_count: 1)
+    statuses = simulate(only: [], () => tasks.map_index(2, n => {
+      if n == 0 { report(admin(), "p0", "1").status() } else { admin().delete(path).status() }
+    }))
+
+    is_saved = not test_db.rows("select id from report").is_empty()
+    expect statuses == if is_saved { [201, 409] } else { [404, 204] }
+  })
+}
+
+test "the extremes of a value and a note are kept exactly" {
+  with_server(() => {
+    add_sword(patch_count: 1)
+    values = ["1000000000000", "-1000000000000", "999999999999.999999", "-0.000001"]
+    for at, value in values {
+      body = json.object().text("patch", "p0").text("value", value)
+      expect admin()
+          .post("{damage}/reports", (copy body).text("note", "é".repeat(2001)).finish())
+          .status()
+        == 400
+      expect admin().post("{damage}/reports", body.text("note", "é".repeat(2000)).finish()).status()
+        == 201
+      listed = anonymous().get("{damage}/reports")
+      expect listed.text_at("items.{at}.value") == value
+      expect listed.text_at("items.{at}.note") == "é".repeat(2000)
     }
   })
 }

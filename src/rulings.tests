@@ -158,7 +158,10 @@ test "a ruling needs a reason, and a report that isn't withdrawn" {
     _ = ann.post("/reports/1/withdraw", "")
     expect rule(admin(), 1, "uphold").text_at("code") == "withdrawn"
     expect rule(admin(), 9, "uphold").status() == 404
-    expect admin().post("/reports/2/rulings", `{"verdict":"uphold","reason":""}`).status() == 400
+    for blank in ["", " \n", "\u{a0}", "\u{3000}"] {
+      expect rule(admin(), 2, "uphold", reason: blank).status() == 400
+    }
+
     expect rule(admin(), 2, "uphold").status() == 201
     expect states() == ["withdrawn", "standing"]
   })
@@ -193,5 +196,25 @@ test "a report that arrives during a ruling is either overruled or reopens it" {
     expect statuses == [201, 201] and states()[..2] == ["overruled", "standing"]
     is_reopened = states()[2] == "standing"
     expect periods(damage) == [if is_reopened { "p0-p0 unknown" } else { "p0-p0 confirmed 12" }]
+  })
+}
+
+test "a moderator who's made an editor can't rule from then on" {
+  with_contradiction((ann, _) => {
+    _ = admin().put("/accounts/2/role", `{"role":"moderator"}`)
+    expect rule(ann, 1, "uphold", reason: "it's mine").status() == 201
+    _ = admin().put("/accounts/2/role", `{"role":"editor"}`)
+    expect rule(ann, 2, "uphold").status() == 403
+    expect record() == ["ann: uphold 1, it's mine"]
+  })
+}
+
+test "a late retry of a ruling doesn't overrule a report that came since" {
+  with_contradiction((_, _) => {
+    mo = add_moderator("mo").with_header("idempotency-key", "k")
+    _ = rule(mo, 2, "uphold")
+    _ = report(admin(), "p0", "10")
+    expect rule(mo, 2, "uphold").status() == 201
+    expect states() == ["overruled", "standing", "standing"] and record().size == 1
   })
 }
