@@ -1,5 +1,6 @@
 import keys
-import server/scenarios { anonymous }
+import server/scenarios { anonymous, checkpoint }
+import server/two_worlds
 import ./scenes { add_editor, add_moderator, admin, with_server }
 
 with scenarios
@@ -40,5 +41,40 @@ test "there's only ever one admin" {
     expect admin().put("/accounts/2/role", `{"role":"admin"}`).status() == 403
     expect admin().put("/accounts/1/role", `{"role":"editor"}`).status() == 404
     expect admin().post("/accounts/1/token", "").status() == 404
+  })
+}
+
+test "a token never reaches the database or the log" {
+  with_server(() => {
+    since = checkpoint()
+    _ = admin().post("/accounts", `{"name":"annabel","role":"editor"}`)
+
+    // With this header, other writes have their replies saved.
+    issued = admin().with_header("idempotency-key", "k").post("/accounts/2/token", "")
+    token = issued.text_at("token")
+    ann = scenes.with_token("ann", token)
+    expect ann.post("/items", `{"slug":"axe","name":"Axe"}`).status() == 201
+    expect ann.get("/accounts").status() == 403
+    _ = admin().delete("/accounts/2/token")
+    expect ann.get("/next-test").status() == 401
+
+    expect since.places_reached("annabel").has(:peer("sql"))
+    expect since.places_reached(token).is_empty()
+    expect since.places_reached(scenes.admin_token).is_empty()
+  })
+}
+
+test "nobody else's replies depend on an author's token" {
+  set_time_limit(5m)
+  two_worlds.run(with_server, worlds => {
+    scenes.add_sword(patch_count: 1)
+    (ann, bo, mo) = (add_moderator("ann"), add_editor("bo"), add_moderator("mo"))
+    _ = scenes.rule(ann, scenes.report(ann, "p0", "1").int_at("id"), "uphold")
+    _ = ann.post("/guides", scenes.draft([("damage", "1")]))
+    _ = worlds.secretly(
+      owner: ann,
+      outsiders: [bo, mo, anonymous()],
+      () => admin().post("/accounts/2/token", ""),
+    )
   })
 }
