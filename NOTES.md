@@ -13,6 +13,7 @@
 4. A guide is confirmed only where every fact that it cites is confirmed, and it's flagged wherever it cites a value that the wiki shows to be different.
 5. Nobody is sent to test a patch that's been tested already.
 6. My report is never rewritten or lost. Only I can withdraw it, and only a moderator can overrule it.
+7. No report is overruled or restored without a ruling, and every ruling stays public as it was made, with its reason.
 
 ## Other rules
 - Patches are ordered by date, and then by `number_in_day`, which is 1 if it's left out. No two share both. The date only sets the order, so `latest` may be one that's dated in the future.
@@ -22,7 +23,7 @@
 - A contradiction is two standing reports with different values for one statistic on one patch. A majority doesn't settle it. Until it's settled, the untested patches on either side are unknown too.
 - Upholding a report overrules those that contradict it, and restores any overruled ones that agree with it. Overruling one leaves the rest alone. A withdrawn report can't be ruled on.
 - An editor can't report the same value twice for one statistic and patch, unless they've withdrawn the first. They can't withdraw an overruled report.
-- Moderators may rule on their own reports. Every ruling is public, with its reason, and so are authors' names.
+- Moderators may rule on their own reports. A ruling's reason can't be blank. Authors' and moderators' names are public.
 - A test's score is the patches that it would speak for if it agreed with a neighboring test, taking the worse case if there's one on each side. Scores are added up over the statistics, and a tie goes to the newer patch. The statistic to start with is the one that scores most there, or the first by item and slug if several do. A disputed statistic isn't suggested on that patch, but is listed as a contradiction.
 - A guide's `is_outdated` is about the newest patch. It's false while the cited values are unknown there, though the guide doesn't hold either. A guide also counts as outdated on patches from before its values came in.
 - A guide cites 1 to 50 statistics, once each, and may cite a value that nobody has tested. If two people edit it, the later edit replaces all of the earlier.

@@ -60,13 +60,23 @@ A value is a number, or `"absent"` if the patch has no such item or statistic. R
 A list that has `items` comes in pages: pass its `next` as `?after=` until there's none. A write that's sent again with the same `Idempotency-Key` header is done once, apart from issuing a token.
 
 ## What's proved, and what isn't
-**Proved,** of the functions that work these out from a list of tests:
-- Each statistic has exactly one status on each patch, and its periods cover each patch once.
+The proofs are about the functions between the database and the JSON. They start from the rows that were read, and end at the records that are sent. They cover the calls that return, and don't rule out a 500.
+
+**Proved:**
+- Each report that's read counts for its own statistic and patch, and none is left out.
+- Each statistic has exactly one status on each patch. The periods that are sent cover each patch once, and an unknown one shows no value. `disputed_on` lists exactly the patches whose tests disagree.
 - A value is confirmed exactly where it was tested and no test there says otherwise.
 - The patches between two neighboring tested ones are presumed if all the tests at both ends agree, and are otherwise unknown.
-- A guide is confirmed exactly where every value that it cites is confirmed. It holds exactly where each is confirmed or presumed, and is outdated exactly where one is shown to be different.
-- The statistic to start with is untested on the suggested patch, and no patch has a higher score.
+- A guide is confirmed exactly where every value that it cites is confirmed. It holds exactly where each is confirmed or presumed, and is outdated exactly where one is shown to be different. That goes for its periods, `holds_on` and its entry in a release's list. Its `is_outdated` is true exactly when it's outdated on the newest patch.
+- A patch is suggested as long as any statistic is untested on any patch, and the statistic to start with is untested on that one. The counts are the sums of the statistics' scores, no patch has a higher sum, and a tie goes to the newer. The size of each score is only tested.
 
-**Checked by the database on every write:** a report is never rewritten or deleted, a withdrawal is final, an overruled report isn't withdrawn, and a guide cites something.
+**Checked by the database on every write:**
+- A report is never rewritten or deleted, a withdrawal is final, and an overruled report isn't withdrawn.
+- A ruling is never rewritten or deleted, and does just what its verdict says. No report is overruled or restored without a new ruling.
+- A guide cites something.
 
-**Only tested:** reading the right reports from the database in the order of release, passing them to those functions, and writing the replies, all of which are compared with a plain model. So are rulings. Other tests cover who may do what, simultaneous and repeated requests, and working out and adding up the scores, including that suggestions find a change by halving. With 1,000 patches, 20,000 statistics and 1.2 million reports, the slowest request took under 2 seconds.
+**Only tested:** all of the SQL, passing its rows to the proved functions, assembling the item table, filtering guides, naming the suggested patch and statistic, and writing the JSON.
+- The server is compared with a plain model (src/model.tests) as reports, withdrawals, rulings and guides come in, and as patches are added out of order, moved, renamed and removed. That covers periods, item tables, guides' releases and lists, contradictions, reports, rulings and suggestions. The model has two items, three statistics, two values and up to eight patches, and only reads a list's first page.
+- Statistics are read in batches of 50. Other tests give 120 of them different values, and read them through the item table, guides that cite several items, and a suggestion.
+- Tests also cover who may do what, the limits, simultaneous and repeated requests, that suggestions find a change by halving, and that a token isn't stored, logged or given away by another caller's replies.
+- With 1,000 patches, 20,000 statistics and 1.2 million reports, the slowest request took about 2 seconds. A ruling that overruled 100,000 reports took about 3.
