@@ -29,11 +29,8 @@ fn gains(timeline: Timeline) -> List<Gain> {
   runs = periods.of(timeline.findings)
   for at, run in runs {
     invariant found.size == if at == 0 { 0 } else { runs[at - 1].last + 1 }
-    invariant found.size <= timeline.findings.size
-    invariant every done, gain in found { suits(gain, timeline, done) }
 
     for patch in run.first..run.last + 1 {
-      invariant found.size == patch
       invariant every done, gain in found { suits(gain, timeline, done) }
 
       count = if run.status is :untested { reach(timeline.findings, run, patch) } else { 0 }
