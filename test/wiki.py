@@ -27,6 +27,13 @@ def read(path):
     return call("GET", path, token=None)
 
 
+def sql(statements):
+    """Sends these straight to the database, and returns what they select."""
+    psql = ["psql", "--quiet", "--tuples-only", "--set=ON_ERROR_STOP=1", os.environ["DATABASE_URL"]]
+    done = subprocess.run(psql, input=statements, text=True, stdout=subprocess.PIPE, check=True)
+    return done.stdout.strip()
+
+
 def wait_for_server():
     for _ in range(300):
         try:
@@ -42,8 +49,7 @@ def serving(rows):
     server = subprocess.Popen([os.environ["PROGRAM"]], env={**os.environ, "ADMIN_TOKEN": TOKEN})
     try:
         wait_for_server()
-        psql = ["psql", "--quiet", "--set=ON_ERROR_STOP=1", os.environ["DATABASE_URL"]]
-        subprocess.run(psql, input=rows.encode(), check=True)
+        sql(rows)
         yield
     finally:
         server.terminate()
