@@ -17,8 +17,18 @@ pub fn test_keys() -> FakeKeys {
 
 pub fn with_server(scene: fn()) { with_rows([], scene) }
 
+// Reports are never deleted, so a write that reaches those it doesn't change costs more for ever.
+// In a test, that gets a 500.
+const refuse_idle_writes: Sql = """
+  create function idle_write() returns trigger language plpgsql as $$ begin
+    raise sqlstate '23R01' using constraint = tg_name;
+  end $$;
+  create trigger report_is_only_written_to_change_it after update on report
+    for each row when (old = new) execute function idle_write()
+  """
+
 pub fn with_rows(inserts: [Sql], scene: fn()) {
-  test_db.run(main.main, database.Migrations.steps, inserts: inserts, scene)
+  test_db.run(main.main, database.Migrations.steps, inserts: [refuse_idle_writes] + inserts, scene)
 }
 
 pub fn with_token(name: Str, token: Str) -> TestClient {
