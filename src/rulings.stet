@@ -62,11 +62,19 @@ fn add_ruling(moderator: Moderator, edit tx: Tx, id: Int, new: NewRuling) -> Cre
     fail error.conflict("its author has withdrawn it", code: "withdrawn")
   }
 
+  // Reading the end of the record makes overlapping rulings conflict, so that one is run again.
+  // They then take effect in the order they're listed, even if they write no report in common.
+  _ = tx.one<Int>("select id from {access.rulings()} order by id desc limit 1")
+
+  // Only the reports that change are written, since the patch may have very many that were
+  // overruled long ago.
   match new.verdict {
-    :overrule => tx.must_change("update {open} set state = 'overruled' where id = {id}")
-    :uphold => tx.must_change("""
+    :overrule =>
+      tx.execute("update {open} set state = 'overruled' where id = {id} and state = 'standing'")
+    :uphold => tx.execute("""
       update {open} set state = case when value = {subject.value} then 'standing' else 'overruled' end
       where statistic_id = {subject.statistic_id} and patch_id = {subject.patch_id}
+        and (value = {subject.value}) <> (state = 'standing')
       """)
   }
 

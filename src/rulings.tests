@@ -143,6 +143,16 @@ test "a ruling can be reversed" {
   })
 }
 
+test "a ruling that changes no report still goes on the record" {
+  verdict = each("uphold", "overrule")
+  with_contradiction((_, _) => {
+    for reason in ["first", "again"] { expect rule(admin(), 2, verdict, reason).status() == 201 }
+    expect record() == ["admin: {verdict} 2, first", "admin: {verdict} 2, again"]
+    expect states()
+      == if verdict == "uphold" { ["overruled", "standing"] } else { ["standing", "overruled"] }
+  })
+}
+
 test "overruling every report leaves the patch untested" {
   with_contradiction((_, _) => {
     _ = rule(admin(), 1, "overrule")
