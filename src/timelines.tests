@@ -3,6 +3,8 @@ import json { Json }
 import keys
 import sql { Sql }
 import server/scenarios { anonymous }
+import server/test_db
+import ./facts { Finding }
 import ./scenes { Cited, admin, with_rows }
 
 with scenarios
@@ -96,5 +98,56 @@ test "a suggestion adds up every batch, and can start with a statistic from any 
     expect advice.int_at("suggestion.checks_presumed") == item_count * statistics_per_item / 2
     expect advice.text_at("suggestion.start_with.item") == "{item}"
     expect advice.text_at("suggestion.start_with.statistic") == "new"
+  })
+}
+
+// One statistic has this many different values reported on one patch, counting up from `least`.
+data Crowd { statistic: Pick, patch: Pick, least: Least, size: u8 }
+
+type Pick = Int where 1 <= it <= 2
+type Least = Int where -2 <= it <= 10
+type Crowds = List<Crowd> where it.size <= 5
+
+const two_by_two: Sql = """
+  insert into patch (version, released_on, number_in_day)
+  select n, '2026-01-01', n from generate_series(1, 2) n;
+  insert into item (slug, name) values ('sword', 'Sword');
+  insert into statistic (item_id, slug) select 1, n from generate_series(1, 2) n
+  """
+
+fn Crowd.values(self) -> List<Int> { List.filled_by(Int(@size), at => @least + at) }
+
+fn Crowd.insert(self) -> Sql {
+  """
+    insert into report (statistic_id, patch_id, author_id, value, note)
+    select {@statistic}, {@patch}, 1, n, '' from unnest({@values()}::bigint[]) n
+    on conflict do nothing
+    """
+}
+
+fn finding(crowds: [Crowd], statistic: Str, patch: Int) -> Finding {
+  here = crowds.filter(crowd => "{crowd.statistic}" == statistic and crowd.patch == patch)
+  match Set.of(here.flat_map(crowd => crowd.values())).keys()[..] {
+    [] => :untested
+    [only] => :agreed(Value.read("{only}") else panic("it's a small number"))
+    else => :disputed
+  }
+}
+
+test "what's loaded for a timeline doesn't grow with its reports" (crowds: Crowds) {
+  set_time_limit(5m)
+  with_rows([two_by_two] + crowds.map(crowd => crowd.insert()), () => {
+    // This has room for a few rows for each statistic and patch.
+    var database = test_db.of_scene()
+    database.set_max_result_bytes(2000)
+    with db.Pool = db.new_pool(), db.Db = database {
+      db.snapshot(tx => {
+        (history, statistics) = (patches.history(edit tx), items.all_statistics(edit tx))
+        expect statistics.size == 2
+        each_of(edit tx, history, statistics, (statistic, timeline) => {
+          expect timeline.findings == [1, 2].map(patch => finding(crowds, statistic.slug, patch))
+        })
+      })
+    }
   })
 }
