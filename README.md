@@ -63,7 +63,7 @@ A list that has `items` comes in pages: pass its `next` as `?after=` until there
 The proofs are about the functions between the database and the JSON. They start from the rows that were read, and end at the records that are sent. They cover the calls that return, and don't rule out a 500.
 
 **Proved:**
-- Each report that's read counts for its own statistic and patch, and none is left out.
+- Each value that's read counts for its own statistic and patch, and none is left out. The SQL reads one value for each, or two if the reports disagree.
 - Each statistic has exactly one status on each patch. The periods that are sent cover each patch once, and an unknown one shows no value. `disputed_on` lists exactly the patches whose tests disagree.
 - A value is confirmed exactly where it was tested and no test there says otherwise.
 - The patches between two neighboring tested ones are presumed if all the tests at both ends agree, and are otherwise unknown.

@@ -1,4 +1,4 @@
-// How much the wiki stores. These also bound the work of each read.
+// How much the wiki stores. These also bound the memory of each read.
 import error
 
 pub const patches = 1000

@@ -8,7 +8,14 @@ import ./items { Statistic }
 import ./patches { History, Patch }
 import ./values { Value }
 
-data Found is Row { statistic_id: Id<Statistics>, patch_id: Id<Patches>, value: Value }
+// What the standing reports say of one statistic on one patch. If they disagree, `rival` is a
+// second value. That shows the dispute, so no more are read, however many there are.
+data Found is Row {
+  statistic_id: Id<Statistics>,
+  patch_id: Id<Patches>,
+  value: Value,
+  rival: Value?,
+}
 
 // This many statistics are read at once, so memory doesn't grow with the size of the wiki.
 const batch_size = 50
@@ -24,9 +31,12 @@ pub fn each_of(
   positions = Positions(history)
   for batch in statistics.chunks(batch_size) {
     ids = batch.map(statistic => statistic.id)
+
+    // The order has Postgres group the rows as it reads an index, which halves the time.
     rows = tx.all<Found>("""
-      select distinct statistic_id, patch_id, value from {access.reports()}
-      where statistic_id = any({ids}) and state = 'standing'
+      select statistic_id, patch_id, min(value) as value, nullif(max(value), min(value)) as rival
+      from {access.reports()} where statistic_id = any({ids}) and state = 'standing'
+      group by statistic_id, patch_id order by statistic_id, patch_id
       """)
 
     var tests = tests_by_statistic(rows, positions)
@@ -50,16 +60,23 @@ fn Positions.new(history: History) -> Positions {
 }
 
 spec fn stands_for(test: Test, found: Found, patches: [Patch]) -> Bool {
-  test.value == found.value
+  (test.value == found.value or some(test.value) == found.rival)
     and test.patch < patches.size
     and patches[test.patch].id == found.patch_id
 }
 
-fn tests_by_statistic(rows: [Found], positions: Positions) -> Map<Id<Statistics>, List<Test>> {
-  // No report is left out.
+type TestsByStatistic = Map<Id<Statistics>, List<Test>>
+
+spec fn is_counted(value: Value, found: Found, sorted: TestsByStatistic, patches: [Patch]) -> Bool {
+  sorted.get(found.statistic_id) is some(tests)
+    and any test in tests { test.value == value and stands_for(test, found, patches) }
+}
+
+fn tests_by_statistic(rows: [Found], positions: Positions) -> TestsByStatistic {
+  // No value is left out.
+  claim every found in rows { is_counted(found.value, found, result, positions.patches) }
   claim every found in rows {
-    result.get(found.statistic_id) is some(tests)
-      and any test in tests { stands_for(test, found, positions.patches) }
+    if found.rival is some(rival) { is_counted(rival, found, result, positions.patches) }
   }
 
   // None counts for another statistic or another patch.
@@ -71,10 +88,12 @@ fn tests_by_statistic(rows: [Found], positions: Positions) -> Map<Id<Statistics>
     }
   }
 
-  var by_statistic = Map<Id<Statistics>, List<Test>>()
+  var by_statistic: TestsByStatistic = Map()
   for found in rows {
     patch = positions.by_id.get(found.patch_id) else panic("a report's patch is in the history")
-    by_statistic.get_or_insert(found.statistic_id, []).push(Test { patch, value: found.value })
+    edit tests = by_statistic.get_or_insert(found.statistic_id, [])
+    tests.push(Test { patch, value: found.value })
+    if found.rival is some(value) { tests.push(Test { patch, value }) }
   }
 
   by_statistic
