@@ -1,3 +1,4 @@
+import json
 import keys
 import sql { Sql }
 import server/scenarios { anonymous }
@@ -20,6 +21,19 @@ test "editors add items and statistics, and anyone can read them" {
 
     expect anonymous().get("/items").text_at("items.0.name") == "Iron Sword"
     expect anonymous().get("/items/sword").json_at("statistics") == `["damage","speed","weight"]`
+  })
+}
+
+test "a name can't be blank, even with spaces that have no width" {
+  with_server(() => {
+    for blank in ["", " \n", "\u{a0}", "\u{200b}", "\u{feff} \u{2060}"] {
+      item = json.object().text("slug", "axe").text("name", blank).finish()
+      expect admin().post("/items", item).status() == 400
+    }
+
+    // A joiner inside a name is fine.
+    item = json.object().text("slug", "flag").text("name", "🏴\u{200d}☠").finish()
+    expect admin().post("/items", item).status() == 201
   })
 }
 
