@@ -24,7 +24,7 @@
 - Upholding a report overrules those that contradict it, and restores any overruled ones that agree with it. Overruling one leaves the rest alone. A withdrawn report can't be ruled on.
 - An editor can't report the same value twice for one statistic and patch, unless they've withdrawn the first. They can't withdraw an overruled report.
 - Rulings take effect in the order that they're listed, even if they're made at once. One that changes nothing is still listed.
-- Moderators may rule on their own reports. A ruling's reason can't be blank. Authors' and moderators' names are public.
+- Moderators may rule on their own reports. A ruling's reason can't be blank, and nor can a name or a title. Authors' and moderators' names are public.
 - A test's score is the patches that it would speak for if it agreed with a neighboring test, taking the worse case if there's one on each side. Scores are added up over the statistics, and a tie goes to the newer patch. The statistic to start with is the one that scores most there, or the first by item and slug if several do. A disputed statistic isn't suggested on that patch, but is listed as a contradiction.
 - A guide's `is_outdated` is about the newest patch. It's false while the cited values are unknown there, though the guide doesn't hold either. A guide also counts as outdated on patches from before its values came in.
 - A guide cites 1 to 50 statistics, once each, and may cite a value that nobody has tested. If two people edit it, the later edit replaces all of the earlier.

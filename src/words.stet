@@ -1,9 +1,8 @@
 // The kinds of text that callers send.
-import unicode
 
 // What people call an account, an item or a guide.
 pub type Name = Text
-  where it.char_count() <= 200 and not unicode.trim(it).is_empty(), "must have 1 to 200 characters"
+  where it.char_count() <= 200 and not it.is_blank(), "must have 1 to 200 characters"
 
 // How a test was done, or why a moderator ruled as they did.
 pub type Note = Text where it.char_count() <= 2000, "must have at most 2,000 characters"
