@@ -28,6 +28,16 @@ test "anyone can read who reported what" {
   })
 }
 
+test "a reader can ask for the reports on the latest patch" {
+  with_server(() => {
+    add_sword(patch_count: 2)
+    for patch in ["p1", "p0"] { _ = report(admin(), patch, "1") }
+    listed = anonymous().get("{damage}/reports?patch=latest")
+    expect listed.status() == 200
+    expect listed.int_at("items.size") == 1 and listed.text_at("items.0.patch") == "p1"
+  })
+}
+
 test "a report needs an editor, a patch, a statistic and a new value" {
   with_server(() => {
     add_sword(patch_count: 1)
