@@ -137,9 +137,19 @@ fn compare_facts(model: Model) {
     })
 
     expect cells == Stat.all.map(stat => "{stat.item} {stat.slug} {model.facts(stat)[at]}")
-    if at + 1 == versions.size {
-      expect anonymous().get("/patches/latest/items").body == reply.body
-    }
+  }
+}
+
+// Every read that names a patch takes "latest" for the newest.
+fn compare_latest(model: Model) {
+  newest = model.versions().last() else return
+  for target in [
+    "/patches/VERSION/items",
+    "/patches/VERSION/guides",
+    "{scenes.damage}/reports?patch=VERSION",
+  ] {
+    expect anonymous().get(target.replace("VERSION", "latest")).body
+      == anonymous().get(target.replace("VERSION", newest.name)).body
   }
 }
 
@@ -206,13 +216,19 @@ data RulingRow is Json { report_id: Int, verdict: Text, reason: Text }
 
 fn compare_evidence(model: Model, stat: Stat) {
   reports = model.reports.filter(report => report.sent.stat == stat)
-  expect items_of<ReportRow>("{path(stat)}/reports") == reports.map(report => ReportRow {
+  rows = reports.map(report => ReportRow {
     id: report.id,
     patch: report.sent.patch.name,
     value: report.sent.amount.value,
     state: report.state.name,
     author: report.sent.by.name,
   })
+
+  expect items_of<ReportRow>("{path(stat)}/reports") == rows
+  for version in model.versions() {
+    expect items_of<ReportRow>("{path(stat)}/reports?patch={version.name}")
+      == rows.filter(row => row.patch == version.name)
+  }
 
   rulings = model.rulings.filter(ruling => reports.any(report => report.id == ruling.report_id))
   expect items_of<RulingRow>("{path(stat)}/rulings") == rulings.map(ruling => RulingRow {
@@ -265,6 +281,7 @@ fn compare_suggestion(model: Model, scope: Str, stats: [Stat]) {
 fn compare(model: Model) {
   compare_facts(model)
   compare_guides(model)
+  compare_latest(model)
   compare_contradictions(model)
   compare_suggestion(model, "", Stat.all)
   compare_suggestion(model, "/items/sword", [:sword_damage, :sword_weight])
