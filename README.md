@@ -31,12 +31,12 @@ This adds five patches, a sword, two tests that disagree and a guide. The admin 
     wiki /guides/1/releases               # it holds on 1.1, and is outdated now
 
 ## Routes
-A value is a number, or `"absent"` if the patch has no such item or statistic. Replies give it as text. Below, STAT is `/items/:item/statistics/:statistic`, and `?` marks an optional field.
+A value is a number, or `"absent"` if the patch has no such item or statistic. Replies give it as text. In a read, a version may be `latest`. Below, STAT is `/items/:item/statistics/:statistic`, and `?` marks an optional field.
 
 | Who | Route | Sends or gets |
 |-|-|-|
 | Anyone | `GET /patches` | Every patch, oldest first |
-| | `GET /patches/:version/items` | The item table. The version may be `latest` |
+| | `GET /patches/:version/items` | The item table |
 | | `GET /patches/:version/guides` | Each guide's status, and why. `?status=outdated` picks out the flagged ones |
 | | `GET /items`, `GET /items/:item` | The items, or one with its statistics |
 | | `GET STAT` | Its periods, and the patches where it's disputed |

@@ -47,7 +47,8 @@ fn list_reports(
   statistic_id = items.find_statistic(edit tx, item, statistic).id
   var reports = access.reports().where("statistic_id = {statistic_id}")
   if filter.patch is some(version) {
-    reports = reports.where("patch_id = {patches.find(edit tx, version).id}")
+    history = patches.history(edit tx)
+    reports = reports.where("patch_id = {history.patches[history.position(version)].id}")
   }
 
   rows: sql.Rows<Report> = """
