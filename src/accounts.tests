@@ -1,5 +1,6 @@
 import keys
-import server/scenarios { anonymous, checkpoint }
+import tasks
+import server/scenarios { anonymous, checkpoint, wait }
 import server/two_worlds
 import ./scenes { add_editor, add_moderator, admin, with_server }
 
@@ -31,6 +32,30 @@ test "a token stops working once it's replaced or revoked" {
     expect ann.get("/accounts").status() == 401 and bo.get("/accounts").status() == 403
     expect admin().delete("/accounts/3/token").status() == 204
     expect bo.get("/accounts").status() == 401
+  })
+}
+
+test "a request that's sent slowly doesn't outlast its sender's token or role" {
+  change = each("none", "revoke", "demote")
+  with_server(() => {
+    mo = add_moderator("mo").with_slow_body(20s)
+    statuses = tasks.map_index(2, n => {
+      if n == 0 {
+        return mo.post("/patches", `{"version":"1","released_on":"2026-01-01"}`).status()
+      }
+
+      wait(1s)
+      match change {
+        "revoke" => admin().delete("/accounts/2/token").status()
+        "demote" => admin().put("/accounts/2/role", `{"role":"editor"}`).status()
+        else => 204
+      }
+    })
+
+    // The server library signs the caller in again, and answers 503 if anything has changed.
+    is_allowed = change == "none"
+    expect statuses == [if is_allowed { 201 } else { 503 }, 204]
+    expect anonymous().get("/patches").int_at("patches.size") == if is_allowed { 1 } else { 0 }
   })
 }
 
