@@ -57,26 +57,26 @@ A value is a number, or `"absent"` if the patch has no such item or statistic. R
 | Admin | `GET` or `POST /accounts`, `PUT /accounts/:id/role` | `name`, `role` (`editor` or `moderator`) |
 | | `POST` or `DELETE /accounts/:id/token` | Issues a bearer token, or revokes it |
 
-A list that has `items` comes in pages: pass its `next` as `?after=` until there's none. A write that's sent again with the same `Idempotency-Key` header is done once, apart from issuing a token.
+A list that has `items` comes in pages: pass its `next` as `?after=` until there's none. A write that's sent again within a day, with the same `Idempotency-Key` header, is done once, apart from issuing a token.
 
 ## What's proved, and what isn't
-The proofs are about the functions between the database and the JSON. They start from the rows that were read, and end at the records that are sent. They cover the calls that return, and don't rule out a 500.
+Each proof is about one step between the database and the JSON. That a route gives each step the right statistic, patch and citations, and sends on its answer, is only tested. No proof rules out a 500.
 
 **Proved:**
-- Each value that's read counts for its own statistic and patch, and none is left out. The SQL reads one value for each, or two if the reports disagree.
+- The values that are read are sorted by their own statistic and patch, and none is left out. Reading them is only tested: it takes one value for each, or two if the reports disagree.
 - Each statistic has exactly one status on each patch. The periods that are sent cover each patch once, and an unknown one shows no value. `disputed_on` lists exactly the patches whose tests disagree.
 - A value is confirmed exactly where it was tested and no test there says otherwise.
 - The patches between two neighboring tested ones are presumed if all the tests at both ends agree, and are otherwise unknown.
 - A guide is confirmed exactly where every value that it cites is confirmed. It holds exactly where each is confirmed or presumed, and is outdated exactly where one is shown to be different. That goes for its periods, `holds_on` and its entry in a release's list. Its `is_outdated` is true exactly when it's outdated on the newest patch.
-- A patch is suggested as long as any statistic is untested on any patch, and the statistic to start with is untested on that one. The counts are the sums of the statistics' scores, no patch has a higher sum, and a tie goes to the newer. The size of each score is only tested.
+- A patch is chosen to test as long as any statistic is untested on any patch, and the statistic to start with is untested on that one. No patch has a higher sum of scores, and a tie goes to the newer. The size of each score is only tested, and so is whether that patch is really the most useful.
 
 **Checked by the database on every write:**
 - A report is never rewritten or deleted, a withdrawal is final, and an overruled report isn't withdrawn.
 - A ruling is never rewritten or deleted, and does just what its verdict says. No report is overruled or restored without a new ruling.
 - A guide cites something.
 
-**Only tested:** all of the SQL, passing its rows to the proved functions, assembling the item table, filtering guides, naming the suggested patch and statistic, and writing the JSON.
+**Only tested:** all of the SQL, joining the proved steps, assembling the item table, filtering guides, the names and counts in a suggestion's reply, and writing the JSON.
 - The server is compared with a plain model (src/model.tests) as reports, withdrawals, rulings and guides come in, and as patches are added out of order, moved, renamed and removed. That covers periods, item tables, guides' releases and lists, contradictions, reports, rulings and suggestions. The model has two items, three statistics, two values and up to eight patches, and only reads a list's first page.
 - Statistics are read in batches of 50. Other tests give 120 of them different values, and read them through the item table, guides that cite several items, and a suggestion.
-- Tests also cover who may do what, the limits, simultaneous and repeated requests, that suggestions find a change by halving, and that a token isn't stored, logged or given away by another caller's replies.
-- With 1,000 patches, 20,000 statistics and 1.2 million reports, the slowest request took about 2 seconds. A ruling that overruled 100,000 reports took about 3.
+- Tests also cover who may do what, the limits, simultaneous and repeated requests, that rulings made at once agree with their record, that suggestions find a change by halving, and that a token isn't stored, logged or given away by another caller's replies.
+- With 1,000 patches, 20,000 statistics and 1.2 million reports, the slowest request took about 2 seconds. A ruling that overruled 100,000 reports took about 3. A statistic with 2 million different values can still be read.
