@@ -1,17 +1,21 @@
 # Notes
 
 ## Open questions
+- **Should a moderator be able to retire an item?** Nothing that has a report can be removed, even if the report is withdrawn, and everyone shares the limit of 20,000 statistics. So one editor can fill the wiki for good in under a minute, and not even the admin can undo it. A mistyped item stays in the tables and the suggestions too. A retired item could keep its reports, and be hidden and not counted. Or each editor could have a share of the limit.
+- **Should a dispute take a guide's flag away?** A guide that cites 10 is flagged once the newest patch is tested as 12. If someone then reports 13 there, the value is unknown and the flag goes, though nobody found 10. It could stay while no standing report there agrees with the guide.
 - **Which two tests count as disagreeing?** We compare the nearest tests on either side of a patch. So with 10 on patch 1, 10 on patch 4 and 12 on patch 7, patches 2 and 3 are presumed, and only 5 and 6 are unknown. If any two tests counted, a new test could never narrow a change.
 - **What holds beyond the tests?** The last tested value is presumed for later patches. Patches before the first test are unknown.
-- **Is a ruling final?** It only covers the reports that exist when it's made. A later test that disagrees opens the contradiction again.
+- **Is a ruling final?** It only covers the reports that exist when it's made. A later test that disagrees opens the contradiction again, even one from the overruled editor that differs by 0.000001. And if the upheld report is withdrawn, its rivals stay overruled until a moderator restores them. Instead, a ruling could close that statistic and patch until a moderator reopens it.
 - **What makes a test useful?** We count the unknown patches that it would clear, and then the presumed ones that it would check. How many people play each release isn't known, so it doesn't count.
+- **Should a moderator's corrections be on the record?** Renaming or redating a patch takes its reports along, so a test of 1.1 can come to confirm 2.0. A moderator's edit of a guide shows under its author's name. Neither leaves a public trace, as a ruling does.
+- **Should callers be limited further?** There's no rate limit, so on a full wiki, 64 readers of the item table at once hold up other readers for about 5 seconds. An editor may also report any number of values for one statistic and patch. A ruling on 100,000 of those may need a retry while others write, and one on 1.5 million runs out of time.
 
 ## Rules that must always hold
 1. Each statistic has exactly one status on each patch.
 2. A value is only called confirmed if somebody tested it on that very patch, and no standing report there says otherwise.
 3. When two tests disagree, the untested patches between them are unknown, and show no value.
 4. A guide is confirmed only where every fact that it cites is confirmed, and it's flagged wherever it cites a value that the wiki shows to be different.
-5. Nobody is sent to test a patch that's been tested already.
+5. Nobody is sent to test a statistic on a patch where it has a standing report.
 6. My report is never rewritten or lost. Only I can withdraw it, and only a moderator can overrule it.
 7. No report is overruled or restored without a ruling, and every ruling stays public as it was made, with its reason.
 
@@ -30,5 +34,5 @@
 - A guide cites 1 to 50 statistics, once each, and may cite a value that nobody has tested. If two people edit it, the later edit replaces all of the earlier.
 - `?status=` filters each page of guides, so a page may be empty and still have a `next`.
 - A patch, an item or a statistic can't be removed once it has any report, or while a guide cites it.
-- A change of role or token applies from the account's next request.
+- A change of role or token applies from the account's next request. A write that began before it may still be saved, if it has all arrived within about 3 seconds.
 - The wiki holds 1,000 patches, 10,000 items and 20,000 statistics, with 50 to an item. An account may make 100,000 reports and have 1,000 guides. Names have up to 200 characters, notes 2,000 and a guide's text 50,000.

@@ -119,7 +119,7 @@ test "the database refuses a ruling that does more or less than it says" {
   })
 }
 
-test "an overruled editor can't undo the ruling, but another's test reopens it" {
+test "an overruled editor can't withdraw or repeat the report, but a new test reopens it" {
   with_contradiction((ann, _) => {
     _ = rule(admin(), 2, "uphold")
     expect ann.post("/reports/1/withdraw", "").text_at("code") == "overruled"
