@@ -121,3 +121,33 @@ pub fn periods(path: Str) -> List<Text> {
     "{period.first}-{period.last} {period.status}" + (period.value.map(value => " {value}") else "")
   })
 }
+
+// A reply's status, with its code if it's a conflict, as in "409 retired".
+pub fn outcome(reply: Reply) -> Text {
+  if reply.status() == 409 { "409 {reply.text_at("code")}" } else { "{reply.status()}" }
+}
+
+// Retires the item or the statistic at `path`.
+pub fn retire(moderator: TestClient, path: Str, reason: Str = "Junk") -> Reply {
+  moderator.post("{path}/retire", json.object().text("reason", reason).finish())
+}
+
+pub fn reinstate(moderator: TestClient, path: Str) -> Reply {
+  moderator.post("{path}/reinstate", "")
+}
+
+// Three editors and a moderator.
+pub data People { ann: TestClient, bo: TestClient, cy: TestClient, mo: TestClient }
+
+// There are patches 1.1 to 1.5 and a sword. Ann has reported its damage as 10 on 1.1, and guide 1
+// cites that.
+pub fn with_small_wiki(scene: fn(People)) {
+  with_server(() => {
+    for n in 1..=5 { expect release("1.{n}", "2026-0{n}-01").status() == 201 }
+    add_sword(patch_count: 0)
+    ann = add_editor("Ann")
+    expect report(ann, "1.1", "10").status() == 201
+    expect ann.post("/guides", draft([("damage", "10")])).int_at("id") == 1
+    scene(People { ann, bo: add_editor("Bo"), cy: add_editor("Cy"), mo: add_moderator("Mo") })
+  })
+}
