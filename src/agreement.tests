@@ -3,7 +3,9 @@ import format { Flat }
 import json { Json }
 import keys
 import server/scenarios { Reply, TestClient, anonymous, kill, start }
-import ./model { Cite, Cites, Guide, Model, Person, Release, Ruling, Sent, Stat, Verdict, Version }
+import ./model {
+  Cite, Cites, Guide, Item, Model, Person, Release, Ruling, Sent, Stat, Target, Verdict, Version,
+}
 import ./scenes { add_editor, admin, with_server }
 
 with scenarios
@@ -11,7 +13,7 @@ with Keys, keys.KeyChecks = scenes.test_keys()
 
 // ## Steps
 
-// A number picks one of the reports or the guides so far.
+// A number picks one of the reports or the guides so far, or is the reason for retiring.
 type Step =
   | report(Sent)
   | withdraw(Person, u8)
@@ -22,9 +24,18 @@ type Step =
   | add_guide(Person, Cites)
   | replace_guide(Person, u8, Cites)
   | remove_guide(Person, u8)
+  | retire(Target, u8)
+  | reinstate(Target)
   | restart
 
 fn path(stat: Stat) -> Text { "/items/{stat.item}/statistics/{stat.slug}" }
+
+fn target_path(target: Target) -> Text {
+  match target {
+    :item(item) => "/items/{item.name}"
+    :stat(stat) => path(stat)
+  }
+}
 
 fn patch_body(release: Release) -> Text {
   json.object()
@@ -90,6 +101,13 @@ fn take_step(edit model: Model, editors: [TestClient], step: Step) {
       id = picked(guide_ids, pick)
       expect editors[Int(by)].delete("/guides/{id}").status() == model.remove_guide(by, id)
     }
+    :retire(target, reason) => {
+      reply = scenes.retire(admin(), target_path(target), "{reason}")
+      expect reply.status() == model.retire(target, "{reason}")
+    }
+    :reinstate(target) => {
+      expect scenes.reinstate(admin(), target_path(target)).status() == model.reinstate(target)
+    }
     :restart => {
       kill()
       start([])
@@ -131,12 +149,34 @@ fn compare_facts(model: Model) {
   }
 
   for at, version in versions {
-    reply = anonymous().get("/patches/{version.name}/items")
-    cells = json.decode<List<TableRow>>(reply.json_at("items")).flat_map(row => {
+    rows = items_of<TableRow>("/patches/{version.name}/items")
+    expect rows.map(row => row.slug) == model.active_items().map(item => copy item.name)
+    cells = rows.flat_map(row => {
       row.statistics.map((slug, cell) => "{row.slug} {slug} {cell.fact()}")
     })
 
-    expect cells == Stat.all.map(stat => "{stat.item} {stat.slug} {model.facts(stat)[at]}")
+    expect cells
+      == model.active_stats().map(stat => "{stat.item} {stat.slug} {model.facts(stat)[at]}")
+  }
+}
+
+data ListedItem is Json { slug: Text }
+data Retired { reason: Text }
+data Page is Json { retired: Retired? }
+
+fn why_retired(path: Str) -> Text? {
+  json.decode<Page>(anonymous().get(path).body).retired.map(retired => retired.reason)
+}
+
+fn compare_retirements(model: Model) {
+  expect items_of<ListedItem>("/items")
+    == model.active_items().map(item => ListedItem { slug: item.name })
+  for stat in Stat.all { expect why_retired(path(stat)) == model.why_retired(stat) }
+  for item in Item.all {
+    expect why_retired("/items/{item.name}") == model.retired.get(:item(item))
+    kept = Stat.all.filter(stat => stat.item == item.name and not model.retired.has(:stat(stat)))
+    expect anonymous().get("/items/{item.name}").json_at("statistics")
+      == json.encode(kept.map(stat => copy stat.slug))
   }
 }
 
@@ -247,7 +287,7 @@ data Contradiction is Json {
 }
 
 fn compare_contradictions(model: Model) {
-  open = Stat.all.flat_map(stat => model.disputed_on(stat).map(patch => {
+  open = model.active_stats().flat_map(stat => model.disputed_on(stat).map(patch => {
     reports = model.standing(stat, patch)
     Contradiction {
       item: stat.item,
@@ -262,7 +302,21 @@ fn compare_contradictions(model: Model) {
     == open.sorted_by(each => each.first_report_id)
 }
 
-fn compare_suggestion(model: Model, scope: Str, stats: [Stat]) {
+// With no target, it's the suggestion for the whole wiki.
+fn compare_suggestion(model: Model, target: Target?) {
+  reply = admin().get("{target.map(each => target_path(each)) else ""}/next-test")
+  is_retired = match target {
+    some(:item(item)) => not model.active_items().has(item)
+    some(:stat(stat)) => model.is_retired(stat)
+    none => false
+  }
+
+  if is_retired {
+    expect scenes.outcome(reply) == "409 retired"
+    return
+  }
+
+  stats = model.active_stats().filter(stat => target.map(each => each.covers(stat)) else true)
   expected = model.suggestion(stats).map(best => {
     json.object()
       .text("patch", best.patch.name)
@@ -275,7 +329,7 @@ fn compare_suggestion(model: Model, scope: Str, stats: [Stat]) {
       .finish()
   })
 
-  expect admin().get("{scope}/next-test").json_at("suggestion") == (expected else "null")
+  expect reply.json_at("suggestion") == (expected else "null")
 }
 
 fn compare(model: Model) {
@@ -283,11 +337,12 @@ fn compare(model: Model) {
   compare_guides(model)
   compare_latest(model)
   compare_contradictions(model)
-  compare_suggestion(model, "", Stat.all)
-  compare_suggestion(model, "/items/sword", [:sword_damage, :sword_weight])
+  compare_retirements(model)
+  compare_suggestion(model, none)
+  for item in Item.all { compare_suggestion(model, some(:item(item))) }
   for stat in Stat.all {
     compare_evidence(model, stat)
-    compare_suggestion(model, path(stat), [stat])
+    compare_suggestion(model, some(:stat(stat)))
   }
 }
 
@@ -349,6 +404,11 @@ test "the server agrees with a plain model after each kind of step" {
     :replace_guide(:ann, 0, [Cite { stat: :axe_damage, amount: :low }]),
     :rule(:overrule, 0),
     :remove_guide(:bo, 1),
+    :retire(:item(:sword), 1),
+    :retire(:stat(:sword_weight), 2),
+    :remove_guide(:bo, 1),
+    :retire(:item(:sword), 3),
+    :reinstate(:item(:sword)),
   ]
 
   play(steps.map(step => List.filled(1, step)))
@@ -359,4 +419,16 @@ type Steps = List<Step> where it.size <= 20
 test "the server agrees with a plain model after any steps" (steps: Steps) {
   set_time_limit(5m)
   play([steps])
+}
+
+// Something can only be retired once no guide cites it, which is rare after the opening alone.
+const without_guides: List<Step> = [
+  :remove_guide(:ann, 0),
+  :remove_guide(:bo, 0),
+  :remove_guide(:bo, 0),
+]
+
+test "the server agrees with a plain model once anything's retired" (first: Target, steps: Steps) {
+  set_time_limit(5m)
+  play([without_guides + [Step.retire(first, 0)] + steps])
 }

@@ -33,11 +33,29 @@ pub data Cite { stat: Stat, amount: Amount }
 pub type Cites = List<Cite> where it.size <= 3
 pub data Guide { id: Int, by: Person, cites: List<Cite> }
 
+// What a moderator can retire.
+pub type Item = axe | sword
+pub type Target = item(Item) | stat(Stat)
+
 pub data Model {
   releases: List<Release> = [],
   reports: List<Report> = [],
   rulings: List<Ruling> = [],
   guides: List<Guide> = [],
+
+  // Each with its reason.
+  retired: Map<Target, Text> = Map(),
+}
+
+pub fn Target.covers(self, stat: Stat) -> Bool {
+  match self {
+    :item(item) => item.name == stat.item
+    :stat(single) => single == stat
+  }
+}
+
+pub fn Model.is_retired(self, stat: Stat) -> Bool {
+  @retired.any((target, _) => target.covers(stat))
 }
 
 // ## Changes
@@ -71,6 +89,7 @@ pub fn Model.remove_patch(edit self, version: Version) -> Int {
 }
 
 pub fn Model.add_report(edit self, id: Int, sent: Sent) -> Int {
+  if @is_retired(sent.stat) { return 409 }
   if not @versions().has(sent.patch) { return 404 }
   if @reports.any(report => report.sent == sent and report.state is not :withdrawn) { return 409 }
   @reports.push(Report { id, sent })
@@ -102,12 +121,19 @@ pub fn Model.rule(edit self, ruling: Ruling) -> Int {
   201
 }
 
-fn is_valid(cites: [Cite]) -> Bool {
-  not cites.is_empty() and Set.of(cites.map(cite => cite.stat)).size == cites.size
+// The status for the first of these that can't be cited.
+fn Model.refusal(self, cites: [Cite]) -> Int? {
+  if cites.is_empty() { return 400 }
+  for at, cite in cites {
+    if @is_retired(cite.stat) { return 409 }
+    if cites[..at].any(earlier => earlier.stat == cite.stat) { return 400 }
+  }
+
+  none
 }
 
 pub fn Model.add_guide(edit self, new: Guide) -> Int {
-  if not is_valid(new.cites) { return 400 }
+  if @refusal(new.cites) is some(status) { return status }
   @guides.push(new)
   201
 }
@@ -115,7 +141,7 @@ pub fn Model.add_guide(edit self, new: Guide) -> Int {
 pub fn Model.replace_guide(edit self, new: Guide) -> Int {
   if new.cites.is_empty() { return 400 }
   at = @guides.find_where(guide => guide.id == new.id and guide.by == new.by) else return 404
-  if not is_valid(new.cites) { return 400 }
+  if @refusal(new.cites) is some(status) { return status }
   @guides[at] = new
   204
 }
@@ -126,7 +152,30 @@ pub fn Model.remove_guide(edit self, by: Person, id: Int) -> Int {
   204
 }
 
+pub fn Model.retire(edit self, target: Target, reason: Str) -> Int {
+  if @guides.any(guide => guide.cites.any(cite => target.covers(cite.stat))) { return 409 }
+  if not @retired.has(target) { @retired[target] = reason }
+  204
+}
+
+pub fn Model.reinstate(edit self, target: Target) -> Int {
+  @retired.retain((other, _) => other != target)
+  204
+}
+
 // ## What readers are told
+
+pub fn Model.active_items(self) -> List<Item> {
+  Item.all.filter(item => not @retired.has(:item(item)))
+}
+
+pub fn Model.active_stats(self) -> List<Stat> { Stat.all.filter(stat => not @is_retired(stat)) }
+
+// A statistic's page gives its own reason, or else its item's.
+pub fn Model.why_retired(self, stat: Stat) -> Text? {
+  @retired.get(:stat(stat))
+    else @retired.filter((target, _) => target.covers(stat)).values().first()
+}
 
 // Oldest first.
 pub fn Model.versions(self) -> List<Version> {
