@@ -1,7 +1,6 @@
 # Notes
 
 ## Open questions
-- **Should a moderator be able to retire an item?** Nothing that has a report can be removed, even if the report is withdrawn, and everyone shares the limit of 20,000 statistics. So one editor can fill the wiki for good in under a minute, and not even the admin can undo it. A mistyped item stays in the tables and the suggestions too. A retired item could keep its reports, and be hidden and not counted. Or each editor could have a share of the limit.
 - **Should a dispute take a guide's flag away?** A guide that cites 10 is flagged once the newest patch is tested as 12. If someone then reports 13 there, the value is unknown and the flag goes, though nobody found 10. It could stay while no standing report there agrees with the guide.
 - **Which two tests count as disagreeing?** We compare the nearest tests on either side of a patch. So with 10 on patch 1, 10 on patch 4 and 12 on patch 7, patches 2 and 3 are presumed, and only 5 and 6 are unknown. If any two tests counted, a new test could never narrow a change.
 - **What holds beyond the tests?** The last tested value is presumed for later patches. Patches before the first test are unknown.
@@ -18,6 +17,7 @@
 5. Nobody is sent to test a statistic on a patch where it has a standing report.
 6. My report is never rewritten or lost. Only I can withdraw it, and only a moderator can overrule it.
 7. No report is overruled or restored without a ruling, and every ruling stays public as it was made, with its reason.
+8. Retiring loses no report or ruling, and no guide ever cites something that's retired, even if both requests come at once.
 
 ## Other rules
 - Patches are ordered by date, and then by `number_in_day`, which is 1 if it's left out. No two share both. The date only sets the order, so `latest` may be one that's dated in the future.
@@ -28,11 +28,13 @@
 - Upholding a report overrules those that contradict it, and restores any overruled ones that agree with it. Overruling one leaves the rest alone. A withdrawn report can't be ruled on.
 - An editor can't report the same value twice for one statistic and patch, unless they've withdrawn the first. They can't withdraw an overruled report.
 - Rulings take effect in the order that they're listed, even if they're made at once. One that changes nothing is still listed.
-- Moderators may rule on their own reports. A ruling's reason can't be blank, and nor can a name or a title. Authors' and moderators' names are public.
+- Moderators may rule on their own reports. The reason for a ruling or a retirement can't be blank, and nor can a name or a title. Authors' and moderators' names are public.
 - A test's score is the patches that it would speak for if it agreed with a neighboring test, taking the worse case if there's one on each side. Scores are added up over the statistics, and a tie goes to the newer patch. The statistic to start with is the one that scores most there, or the first by item and slug if several do. A disputed statistic isn't suggested on that patch, but is listed as a contradiction.
 - A guide's `is_outdated` is about the newest patch. It's false while the cited values are unknown there, though the guide doesn't hold either. A guide also counts as outdated on patches from before its values came in.
 - A guide cites 1 to 50 statistics, once each, and may cite a value that nobody has tested. If two people edit it, the later edit replaces all of the earlier.
 - `?status=` filters each page of guides, so a page may be empty and still have a `next`.
 - A patch, an item or a statistic can't be removed once it has any report, or while a guide cites it.
+- What's retired can still be ruled on, and its reports withdrawn. A moderator can rename or remove it like anything else. Retiring it again keeps the first moderator, reason and time, and reinstating it erases them.
+- A statistic can be retired singly, or reinstated, while its item is retired. Its page shows its own retirement if it has one, and otherwise its item's. Reinstating it then needs no room, since the limits are checked when the item comes back.
 - A change of role or token applies from the account's next request. A write that began before it may still be saved, if it has all arrived within about 3 seconds.
-- The wiki holds 1,000 patches, 10,000 items and 20,000 statistics, with 50 to an item. An account may make 100,000 reports and have 1,000 guides. Names have up to 200 characters, notes 2,000 and a guide's text 50,000.
+- The wiki holds 1,000 patches, 10,000 items and 20,000 statistics, with 50 to an item, not counting what's retired. Reinstating gets 409 `quota_reached` if it would pass one of those. An account may make 100,000 reports and have 1,000 guides. Names have up to 200 characters, notes 2,000 and a guide's text 50,000.

@@ -10,6 +10,8 @@ An HTTP service for a game wiki, which tracks when each statistic was true. Edit
 
 A guide cites values. It's `outdated` on a patch where the wiki shows another value for any of them. Otherwise it has the weakest status of those that it cites, and it *holds* where that's confirmed or presumed.
 
+An item or a statistic that has a report can't be removed, but a moderator can *retire* it, unless a guide cites it (409 `cited`). A statistic is also retired while its item is. What's retired leaves the list of items, the item tables, the suggestions and the contradictions, and doesn't count toward the limits. It keeps its slug, its reports, its rulings and its page, where `retired` gives the `moderator`, `reason` and `retired_at`. A new report, statistic or citation for it gets 409 `retired`, as does asking for its next test.
+
 ## Running it
 Build it with `stet release`. It needs an empty database on Postgres 14 or later, and any number of copies can share one. HOST and PORT default to 127.0.0.1 and 8080, and HOSTS lists any other names that it answers to.
 
@@ -38,7 +40,7 @@ A value is a number, or `"absent"` if the patch has no such item or statistic. R
 | Anyone | `GET /patches` | Every patch, oldest first |
 | | `GET /patches/:version/items` | The item table |
 | | `GET /patches/:version/guides` | Each guide's status, and why. `?status=outdated` picks out the flagged ones |
-| | `GET /items`, `GET /items/:item` | The items, or one with its statistics |
+| | `GET /items`, `GET /items/:item` | The items, or one with its statistics, apart from any that were retired singly |
 | | `GET STAT` | Its periods, and the patches where it's disputed |
 | | `GET STAT/reports`, `GET STAT/rulings` | The evidence. Reports take `?patch=` |
 | | `GET /guides/:id` | Its text and citations |
@@ -54,6 +56,8 @@ A value is a number, or `"absent"` if the patch has no such item or statistic. R
 | Moderator | `POST /reports/:id/rulings` | `verdict` (`uphold` or `overrule`), `reason` |
 | | `POST /patches`, `PUT` or `DELETE /patches/:version` | `version`, `released_on`, `number_in_day?` |
 | | `PUT` or `DELETE /items/:item`, `DELETE STAT` | `name` |
+| | `POST /items/:item/retire`, `POST STAT/retire` | `reason` |
+| | `POST /items/:item/reinstate`, `POST STAT/reinstate` | Undoes that, if there's room. A statistic that was retired singly doesn't come back with its item |
 | Admin | `GET` or `POST /accounts`, `PUT /accounts/:id/role` | `name`, `role` (`editor` or `moderator`) |
 | | `POST` or `DELETE /accounts/:id/token` | Issues a bearer token, or revokes it |
 

@@ -167,5 +167,25 @@ pub Migrations is db.Schema {
           initially deferred for each row execute function ruling_is_carried_out()
         """,
     ),
+    db.step(
+      "add_item_retirement",
+      """
+        alter table item
+          add retired_by bigint references account,
+          add retired_because text,
+          add retired_at timestamptz,
+          add check (num_nulls(retired_by, retired_because, retired_at) in (0, 3))
+        """,
+    ),
+    db.step(
+      "add_statistic_retirement",
+      """
+        alter table statistic
+          add retired_by bigint references account,
+          add retired_because text,
+          add retired_at timestamptz,
+          add check (num_nulls(retired_by, retired_because, retired_at) in (0, 3))
+        """,
+    ),
   ]
 }

@@ -100,7 +100,7 @@ data NewCitation is Row { guide_id: Int, statistic_id: Id<Statistics>, value: Va
 fn cite(editor: Editor, edit tx: Tx, guide_id: Int, citations: [Cited]) {
   var rows = List<NewCitation>()
   for cited in citations {
-    statistic_id = items.find_statistic(edit tx, cited.item, cited.statistic).id
+    statistic_id = items.find_active_statistic(edit tx, cited.item, cited.statistic).id
     if rows.any(earlier => earlier.statistic_id == statistic_id) {
       fail error.bad_request("a guide can only cite each statistic once", code: "cited_twice")
     }

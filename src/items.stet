@@ -10,6 +10,7 @@ import server/row_ids { Id }
 import server/verbs { Verbs }
 import ./access { Editor, Items, Moderator, Statistics }
 import ./quotas
+import ./retirements { Retirement }
 import ./words { Name, Slug }
 
 pub fn add_routes(edit router: http.Router<Text>) {
@@ -32,6 +33,17 @@ pub fn statistics() -> sql.Rows<Statistic> {
     """
 }
 
+// "Active" means not retired. A statistic is only active while its item is too.
+pub fn active_items() -> sql.Rows<Items> { access.items().where("retired_at is null") }
+
+pub fn active_statistics() -> sql.Rows<Statistic> {
+  """
+    select statistic.id, item.slug as item, statistic.slug
+    from {access.statistics()} join {active_items()} on item.id = statistic.item_id
+    where statistic.retired_at is null
+    """
+}
+
 pub fn find_item(edit tx: Tx, slug: Str) -> Item {
   tx.one<Item>("select * from {access.items()} where slug = {slug}")
     else fail error.not_found("there's no such item")
@@ -42,42 +54,83 @@ pub fn find_statistic(edit tx: Tx, item: Str, slug: Str) -> Statistic {
     else fail error.not_found("there's no such item or statistic")
 }
 
-pub fn statistics_of(edit tx: Tx, items: [Item]) -> List<Statistic> {
-  slugs = items.map(item => item.slug)
-  tx.all<Statistic>(
-    "select * from {statistics()} named where item = any({slugs}) order by item, slug"
-  )
+pub fn find_active_item(edit tx: Tx, slug: Str) -> Item {
+  tx.one<Item>("select * from {active_items()} where slug = {slug}") else {
+    _ = find_item(edit tx, slug)  // It's a 404 if there's none at all.
+    fail error.conflict("a moderator has retired that item", code: "retired")
+  }
 }
 
-pub fn all_statistics(edit tx: Tx) -> List<Statistic> {
-  tx.all<Statistic>("select * from {statistics()} named order by item, slug")
+pub fn find_active_statistic(edit tx: Tx, item: Str, slug: Str) -> Statistic {
+  tx.one<Statistic>(
+    "select * from {active_statistics()} named where item = {item} and slug = {slug}"
+  ) else {
+    _ = find_statistic(edit tx, item, slug)  // It's a 404 if there's none at all.
+    fail error.conflict("a moderator has retired that statistic or its item", code: "retired")
+  }
+}
+
+// This leaves out those that were retired singly, whether or not their item is retired.
+pub fn statistics_of(edit tx: Tx, items: [Item]) -> List<Statistic> {
+  ids = items.map(item => item.id)
+  tx.all<Statistic>("""
+    select statistic.id, item.slug as item, statistic.slug
+    from {access.statistics()} join {access.items()} on item.id = statistic.item_id
+    where item.id = any({ids}) and statistic.retired_at is null order by item.slug, statistic.slug
+    """)
+}
+
+pub fn all_active_statistics(edit tx: Tx) -> List<Statistic> {
+  tx.all<Statistic>("select * from {active_statistics()} named order by item, slug")
+}
+
+pub fn count_active_items(edit tx: Tx) -> Int {
+  row.required(tx.one<Int>("select count(*) from {active_items()}"))
+}
+
+pub data StatisticCounts is Row { of_item: Int, of_wiki: Int }
+
+pub fn count_active_statistics(edit tx: Tx, item: Str) -> StatisticCounts {
+  row.required(tx.one<StatisticCounts>("""
+    select count(*) filter (where item = {item}) as of_item, count(*) as of_wiki
+    from {active_statistics()} named
+    """))
+}
+
+pub fn StatisticCounts.check_room(self, adding: Size) {
+  quotas.check_room(@of_item, quotas.statistics_per_item, adding)
+  quotas.check_room(@of_wiki, quotas.statistics, adding)
 }
 
 fn list_items(_: Anyone, paging: owned.Wanted<100>) -> Page<Item> {
-  db.page<Item>(access.items(), "slug", paging.page())
+  db.page<Item>(active_items(), "slug", paging.page())
 }
 
-data ItemPage is Json { slug: Text, name: Text, statistics: List<Text> }
+data ItemPage is Json { slug: Text, name: Text, statistics: List<Text>, retired: Retirement? }
 
 fn show_item(_: Anyone, edit tx: Tx, item: Slug) -> ItemPage {
   found = find_item(edit tx, item)
   statistics = statistics_of(edit tx, [found]).map(statistic => statistic.slug)
-  ItemPage { slug: found.slug, name: found.name, statistics }
+  ItemPage {
+    slug: found.slug,
+    name: found.name,
+    statistics,
+    retired: retirements.of_item(edit tx, item),
+  }
 }
 
 type Slugs = List<Slug> where it.size <= quotas.statistics_per_item
 data NewItem is Json { slug: Slug, name: Name, statistics: Slugs = [] }
 
 fn add_item(editor: Editor, edit tx: Tx, new: NewItem) -> Created<Item> {
-  items = access.items_to_add(editor)
-  quotas.check_room(row.required(tx.one<Int>("select count(*) from {items}")), quotas.items)
+  quotas.check_room(count_active_items(edit tx), quotas.items)
   item = tx.execute_one<Item>("""
-    insert into {items} (slug, name) values ({new.slug}, {new.name})
+    insert into {access.items_to_add(editor)} (slug, name) values ({new.slug}, {new.name})
     on conflict (slug) do nothing returning *
     """)
     else fail error.conflict("another item has that slug", code: "slug_taken")
 
-  for slug in new.statistics { _ = insert_statistic(editor, edit tx, item, slug) }
+  if not new.statistics.is_empty() { _ = insert_statistics(editor, edit tx, item, new.statistics) }
   Created(item)
 }
 
@@ -102,21 +155,29 @@ fn add_statistic(
   item: Slug,
   new: NewStatistic,
 ) -> Created<AddedStatistic> {
-  parent = find_item(edit tx, item)
-  Created(insert_statistic(editor, edit tx, parent, new.slug))
+  parent = find_active_item(edit tx, item)
+  Created(insert_statistics(editor, edit tx, parent, [new.slug])[0])
 }
 
-fn insert_statistic(editor: Editor, edit tx: Tx, item: Item, slug: Str) -> AddedStatistic {
-  rows = access.statistics_to_add(editor)
-  of_item = row.required(tx.one<Int>("select count(*) from {rows} where item_id = {item.id}"))
-  quotas.check_room(of_item, quotas.statistics_per_item)
-  quotas.check_room(row.required(tx.one<Int>("select count(*) from {rows}")), quotas.statistics)
+fn insert_statistics(
+  editor: Editor,
+  edit tx: Tx,
+  item: Item,
+  slugs: [Slug],
+) -> List<AddedStatistic> {
+  counts = count_active_statistics(edit tx, item.slug)
+  var added = List<AddedStatistic>()
+  for slug in slugs {
+    counts.check_room(adding: added.size + 1)
+    statistic = tx.execute_one<AddedStatistic>("""
+      insert into {access.statistics_to_add(editor)} (item_id, slug) values ({item.id}, {slug})
+      on conflict (item_id, slug) do nothing returning *
+      """)
+      else fail error.conflict("the item can only have that statistic once", code: "slug_taken")
+    added.push(statistic)
+  }
 
-  tx.execute_one<AddedStatistic>("""
-    insert into {rows} (item_id, slug) values ({item.id}, {slug})
-    on conflict (item_id, slug) do nothing returning *
-    """)
-    else fail error.conflict("the item can only have that statistic once", code: "slug_taken")
+  added
 }
 
 fn remove_statistic(moderator: Moderator, edit tx: Tx, item: Slug, statistic: Slug) {

@@ -16,6 +16,7 @@ import ./items
 import ./patches
 import ./reading
 import ./reports
+import ./retirements
 import ./rulings
 import ./suggestions
 
@@ -23,6 +24,7 @@ fn add_routes(edit router: http.Router<Text>) {
   patches.add_routes(edit router)
   accounts.add_routes(edit router)
   items.add_routes(edit router)
+  retirements.add_routes(edit router)
   reports.add_routes(edit router)
   rulings.add_routes(edit router)
   guides.add_routes(edit router)

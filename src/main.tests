@@ -46,6 +46,14 @@ fn set_up_people(name: Str) -> Customer {
   _ = moderator.delete("/items/{name}-typo")
   _ = moderator.put("/items/{name}", json.object().text("name", "{name}'s axe").finish())
 
+  // They retire and reinstate the editor's item, and leave its statistic retired.
+  for path in ["/items/{name}", "/items/{name}/statistics/reach"] {
+    _ = scenes.retire(moderator, path)
+    _ = scenes.reinstate(moderator, path)
+  }
+
+  _ = scenes.retire(moderator, "/items/{name}/statistics/reach")
+
   others: Sql = "author_id not in (select id from account where name = {name})"
   Customer {
     people: [admin(), moderator, editor],
@@ -53,6 +61,7 @@ fn set_up_people(name: Str) -> Customer {
       ([editor], "select * from patch"),
       ([editor], "select * from ruling"),
       ([editor], "select * from item where slug in ('sword', {name})"),
+      ([editor], "select * from statistic where retired_at is not null"),
       ([editor], "select * from report where (state = 'overruled' or {others})"),
       ([editor], "select * from guide where {others}"),
       ([editor], "select citation.* from citation join guide on id = guide_id where {others}"),

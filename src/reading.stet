@@ -5,17 +5,17 @@ import server/db { Page, Tx }
 import server/http { Anyone }
 import server/owned
 import server/verbs { Verbs }
-import ./access
 import ./facts { Fact, Timeline }
 import ./items { Item }
 import ./patches { History }
 import ./periods
+import ./retirements { Retirement }
 import ./timelines
 import ./values { Value }
 import ./words { Slug }
 
 pub fn add_routes(edit router: http.Router<Text>) {
-  router.query("GET /items/:item/statistics/:statistic", show_periods)
+  router.query("GET /items/:item/statistics/:statistic", show_statistic)
   router.query("GET /patches/:version/items", show_item_table)
 }
 
@@ -43,11 +43,15 @@ pub fn view(fact: Fact) -> FactView {
 
 data PeriodView is Json { first: Text, last: Text, fact: Flat<FactView> }
 data Periods is Json { periods: List<PeriodView>, disputed_on: List<Text> }
+data StatisticPage is Json { periods: Flat<Periods>, retired: Retirement? }
 
-fn show_periods(_: Anyone, edit tx: Tx, item: Slug, statistic: Slug) -> Periods {
+fn show_statistic(_: Anyone, edit tx: Tx, item: Slug, statistic: Slug) -> StatisticPage {
   found = items.find_statistic(edit tx, item, statistic)
   history = patches.history(edit tx)
-  periods_of(history, timelines.of(edit tx, history, found))
+  StatisticPage {
+    periods: Flat(periods_of(history, timelines.of(edit tx, history, found))),
+    retired: retirements.of_statistic(edit tx, found),
+  }
 }
 
 fn periods_of(history: History, timeline: Timeline) -> Periods {
@@ -83,7 +87,7 @@ data ItemTable is Json { patch: Text, page: Flat<Page<TableRow>> }
 fn show_item_table(_: Anyone, edit tx: Tx, version: Slug, paging: owned.Wanted<20>) -> ItemTable {
   history = patches.history(edit tx)
   patch = history.position(version)
-  page = tx.page<Item>(access.items(), "slug", paging.page())
+  page = tx.page<Item>(items.active_items(), "slug", paging.page())
   statistics = items.statistics_of(edit tx, page.items)
 
   var rows = Map.of(page.items, item => {

@@ -70,7 +70,7 @@ fn add_report(
   statistic: Slug,
   new: NewReport,
 ) -> Created<Added> {
-  statistic_id = items.find_statistic(edit tx, item, statistic).id
+  statistic_id = items.find_active_statistic(edit tx, item, statistic).id
   patch_id = patches.find(edit tx, new.patch).id
   own = access.own_reports(editor)
   quotas.check_room(

@@ -1,7 +1,10 @@
 import keys
 import sql { Sql }
 import server/scenarios { anonymous }
-import ./scenes { broken_rule, outcome, reinstate, retire, with_small_wiki }
+import ./scenes {
+  Cited, People, admin, broken_rule, damage, outcome, reinstate, report, retire, weight,
+  with_small_wiki,
+}
 
 with scenarios
 with Keys, keys.KeyChecks = scenes.test_keys()
@@ -30,5 +33,76 @@ test "a moderator makes room in a wiki that one editor has filled" {
     expect outcome(people.ann.post("/items/sword/statistics", speed)) == "201"
     expect outcome(reinstate(people.mo, "/items/junk1")) == "409 quota_reached"
     expect anonymous().get("/items/junk1").text_at("retired.moderator") == "Mo"
+  })
+}
+
+const typo: Str = "/items/swrod"
+const typo_damage: Str = "/items/swrod/statistics/damage"
+
+// Adds a mistyped item, whose damage is disputed on 1.2 by reports 2 and 3.
+fn add_typo(people: People) {
+  item = `{"slug":"swrod","name":"Sword","statistics":["damage"]}`
+  expect people.ann.post("/items", item).status() == 201
+  expect report(people.ann, "1.2", "5", typo_damage).int_at("id") == 2
+  expect report(people.bo, "1.2", "6", typo_damage).int_at("id") == 3
+}
+
+fn lists() -> List<Text> {
+  ["/items", "/patches/1.2/items", "/contradictions", "/next-test"].map(
+    path => admin().get(path).body
+  )
+}
+
+test "a mistyped item leaves the lists, but keeps its record and its slug" {
+  with_small_wiki(people => {
+    before = lists()
+    add_typo(people)
+    with_typo = lists()
+    expect retire(people.ann, typo, "Typo").status() == 403
+    expect retire(people.mo, typo, "Typo").status() == 204
+    expect lists() == before
+
+    expect anonymous().get("{typo_damage}/reports").int_at("items.size") == 2
+    for path in [typo, typo_damage] {
+      page = anonymous().get(path)
+      expect page.text_at("retired.moderator") == "Mo" and page.text_at("retired.reason") == "Typo"
+      expect page.text_at("retired.retired_at").starts_with("2027-03-01T09:")
+      expect outcome(people.cy.get("{path}/next-test")) == "409 retired"
+    }
+
+    guide = scenes.draft_of([Cited { item: "swrod", statistic: "damage", value: "5" }])
+    expect outcome(report(people.cy, "1.2", "5", typo_damage)) == "409 retired"
+    expect outcome(people.cy.post("/guides", guide)) == "409 retired"
+    expect outcome(people.ann.put("/guides/1", guide)) == "409 retired"
+    expect outcome(people.cy.post("{typo}/statistics", `{"slug":"speed"}`)) == "409 retired"
+    expect outcome(people.cy.post("/items", `{"slug":"swrod","name":"Sword"}`)) == "409 slug_taken"
+
+    expect reinstate(people.ann, typo).status() == 403
+    expect reinstate(people.mo, typo).status() == 204
+    expect people.cy.get("/contradictions").text_at("items.0.patch") == "1.2"
+    expect lists() == with_typo
+  })
+}
+
+test "what's cited can't be retired, and an item comes back without what was retired singly" {
+  with_small_wiki(people => {
+    for path in ["/items/sword", damage] {
+      refusal = retire(people.mo, path)
+      expect outcome(refusal) == "409 cited" and refusal.text_at("error") == "guide 1 cites it"
+    }
+
+    expect retire(people.mo, weight).status() == 204
+    only_damage = `{"damage":{"status":"confirmed","value":"10"}}`
+    expect anonymous().get("/items/sword").json_at("statistics") == `["damage"]`
+    expect anonymous().get("/patches/1.1/items").json_at("items.0.statistics") == only_damage
+    expect outcome(people.ann.post("/items/sword/statistics", `{"slug":"weight"}`))
+      == "409 slug_taken"
+
+    expect people.mo.delete("/guides/1").status() == 204
+    expect retire(people.mo, "/items/sword").status() == 204
+    expect anonymous().get("/items/sword").json_at("statistics") == `["damage"]`
+    expect reinstate(people.mo, "/items/sword").status() == 204
+    expect anonymous().get("/patches/1.1/items").json_at("items.0.statistics") == only_damage
+    expect anonymous().get(weight).text_at("retired.moderator") == "Mo"
   })
 }

@@ -12,7 +12,7 @@ import ./access { Editor, Moderator }
 import ./items
 import ./reports { State }
 import ./values { Value }
-import ./words { Note, Slug }
+import ./words { Reason, Slug }
 
 pub fn add_routes(edit router: http.Router<Text>) {
   router.read("GET /contradictions", list_contradictions)
@@ -32,14 +32,12 @@ data Contradiction is Json, Row {
 // Editors see these too, since another test helps a moderator to decide.
 fn list_contradictions(_: Editor, paging: owned.Wanted<100>) -> Page<Contradiction> {
   rows: sql.Rows<Contradiction> = """
-    select item.slug as item, statistic.slug as statistic, patch.version as patch,
-      report_count, first_report_id
+    select named.item, named.slug as statistic, patch.version as patch, report_count, first_report_id
     from (
       select statistic_id, patch_id, count(*) as report_count, min(id) as first_report_id
       from {access.reports()} where state = 'standing'
       group by statistic_id, patch_id having min(value) <> max(value)) disputed
-    join {access.statistics()} on statistic.id = disputed.statistic_id
-    join {access.items()} on item.id = statistic.item_id
+    join {items.active_statistics()} named on named.id = disputed.statistic_id
     join {access.patches()} on patch.id = disputed.patch_id
     """
   db.page<Contradiction>(rows, "first_report_id", paging.page())
@@ -50,7 +48,6 @@ fn list_contradictions(_: Editor, paging: owned.Wanted<100>) -> Page<Contradicti
 type Verdict = uphold | overrule
 Verdict is Row
 
-type Reason = Note where not it.is_blank(), "can't be blank"
 data NewRuling is Json { verdict: Verdict, reason: Reason }
 data Subject is Row { id: Int, statistic_id: Int, patch_id: Int, value: Value, state: State }
 data Added is Json, Row { id: Int }

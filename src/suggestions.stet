@@ -24,18 +24,18 @@ data Advice { suggestion: Suggestion? }
 Advice is Json { writes_null = true }
 
 fn for_statistic(_: Editor, edit tx: Tx, item: Slug, statistic: Slug) -> Advice {
-  found = items.find_statistic(edit tx, item, statistic)
+  found = items.find_active_statistic(edit tx, item, statistic)
   advise(edit tx, [found])
 }
 
 fn for_item(_: Editor, edit tx: Tx, item: Slug) -> Advice {
-  found = items.find_item(edit tx, item)
+  found = items.find_active_item(edit tx, item)
   statistics = items.statistics_of(edit tx, [found])
   advise(edit tx, statistics)
 }
 
 fn for_wiki(_: Editor, edit tx: Tx) -> Advice {
-  statistics = items.all_statistics(edit tx)
+  statistics = items.all_active_statistics(edit tx)
   advise(edit tx, statistics)
 }
 

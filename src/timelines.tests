@@ -142,7 +142,7 @@ test "what's loaded for a timeline doesn't grow with its reports" (crowds: Crowd
     database.set_max_result_bytes(2000)
     with db.Pool = db.new_pool(), db.Db = database {
       db.snapshot(tx => {
-        (history, statistics) = (patches.history(edit tx), items.all_statistics(edit tx))
+        (history, statistics) = (patches.history(edit tx), items.all_active_statistics(edit tx))
         expect statistics.size == 2
         each_of(edit tx, history, statistics, (statistic, timeline) => {
           expect timeline.findings == [1, 2].map(patch => finding(crowds, statistic.slug, patch))

@@ -4,8 +4,11 @@
 pub type Name = Text
   where it.char_count() <= 200 and not it.is_blank(), "must have 1 to 200 characters"
 
-// How a test was done, or why a moderator ruled as they did.
+// How a test was done.
 pub type Note = Text where it.char_count() <= 2000, "must have at most 2,000 characters"
+
+// Why a moderator ruled as they did, or retired something.
+pub type Reason = Note where not it.is_blank(), "can't be blank"
 
 // What a path calls a patch, an item or a statistic. Each has just one spelling.
 pub type Slug = Text
