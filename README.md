@@ -77,7 +77,7 @@ Each proof is about one step between the database and the JSON. That a route giv
 **Checked by the database on every write:**
 - A report is never rewritten or deleted, a withdrawal is final, and an overruled report isn't withdrawn.
 - A ruling is never rewritten or deleted, and does just what its verdict says. No report is overruled or restored without a new ruling.
-- A guide cites something.
+- A guide cites something, and nothing that's retired.
 
 **Only tested:** all of the SQL, joining the proved steps, assembling the item table, filtering guides, the names and counts in a suggestion's reply, and writing the JSON.
 - The server is compared with a plain model (src/model.tests) as reports, withdrawals, rulings and guides come in, and as patches are added out of order, moved, renamed and removed. That covers periods, item tables, guides' releases and lists, contradictions, reports, rulings and suggestions. The model has two items, three statistics, two values and up to eight patches, and only reads a list's first page.

@@ -187,5 +187,15 @@ pub Migrations is db.Schema {
           add check (num_nulls(retired_by, retired_because, retired_at) in (0, 3))
         """,
     ),
+    db_rules.always(
+      "nothing_cited_is_retired",
+      "citation",
+      """
+        exists (
+          select 1 from statistic join item on item.id = statistic.item_id
+          where statistic.id = citation.statistic_id
+            and statistic.retired_at is null and item.retired_at is null)
+        """,
+    ),
   ]
 }

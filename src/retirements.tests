@@ -1,6 +1,8 @@
 import keys
 import sql { Sql }
-import server/scenarios { anonymous }
+import tasks
+import server/scenarios { anonymous, wait }
+import server/test_db
 import ./scenes {
   Cited, People, admin, broken_rule, damage, outcome, reinstate, report, retire, weight,
   with_small_wiki,
@@ -104,5 +106,95 @@ test "what's cited can't be retired, and an item comes back without what was ret
     expect reinstate(people.mo, "/items/sword").status() == 204
     expect anonymous().get("/patches/1.1/items").json_at("items.0.statistics") == only_damage
     expect anonymous().get(weight).text_at("retired.moderator") == "Mo"
+  })
+}
+
+test "a repeat changes nothing, and a retirement needs a reason and something to retire" {
+  path = each("/items/sword", weight)
+  with_small_wiki(people => {
+    _ = people.mo.delete("/guides/1")
+    active = anonymous().get(path).body
+    for reason in ["", " \n", "\u{200b}", "é".repeat(2001)] {
+      expect retire(people.mo, path, reason).status() == 400
+    }
+
+    expect retire(people.mo, "{path}x").status() == 404
+    expect reinstate(people.mo, "{path}x").status() == 404
+    expect reinstate(people.mo, path).status() == 204 and anonymous().get(path).body == active
+
+    expect retire(people.mo, path, "é".repeat(2000)).status() == 204
+    retired = anonymous().get(path).body
+    wait(1h)
+    expect retire(admin(), path, "Again").status() == 204 and anonymous().get(path).body == retired
+
+    for _ in 0..2 { expect reinstate(people.mo, path).status() == 204 }
+    expect anonymous().get(path).body == active
+  })
+}
+
+test "what's retired can still be ruled on, and its reports withdrawn" {
+  with_small_wiki(people => {
+    add_typo(people)
+    _ = retire(people.mo, typo)
+    expect scenes.rule(people.mo, 3, "uphold").status() == 201
+    expect scenes.periods(typo_damage)
+      == ["1.1-1.1 unknown", "1.2-1.2 confirmed 6", "1.3-1.5 presumed 6"]
+    expect people.bo.post("/reports/3/withdraw", "").status() == 204
+    expect scenes.periods(typo_damage) == ["1.1-1.5 unknown"]
+    expect anonymous().get("{typo_damage}/rulings").int_at("items.size") == 1
+    expect people.mo.delete(typo).status() == 409
+  })
+}
+
+test "the database refuses to retire what's cited, or to cite what's retired" {
+  with_small_wiki(people => {
+    mark: Sql = "retired_by = 1, retired_because = 'why', retired_at = now()"
+    expect broken_rule("update item set {mark}") == "nothing_cited_is_retired"
+    expect broken_rule("update statistic set {mark}") == "nothing_cited_is_retired"
+
+    // The sword's weight is statistic 2, and the mistyped item's damage is 3.
+    add_typo(people)
+    for path in [weight, typo] { _ = retire(people.mo, path) }
+    for id in [2, 3] {
+      expect broken_rule("insert into citation values (1, {id}, '1')") == "nothing_cited_is_retired"
+      expect broken_rule("update citation set statistic_id = {id}") == "nothing_cited_is_retired"
+    }
+  })
+}
+
+test "citing and retiring at once don't both go through" {
+  (path, is_edit) = (each(typo, typo_damage), each(false, true))
+  with_small_wiki(people => {
+    add_typo(people)
+    guide = scenes.draft_of([Cited { item: "swrod", statistic: "damage", value: "5" }])
+    outcomes = simulate(only: [], () => tasks.map_index(2, n => {
+      if n == 0 { return outcome(retire(people.mo, path)) }
+      outcome(
+        if is_edit { people.ann.put("/guides/1", guide) } else { people.ann.post("/guides", guide) }
+      )
+    }))
+
+    is_cited = not test_db.rows("select 1 from citation where statistic_id = 3").is_empty()
+    expect outcomes
+      == if is_cited {
+        ["409 cited", if is_edit { "204" } else { "201" }]
+      } else {
+        ["204", "409 retired"]
+      }
+
+    expect anonymous().get(typo_damage).contains("retired") == not is_cited
+  })
+}
+
+test "a reinstatement and an addition at once don't both take the last room" {
+  with_small_wiki(people => {
+    expect broken_rule(junk) is none
+    _ = retire(people.mo, weight)
+    outcomes = simulate(only: [], () => tasks.map_index(2, n => {
+      if n == 0 { return outcome(reinstate(people.mo, weight)) }
+      outcome(people.ann.post("/items/junk400/statistics", `{"slug":"speed"}`))
+    }))
+
+    expect outcomes == ["204", "409 quota_reached"] or outcomes == ["409 quota_reached", "201"]
   })
 }
