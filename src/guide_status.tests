@@ -1,6 +1,6 @@
 import keys
 import server/scenarios { anonymous }
-import ./scenes { add_sword, admin, draft, release, report, weight, with_server }
+import ./scenes { add_sword, admin, draft, release, report, weight, with_server, with_small_wiki }
 
 with scenarios
 with Keys, keys.KeyChecks = scenes.test_keys()
@@ -85,5 +85,24 @@ test "a release's list of guides says which values are outdated" {
     expect empty.int_at("items.size") == 0
     rest = anonymous().get("/patches/latest/guides?status=outdated&after={empty.text_at("next")}")
     expect rest.int_at("items.0.id") == 2
+  })
+}
+
+// The guide in a small wiki, which cites damage 10.
+const cites_10: Str = "/guides/1/releases"
+
+test "a guide keeps its flag when two tests disagree, and neither finds its value" {
+  with_small_wiki(people => {
+    _ = report(people.ann, "1.4", "12")
+    _ = report(people.bo, "1.4", "13")
+    expect is_flagged(cites_10)
+    expect scenes.periods(cites_10) == ["1.1-1.1 confirmed", "1.2-1.3 unknown", "1.4-1.5 outdated"]
+    expect anonymous().get(cites_10).json_at("holds_on") == `["1.1"]`
+
+    flagged = anonymous().get("/patches/1.5/guides?status=outdated")
+    expect flagged.int_at("items.size") == 1
+      and flagged.json_at("items.0.citations.0")
+        == `{"item":"sword","statistic":"damage","cited":"10","status":"unknown","is_outdated":true}`
+    expect scenes.periods(scenes.damage) == ["1.1-1.1 confirmed 10", "1.2-1.5 unknown"]
   })
 }
