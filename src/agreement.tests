@@ -4,7 +4,8 @@ import json { Json }
 import keys
 import server/scenarios { Reply, TestClient, anonymous, kill, start }
 import ./model {
-  Cite, Cites, Guide, Item, Model, Person, Release, Ruling, Sent, Stat, Target, Verdict, Version,
+  Amount, Cite, Cites, Guide, Item, Model, Person, Release, Ruling, Sent, Stat, Target, Verdict,
+  Version,
 }
 import ./scenes { add_editor, admin, with_server }
 
@@ -238,7 +239,23 @@ fn listed(model: Model, guide: Guide, patch: Int) -> Listed {
   }
 }
 
+// Whatever the rule is, a reader is warned on a patch where every tester found the guide wrong.
+fn check_warnings(model: Model) {
+  for version in model.versions() {
+    flagged = items_of<Listed>("/patches/{version.name}/guides?status=outdated")
+    for guide in model.guides {
+      is_found_wrong = guide.cites.any(cite => {
+        found = model.standing(cite.stat, version).map(report => report.sent.amount)
+        not found.is_empty() and not found.has(cite.amount)
+      })
+
+      if is_found_wrong { expect flagged.any(each => each.id == guide.id) }
+    }
+  }
+}
+
 fn compare_guides(model: Model) {
+  check_warnings(model)
   for guide in model.guides { compare_releases(model, guide) }
   for at, version in model.versions() {
     guides = model.guides.map(guide => listed(model, guide, at))
@@ -431,4 +448,31 @@ const without_guides: List<Step> = [
 test "the server agrees with a plain model once anything's retired" (first: Target, steps: Steps) {
   set_time_limit(5m)
   play([without_guides + [Step.retire(first, 0)] + steps])
+}
+
+// Which values are reported for one statistic on one of the opening's patches.
+data Dispute { stat: Stat, patch: OpeningPatch, is_found: [Bool; 3] }
+
+type OpeningPatch = Version where Int(it) <= Int(Version.e)
+type Disputes = List<Dispute> where it.size <= 6
+
+// Each statistic has a guide for each value. The steps that follow take some reports away again.
+test "guides agree with a plain model, whichever values are disputed" (
+  disputes: Disputes,
+  steps: Steps,
+) {
+  set_time_limit(5m)
+  guides = Stat.all.flat_map(stat => Amount.all.map(amount => Step.add_guide(:ann, [
+    Cite { stat, amount },
+  ])))
+  reports = disputes.flat_map(dispute => {
+    Amount.all.filter(amount => dispute.is_found[Int(amount)]).map(amount => Step.report(Sent {
+      by: :ann,
+      stat: dispute.stat,
+      patch: dispute.patch,
+      amount,
+    }))
+  })
+
+  play([guides + reports + steps.filter(step => step is :withdraw(_, _) | :rule(_, _))])
 }

@@ -9,7 +9,8 @@ pub type NumberInDay = Int where 1 <= it <= 2
 
 pub table Amount | value: Str {
   low            | "1"
-  high           | "2"
+  middle         | "2"
+  high           | "3"
 }
 
 // In the order of their slugs. Both items have a statistic that's called damage.
@@ -220,7 +221,18 @@ pub fn Model.disputed_on(self, stat: Stat) -> List<Version> {
 
 pub fn Model.is_outdated(self, cite: Cite, patch: Int) -> Bool {
   shown = @facts(cite.stat)[patch]
-  shown != "unknown" and not shown.ends_with(" {cite.amount.value}")
+  if shown != "unknown" { return not shown.ends_with(" {cite.amount.value}") }
+
+  // A dispute speaks for its own patch, and for the later ones if none of those is tested.
+  evidence = @evidence(cite.stat)
+  is_past_tests = evidence[patch..].all(found => found.is_empty())
+  found = if is_past_tests {
+    evidence.last_where(each => not each.is_empty()) else return false
+  } else {
+    evidence[patch]
+  }
+
+  not found.is_empty() and not found.any(value => value == cite.amount.value)
 }
 
 pub fn Model.guide_status(self, guide: Guide, patch: Int) -> Text {
