@@ -1,7 +1,6 @@
 # Notes
 
 ## Open questions
-- **Should a dispute take a guide's flag away?** A guide that cites 10 is flagged once the newest patch is tested as 12. If someone then reports 13 there, the value is unknown and the flag goes, though nobody found 10. It could stay while no standing report there agrees with the guide.
 - **Which two tests count as disagreeing?** We compare the nearest tests on either side of a patch. So with 10 on patch 1, 10 on patch 4 and 12 on patch 7, patches 2 and 3 are presumed, and only 5 and 6 are unknown. If any two tests counted, a new test could never narrow a change.
 - **What holds beyond the tests?** The last tested value is presumed for later patches. Patches before the first test are unknown.
 - **Is a ruling final?** It only covers the reports that exist when it's made. A later test that disagrees opens the contradiction again, even one from the overruled editor that differs by 0.000001. And if the upheld report is withdrawn, its rivals stay overruled until a moderator restores them. Instead, a ruling could close that statistic and patch until a moderator reopens it.
@@ -13,7 +12,7 @@
 1. Each statistic has exactly one status on each patch.
 2. A value is only called confirmed if somebody tested it on that very patch, and no standing report there says otherwise.
 3. When two tests disagree, the untested patches between them are unknown, and show no value.
-4. A guide is confirmed only where every fact that it cites is confirmed, and it's flagged wherever it cites a value that the wiki shows to be different.
+4. A guide is confirmed only where every fact that it cites is confirmed, and it's flagged wherever it cites a value that the wiki shows to be different. It's also flagged wherever a cited statistic has standing reports, and none has the cited value.
 5. Nobody is sent to test a statistic on a patch where it has a standing report.
 6. My report is never rewritten or lost. Only I can withdraw it, and only a moderator can overrule it.
 7. No report is overruled or restored without a ruling, and every ruling stays public as it was made, with its reason.
@@ -30,7 +29,7 @@
 - Rulings take effect in the order that they're listed, even if they're made at once. One that changes nothing is still listed.
 - Moderators may rule on their own reports. The reason for a ruling or a retirement can't be blank, and nor can a name or a title. Authors' and moderators' names are public.
 - A test's score is the patches that it would speak for if it agreed with a neighboring test, taking the worse case if there's one on each side. Scores are added up over the statistics, and a tie goes to the newer patch. The statistic to start with is the one that scores most there, or the first by item and slug if several do. A disputed statistic isn't suggested on that patch, but is listed as a contradiction.
-- A guide's `is_outdated` is about the newest patch. It's false while the cited values are unknown there, though the guide doesn't hold either. A guide also counts as outdated on patches from before its values came in.
+- A guide's `is_outdated` is about the newest patch. It's false while the guide is unknown there, though the guide doesn't hold either. A guide also counts as outdated on patches from before its values came in.
 - A guide cites 1 to 50 statistics, once each, and may cite a value that nobody has tested. If two people edit it, the later edit replaces all of the earlier.
 - `?status=` filters each page of guides, so a page may be empty and still have a `next`.
 - A patch, an item or a statistic can't be removed once it has any report, or while a guide cites it.

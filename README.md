@@ -8,7 +8,7 @@ An HTTP service for a game wiki, which tracks when each statistic was true. Edit
 | `presumed` | It wasn't tested, but the nearest tests on both sides agree, or it's after the last test |
 | `unknown` | The nearest tests disagree, its own tests contradict each other, or it's before the first test |
 
-A guide cites values. It's `outdated` on a patch where the wiki shows another value for any of them. Otherwise it has the weakest status of those that it cites, and it *holds* where that's confirmed or presumed.
+A guide cites values. It's `outdated` on a patch where the wiki shows another value for any of them, or where one is disputed and no standing report has the cited value. Such a dispute also makes it outdated on the later patches, if none of those has a standing report. Otherwise it has the weakest status of those that it cites, and it *holds* where that's confirmed or presumed.
 
 An item or a statistic that has a report can't be removed, but a moderator can *retire* it, unless a guide cites it (409 `cited`). A statistic is also retired while its item is. What's retired leaves the list of items, the item tables, the suggestions and the contradictions, and doesn't count toward the limits. It keeps its slug, its reports, its rulings and its page, where `retired` gives the `moderator`, `reason` and `retired_at`. A new report, statistic or citation for it gets 409 `retired`, as does asking for its next test.
 
@@ -71,7 +71,8 @@ Each proof is about one step between the database and the JSON. That a route giv
 - Each statistic has exactly one status on each patch. The periods that are sent cover each patch once, and an unknown one shows no value. `disputed_on` lists exactly the patches whose tests disagree.
 - A value is confirmed exactly where it was tested and no test there says otherwise.
 - The patches between two neighboring tested ones are presumed if all the tests at both ends agree, and are otherwise unknown.
-- A guide is confirmed exactly where every value that it cites is confirmed. It holds exactly where each is confirmed or presumed, and is outdated exactly where one is shown to be different. That goes for its periods, `holds_on` and its entry in a release's list. Its `is_outdated` is true exactly when it's outdated on the newest patch.
+- A guide is confirmed exactly where every value that it cites is confirmed. It holds exactly where each is confirmed or presumed, and is outdated exactly where one is shown to be different, or is missing from a dispute that speaks for the patch. That goes for its periods, `holds_on` and its entry in a release's list. Its `is_outdated` is true exactly when it's outdated on the newest patch.
+- A dispute speaks for just its own patch, and for the later ones if none of those is tested. So a citation is flagged wherever its statistic has tests and none has its value. Looking up whether a dispute includes a value is only tested.
 - A patch is chosen to test as long as any statistic is untested on any patch, and the statistic to start with is untested on that one. No patch has a higher sum of scores, and a tie goes to the newer. The size of each score is only tested, and so is whether that patch is really the most useful.
 
 **Checked by the database on every write:**
@@ -80,7 +81,7 @@ Each proof is about one step between the database and the JSON. That a route giv
 - A guide cites something, and nothing that's retired.
 
 **Only tested:** all of the SQL, joining the proved steps, assembling the item table, filtering guides, the names and counts in a suggestion's reply, and writing the JSON.
-- The server is compared with a plain model (src/model.tests) as reports, withdrawals, rulings and guides come in, and as patches are added out of order, moved, renamed and removed. That covers periods, item tables, guides' releases and lists, contradictions, reports, rulings and suggestions. The model has two items, three statistics, two values and up to eight patches, and only reads a list's first page.
+- The server is compared with a plain model (src/model.tests) as reports, withdrawals, rulings and guides come in, and as patches are added out of order, moved, renamed and removed. That covers periods, item tables, guides' releases and lists, contradictions, reports, rulings and suggestions. The model has two items, three statistics, three values and up to eight patches, and only reads a list's first page.
 - Statistics are read in batches of 50. Other tests give 120 of them different values, and read them through the item table, guides that cite several items, and a suggestion.
 - Tests also cover who may do what, the limits, simultaneous and repeated requests, that rulings made at once agree with their record, that suggestions find a change by halving, and that a token isn't stored, logged or given away by another caller's replies.
 - With 1,000 patches, 20,000 statistics and 1.2 million reports, the slowest request took about 2 seconds. A ruling that overruled 100,000 reports took about 3. A statistic with 2 million different values can still be read.

@@ -94,6 +94,36 @@ pub fn Timeline.new(patch_count: Size, tests: [Test]) -> Timeline {
   Timeline { findings, facts: facts_of(findings) }
 }
 
+// What a citation is judged by on one patch. `dispute` is the disputed patch that speaks for it.
+pub data Entry { fact: Fact, dispute: Size? }
+
+// A dispute speaks for its own patch, and for the later ones if none of those is tested.
+spec fn speaks_for(findings: [Finding], disputed: Int, patch: Int) -> Bool {
+  0 <= disputed <= patch < findings.size
+    and findings[disputed] is :disputed
+    and (disputed == patch
+      or every later in disputed + 1..findings.size { findings[later] is :untested })
+}
+
+pub fn Timeline.entries(self) -> List<Entry> {
+  claim result.size == @facts.size
+  claim every patch, entry in result {
+    entry.fact == @facts[patch] and match entry.dispute {
+      some(disputed) => speaks_for(@findings, disputed, patch)
+      none => every disputed in 0..@findings.size { not speaks_for(@findings, disputed, patch) }
+    }
+  }
+
+  last_tested = @findings.find_last_where(finding => finding is not :untested)
+  List.filled_by(@facts.size, patch => {
+    nearest = if last_tested is some(last) and last < patch { last } else { patch }
+    Entry {
+      fact: @facts[patch],
+      dispute: if @findings[nearest] is :disputed { nearest } else { none },
+    }
+  })
+}
+
 fn findings_of(patch_count: Size, tests: [Test]) -> List<Finding> {
   require tests.all(test => test.patch < patch_count)
   claim result.size == patch_count

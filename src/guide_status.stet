@@ -7,12 +7,13 @@ import server/owned
 import server/row_ids { Id }
 import server/verbs { Verbs }
 import ./access { Statistics }
-import ./facts { Fact }
+import ./facts { Entry, Fact, Test, Timeline }
 import ./guides { Citation, Heading }
 import ./items { Statistic }
 import ./patches { History }
 import ./periods
 import ./reading { FactView }
+import ./sides { Side }
 import ./standings { Check, Standing }
 import ./timelines
 import ./values { Value }
@@ -35,24 +36,77 @@ fn show_releases(_: Anyone, edit tx: Tx, id: Int) -> Releases {
 
   var facts: CitedFacts = Map()
   timelines.each_of(edit tx, history, cited_statistics(citations), (statistic, timeline) => {
-    facts[statistic.id] = timeline.facts
+    facts[statistic.id] = timeline.entries()
   })
 
-  releases(history, citations, facts)
+  asked = citations.flat_map(citation => {
+    of_cited(facts, citation).filter_map(entry => side_of(citation, entry))
+  })
+
+  releases(history, citations, facts, sides.taken(edit tx, history, Set.of(asked)))
 }
 
-// Each cited statistic's fact on every patch.
-type CitedFacts = Map<Id<Statistics>, List<Fact>>
+// The side that a citation is on, if a dispute speaks for the patch.
+fn side_of(citation: Citation, entry: Entry) -> Side? {
+  Side { statistic_id: citation.statistic.id, patch: try entry.dispute, value: citation.value }
+}
+
+// `taken` has the citations' sides that a standing report is on too.
+fn check_of(citation: Citation, entry: Entry, taken: Set<Side>) -> Check {
+  Check {
+    cited: citation.value,
+    fact: entry.fact,
+    is_refuted: side_of(citation, entry) is some(side) and not taken.has(side),
+  }
+}
+
+// The wiki shows another value, or it shows none because of a dispute where nobody found this one.
+spec fn is_wrong(citation: Citation, entry: Entry, taken: Set<Side>) -> Bool {
+  match entry.fact {
+    :confirmed(value) | :presumed(value) => value != citation.value
+    :unknown => entry.dispute is some(patch)
+      and not taken.has(Side { statistic_id: citation.statistic.id, patch, value: citation.value })
+  }
+}
+
+// Whatever the rule is, a citation is flagged on a patch where every tester found it wrong.
+pub proof fn found_wrong_is_flagged(
+  patch_count: Size,
+  tests: [Test],
+  patch: Size,
+  citation: Citation,
+  taken: Set<Side>,
+) {
+  require tests.all(test => test.patch < patch_count)
+  require any test in tests { test.patch == patch }
+  require every test in tests { test.patch != patch or test.value != citation.value }
+  require not taken.has(Side { statistic_id: citation.statistic.id, patch, value: citation.value })
+  claim check_of(citation, Timeline(patch_count, tests).entries()[patch], taken).is_outdated()
+}
+
+// Each cited statistic's entry on every patch.
+type CitedFacts = Map<Id<Statistics>, List<Entry>>
+
+spec fn entry_for(citation: Citation, facts: CitedFacts, patch: Int) -> Entry {
+  blank = Entry { fact: :unknown, dispute: none }
+  found = facts.get(citation.statistic.id) else return blank
+  found.get(patch) else blank
+}
 
 spec fn fact_for(citation: Citation, facts: CitedFacts, patch: Int) -> Fact {
-  found = facts.get(citation.statistic.id) else return :unknown
-  found.get(patch) else :unknown
+  entry_for(citation, facts, patch).fact
 }
 
-spec fn is_earned(status: Standing, citations: [Citation], facts: CitedFacts, patch: Int) -> Bool {
+spec fn is_earned(
+  status: Standing,
+  citations: [Citation],
+  facts: CitedFacts,
+  taken: Set<Side>,
+  patch: Int,
+) -> Bool {
   (status is :confirmed) == all_confirmed(citations, facts, patch)
     and (status is :confirmed | :presumed) == all_shown(citations, facts, patch)
-    and (status is :outdated) == any_differs(citations, facts, patch)
+    and (status is :outdated) == any_wrong(citations, facts, taken, patch)
 }
 
 spec fn all_confirmed(citations: [Citation], facts: CitedFacts, patch: Int) -> Bool {
@@ -68,18 +122,20 @@ spec fn all_shown(citations: [Citation], facts: CitedFacts, patch: Int) -> Bool 
   }
 }
 
-spec fn any_differs(citations: [Citation], facts: CitedFacts, patch: Int) -> Bool {
-  any citation in citations {
-    fact_for(citation, facts, patch) is :confirmed(value) | :presumed(value)
-      and value != citation.value
-  }
+spec fn any_wrong(citations: [Citation], facts: CitedFacts, taken: Set<Side>, patch: Int) -> Bool {
+  any citation in citations { is_wrong(citation, entry_for(citation, facts, patch), taken) }
 }
 
-fn releases(history: History, citations: [Citation], facts: CitedFacts) -> Releases {
+fn releases(
+  history: History,
+  citations: [Citation],
+  facts: CitedFacts,
+  taken: Set<Side>,
+) -> Releases {
   spec count = history.patches.size
 
   // Only the newest patch decides the flag, so a guide for today's values never has it.
-  claim result.is_outdated == (count > 0 and any_differs(citations, facts, count - 1))
+  claim result.is_outdated == (count > 0 and any_wrong(citations, facts, taken, count - 1))
   claim if all_shown(citations, facts, count - 1) { not result.is_outdated }
 
   // It holds on just those patches where the wiki shows every value that it cites.
@@ -88,14 +144,14 @@ fn releases(history: History, citations: [Citation], facts: CitedFacts) -> Relea
       .filter(patch => all_shown(citations, facts, patch))
       .map(patch => history.patches[patch].version)
 
-  spec runs = periods.of(statuses_of(count, citations, facts))
+  spec runs = periods.of(statuses_of(count, citations, facts, taken))
   claim result.periods == runs.map(run => PeriodView {
     first: history.patches[run.first].version,
     last: history.patches[run.last].version,
     status: run.status,
   })
 
-  statuses = statuses_of(history.patches.size, citations, facts)
+  statuses = statuses_of(history.patches.size, citations, facts, taken)
   Releases {
     is_outdated: statuses.last() is some(:outdated),
     holds_on: history.versions_where(patch => statuses[patch].holds()),
@@ -107,15 +163,19 @@ fn releases(history: History, citations: [Citation], facts: CitedFacts) -> Relea
   }
 }
 
-fn statuses_of(patch_count: Size, citations: [Citation], facts: CitedFacts) -> List<Standing> {
+fn statuses_of(
+  patch_count: Size,
+  citations: [Citation],
+  facts: CitedFacts,
+  taken: Set<Side>,
+) -> List<Standing> {
   claim result.size == patch_count
-  claim every patch, status in result { is_earned(status, citations, facts, patch) }
+  claim every patch, status in result { is_earned(status, citations, facts, taken, patch) }
 
   List.filled_by(patch_count, patch => {
-    standings.of(citations.map(citation => Check {
-      cited: citation.value,
-      fact: of_cited(facts, citation)[patch],
-    }))
+    standings.of(
+      citations.map(citation => check_of(citation, of_cited(facts, citation)[patch], taken))
+    )
   })
 }
 
@@ -144,33 +204,40 @@ fn list_guides(
   page = tx.page<Heading>(guides.headings(), "id", paging.page())
   citations = guides.citations_of(edit tx, page.items.map(heading => heading.id))
 
-  var facts = Map<Id<Statistics>, Fact>()
+  var facts = Map<Id<Statistics>, Entry>()
   timelines.each_of(edit tx, history, cited_statistics(citations), (statistic, timeline) => {
-    facts[statistic.id] = timeline.facts[patch]
+    facts[statistic.id] = timeline.entries()[patch]
   })
 
+  asked = citations.filter_map(citation => side_of(citation, of_cited(facts, citation)))
+  taken = sides.taken(edit tx, history, Set.of(asked))
   var items = page.items.map(heading => {
-    listed(heading, citations.filter(citation => citation.guide_id == heading.id), facts)
+    listed(heading, citations.filter(citation => citation.guide_id == heading.id), facts, taken)
   })
 
   if filter.status is some(wanted) { items.retain(guide => guide.status == wanted) }
   GuideList { patch: history.version(patch), page: Flat(Page { items, next: page.next }) }
 }
 
-spec fn explains(sent: CheckView, citation: Citation, fact: Fact) -> Bool {
+spec fn explains(sent: CheckView, citation: Citation, entry: Entry, taken: Set<Side>) -> Bool {
   sent.item == citation.statistic.item
     and sent.statistic == citation.statistic.slug
     and sent.cited == citation.value
-    and reading.shows(sent.fact.value, fact)
-    and sent.is_outdated == (sent.fact.value.value is some(shown) and shown != sent.cited)
+    and reading.shows(sent.fact.value, entry.fact)
+    and sent.is_outdated == is_wrong(citation, entry, taken)
 }
 
-fn listed(heading: Heading, citations: [Citation], facts: Map<Id<Statistics>, Fact>) -> Listed {
-  // Each citation is listed beside its own statistic's fact, and is flagged if that differs.
+fn listed(
+  heading: Heading,
+  citations: [Citation],
+  facts: Map<Id<Statistics>, Entry>,
+  taken: Set<Side>,
+) -> Listed {
+  // Each citation is listed beside its own statistic's fact, and is flagged if it's wrong.
   claim result.citations.size == citations.size
   claim every at, citation in citations {
-    facts.get(citation.statistic.id) is some(fact)
-      and explains(result.citations[at], citation, fact)
+    facts.get(citation.statistic.id) is some(entry)
+      and explains(result.citations[at], citation, entry, taken)
   }
 
   // The guide's status follows from what's listed under it.
@@ -182,8 +249,7 @@ fn listed(heading: Heading, citations: [Citation], facts: Map<Id<Statistics>, Fa
   claim (result.status is :confirmed | :presumed)
     == every sent in result.citations { sent.fact.value.value == sent.cited }
 
-  checks =
-    citations.map(citation => Check { cited: citation.value, fact: of_cited(facts, citation) })
+  checks = citations.map(citation => check_of(citation, of_cited(facts, citation), taken))
   Listed {
     heading: Flat(heading),
     status: standings.of(checks),

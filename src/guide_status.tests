@@ -58,9 +58,9 @@ test "only the newest patch decides whether a guide is flagged" {
     _ = report(admin(), "next", "10")
     expect is_flagged(for_today) and not is_flagged(for_old)
 
-    // While it's disputed there, neither guide is flagged, and neither holds.
+    // While it's disputed there neither guide holds, and the one that nobody backs stays flagged.
     _ = report(admin(), "next", "11")
-    expect not is_flagged(for_today) and not is_flagged(for_old)
+    expect is_flagged(for_today) and not is_flagged(for_old)
     expect anonymous().get(for_old).json_at("holds_on") == `["p0"]`
     expect anonymous().get(for_today).json_at("holds_on") == `["p2"]`
   })
@@ -104,5 +104,40 @@ test "a guide keeps its flag when two tests disagree, and neither finds its valu
       and flagged.json_at("items.0.citations.0")
         == `{"item":"sword","statistic":"damage","cited":"10","status":"unknown","is_outdated":true}`
     expect scenes.periods(scenes.damage) == ["1.1-1.1 confirmed 10", "1.2-1.5 unknown"]
+  })
+}
+
+test "a guide is unknown while any side of a dispute has its value" {
+  with_small_wiki(people => {
+    _ = report(people.ann, "1.4", "9")
+    id = report(people.bo, "1.4", "10").int_at("id")
+    _ = report(people.cy, "1.4", "11")
+    expect scenes.periods(cites_10) == ["1.1-1.1 confirmed", "1.2-1.5 unknown"]
+    expect not is_flagged(cites_10)
+
+    _ = people.bo.post("/reports/{id}/withdraw", "")
+    expect scenes.periods(cites_10) == ["1.1-1.1 confirmed", "1.2-1.3 unknown", "1.4-1.5 outdated"]
+    expect is_flagged(cites_10)
+
+    // Values are compared as text, where 10 isn't between 9 and 11. It is between 1 and 9.
+    _ = report(people.ann, "1.4", "1")
+    _ = report(people.bo, "1.4", "10.0")
+    expect not is_flagged(cites_10)
+  })
+}
+
+test "a dispute says nothing of the patches between it and a later test" {
+  with_small_wiki(people => {
+    _ = report(people.ann, "1.3", "12")
+    _ = report(people.bo, "1.3", "13")
+    _ = report(people.cy, "1.5", "10")
+    expect scenes.periods(cites_10) == [
+      "1.1-1.1 confirmed",
+      "1.2-1.2 unknown",
+      "1.3-1.3 outdated",
+      "1.4-1.4 unknown",
+      "1.5-1.5 confirmed",
+    ]
+    expect not is_flagged(cites_10)
   })
 }

@@ -3,17 +3,21 @@ import ./facts { Fact }
 import ./values { Value }
 
 // A value that a guide cites, beside what the wiki says of that statistic on the patch.
-pub data Check { cited: Value, fact: Fact }
+// `is_refuted` if a dispute speaks for the patch, and no side of it has that value.
+pub data Check { cited: Value, fact: Fact, is_refuted: Bool }
 
 pub type Standing = confirmed | presumed | unknown | outdated
 
-// Whether the wiki shows a different value from the one that's cited.
+// Whether the wiki shows a different value from the one that's cited, or shows none and refutes it.
 pub fn Check.is_outdated(self) -> Bool {
-  claim result == (@fact != :unknown and @fact != :confirmed(@cited) and @fact != :presumed(@cited))
+  claim result
+    == (@fact != :confirmed(@cited)
+      and @fact != :presumed(@cited)
+      and (@fact != :unknown or @is_refuted))
 
   match @fact {
     :confirmed(value) | :presumed(value) => value != @cited
-    :unknown => false
+    :unknown => @is_refuted
   }
 }
 

@@ -1,0 +1,29 @@
+// Finds out whether a value is one of those in a dispute. A timeline can't say, since it only reads
+// two of them.
+import sql { Row }
+import server/db { Tx }
+import server/row_ids { Id }
+import ./access { Statistics }
+import ./patches { History }
+import ./values { Value }
+
+// A value for a statistic, on the patch at that position.
+pub data Side is Row { statistic_id: Id<Statistics>, patch: Size, value: Value }
+
+// Those of `asked` that a standing report has. `history` has to come from the same transaction.
+pub fn taken(edit tx: Tx, history: History, asked: Set<Side>) -> Set<Side> {
+  if asked.is_empty() { return Set() }
+
+  Set.of(tx.all<Side>("""
+    select statistic_id, patch, value
+    from unnest(
+      {asked.map(side => side.statistic_id)}::bigint[],
+      {asked.map(side => side.patch)}::bigint[],
+      {asked.map(side => history.patches[side.patch].id)}::bigint[],
+      {asked.map(side => side.value)}::text[]) asked (statistic_id, patch, patch_id, value)
+    where exists (
+      select 1 from {access.reports()}
+      where report.statistic_id = asked.statistic_id and report.patch_id = asked.patch_id
+        and report.value = asked.value and report.state = 'standing')
+    """))
+}
