@@ -3,8 +3,8 @@ import keys
 import tasks
 import server/scenarios { TestClient, anonymous, wait }
 import ./scenes {
-  add_editor, add_moderator, add_sword, admin, broken_rule, damage, periods, release, report, rule,
-  states, weight, with_server,
+  add_editor, add_moderator, add_sword, admin, broken_rule, damage, outcome, periods, release,
+  report, rule, states, weight, with_server, with_small_wiki,
 }
 
 with scenarios
@@ -226,5 +226,21 @@ test "a late retry of a ruling doesn't overrule a report that came since" {
     _ = report(admin(), "p0", "10")
     expect rule(mo, 2, "uphold").status() == 201
     expect states() == ["overruled", "standing", "standing"] and record().size == 1
+  })
+}
+
+test "an overruled editor can't undo the ruling with another value" {
+  with_small_wiki(people => {
+    upheld = report(people.ann, "1.4", "12").int_at("id")
+    _ = report(people.bo, "1.4", "13")
+    _ = rule(people.mo, upheld, "uphold")
+    expect outcome(report(people.bo, "1.4", "13.000001")) == "409 overruled"
+    expect outcome(report(people.bo, "1.4", "13")) == "409 already_reported"
+    expect periods(damage).has("1.4-1.4 confirmed 12")
+
+    expect outcome(report(people.bo, "1.4", "12")) == "201"
+    expect outcome(report(people.bo, "1.5", "13")) == "201"
+    expect outcome(report(people.cy, "1.4", "13")) == "201"
+    expect anonymous().get(damage).json_at("disputed_on") == `["1.4"]`
   })
 }
