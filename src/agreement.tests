@@ -66,9 +66,16 @@ fn take_step(edit model: Model, editors: [TestClient], step: Step) {
   guide_ids = model.guides.map(guide => guide.id)
   match step {
     :report(sent) => {
+      disputes = anonymous().get(path(sent.stat)).json_at("disputed_on")
       reply =
         scenes.report(editors[Int(sent.by)], sent.patch.name, sent.amount.value, path(sent.stat))
-      expect reply.status() == model.add_report(new_id(reply), sent)
+
+      // Whatever the rule is, an overruled editor starts no contradiction there.
+      if model.is_overruled(sent.by, sent.stat, sent.patch) {
+        expect anonymous().get(path(sent.stat)).json_at("disputed_on") == disputes
+      }
+
+      expect scenes.outcome(reply) == model.add_report(new_id(reply), sent)
     }
     :withdraw(by, pick) => {
       id = picked(report_ids, pick)
@@ -475,4 +482,26 @@ test "guides agree with a plain model, whichever values are disputed" (
   })
 
   play([guides + reports + steps.filter(step => step is :withdraw(_, _) | :rule(_, _))])
+}
+
+// The steps of an argument about the sword's damage on patch b, where the opening left a dispute.
+// A number picks one of the reports, as in a Step.
+type Move = report(Person, Amount) | withdraw(Person, u8) | rule(Verdict, u8) | elsewhere(Sent)
+type Moves = List<Move> where it.size <= 30
+
+test "reports agree with a plain model, however a ruling is fought" (first: Verdict, moves: Moves) {
+  set_time_limit(5m)
+  steps = moves.map(move => match move {
+    :report(by, amount) => Step.report(Sent { by, stat: :sword_damage, patch: :b, amount })
+    :withdraw(by, pick) => Step.withdraw(by, pick)
+    :rule(verdict, pick) => Step.rule(verdict, pick)
+    :elsewhere(sent) => Step.report(sent)
+  })
+
+  // It begins with a ruling on Bo's report, and in the end everybody tries every value.
+  last_words = Person.all.flat_map(by => {
+    Amount.all.map(amount => Step.report(Sent { by, stat: :sword_damage, patch: :b, amount }))
+  })
+
+  play([[Step.rule(first, 1)] + steps + last_words])
 }

@@ -89,12 +89,26 @@ pub fn Model.remove_patch(edit self, version: Version) -> Int {
   204
 }
 
-pub fn Model.add_report(edit self, id: Int, sent: Sent) -> Int {
-  if @is_retired(sent.stat) { return 409 }
-  if not @versions().has(sent.patch) { return 404 }
-  if @reports.any(report => report.sent == sent and report.state is not :withdrawn) { return 409 }
+pub fn Model.is_overruled(self, by: Person, stat: Stat, patch: Version) -> Bool {
+  @reports.any(report => {
+    report.state is :overruled and (report.sent.by, report.sent.stat, report.sent.patch) == (by, stat, patch)
+  })
+}
+
+// A report can conflict in several ways, so this gives the code too.
+pub fn Model.add_report(edit self, id: Int, sent: Sent) -> Text {
+  if @is_retired(sent.stat) { return "409 retired" }
+  if not @versions().has(sent.patch) { return "404" }
+  if @reports.any(report => report.sent == sent and report.state is not :withdrawn) {
+    return "409 already_reported"
+  }
+
+  standing = @standing(sent.stat, sent.patch).map(report => report.sent.amount)
+  is_allowed = standing.is_empty() or standing.has(sent.amount)
+  if @is_overruled(sent.by, sent.stat, sent.patch) and not is_allowed { return "409 overruled" }
+
   @reports.push(Report { id, sent })
-  201
+  "201"
 }
 
 pub fn Model.withdraw(edit self, by: Person, id: Int) -> Int {
