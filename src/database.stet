@@ -197,5 +197,14 @@ pub Migrations is db.Schema {
             and statistic.retired_at is null and item.retired_at is null)
         """,
     ),
+    // Each new report looks for its author's overruled ones. With this, that reads no standing
+    // report, so it doesn't conflict with others that are being added.
+    db.step(
+      "index_overruled_report",
+      """
+        create index concurrently if not exists overruled_report
+        on report (author_id, statistic_id, patch_id) where state = 'overruled'
+        """,
+    ),
   ]
 }

@@ -7,7 +7,7 @@ import server/http { Anyone, Created }
 import server/owned
 import server/row
 import server/verbs { Verbs }
-import ./access { Editor }
+import ./access { Editor, Reports }
 import ./items
 import ./patches
 import ./quotas
@@ -84,7 +84,32 @@ fn add_report(
     values ({statistic_id}, {patch_id}, {access.account_id(editor.id)}, {new.value}, {new.note})
     on conflict do nothing returning id
     """)
-  Created(added else fail error.conflict("you've reported that already", code: "already_reported"))
+    else fail error.conflict("you've reported that already", code: "already_reported")
+
+  earlier = access.reports()
+    .where("statistic_id = {statistic_id} and patch_id = {patch_id} and id <> {added.id}")
+  check_respects_rulings(editor, edit tx, earlier, new.value)
+  Created(added)
+}
+
+// An editor who's overruled among these reports has to agree with one that stands, if any does.
+fn check_respects_rulings(editor: Editor, edit tx: Tx, earlier: sql.Rows<Reports>, value: Value) {
+  is_overruled = row.required(tx.one<Bool>("""
+    select exists (
+      select 1 from {earlier} where author_id = {access.account_id(editor.id)} and state = 'overruled')
+    """))
+  if not is_overruled { return }
+
+  standing = earlier.where("state = 'standing'")
+  stands_alone = row.required(tx.one<Bool>("""
+    select exists (select 1 from {standing}) and not exists (select 1 from {standing} where value = {value})
+    """))
+  if stands_alone {
+    fail error.conflict(
+      "a moderator has overruled you there, so you can only report a value that's standing",
+      code: "overruled",
+    )
+  }
 }
 
 fn withdraw(editor: Editor, edit tx: Tx, id: Int) {

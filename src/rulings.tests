@@ -244,3 +244,35 @@ test "an overruled editor can't undo the ruling with another value" {
     expect anonymous().get(damage).json_at("disputed_on") == `["1.4"]`
   })
 }
+
+test "an overruled editor can put a slip right, if nothing stands there" {
+  with_small_wiki(people => {
+    _ = rule(people.mo, report(people.bo, "1.2", "100", weight).int_at("id"), "overrule")
+    expect outcome(report(people.bo, "1.2", "10", weight)) == "201"
+    expect periods(weight).has("1.2-1.2 confirmed 10")
+
+    // That one stands now, so he can't contradict it himself.
+    expect outcome(report(people.bo, "1.2", "11", weight)) == "409 overruled"
+  })
+}
+
+test "an overruled editor can't start a contradiction with two reports at once" {
+  with_contradiction((_, bo) => {
+    for id in [1, 2] { _ = rule(admin(), id, "overrule") }
+    outcomes = simulate(only: [], () => tasks.map_index(2, n => outcome(report(bo, "p0", "{n}"))))
+    expect outcomes.sorted() == ["201", "409 overruled"]
+    expect anonymous().get(damage).json_at("disputed_on") == "[]"
+  })
+}
+
+test "an editor's report during the ruling against them is overruled or refused" {
+  with_contradiction((_, bo) => {
+    outcomes = simulate(only: [], () => tasks.map_index(2, n => {
+      outcome(if n == 0 { rule(admin(), 1, "uphold") } else { report(bo, "p0", "12.000001") })
+    }))
+
+    is_saved = states().size == 3
+    expect outcomes == ["201", if is_saved { "201" } else { "409 overruled" }]
+    expect periods(damage) == ["p0-p0 confirmed 10"]
+  })
+}
