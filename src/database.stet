@@ -187,14 +187,34 @@ pub Migrations is db.Schema {
           add check (num_nulls(retired_by, retired_because, retired_at) in (0, 3))
         """,
     ),
-    db_rules.always(
+    // These are plain triggers too. A rule from db_rules would search the citations for each new
+    // statistic, and make all writers of items and guides take turns.
+    db.step(
       "nothing_cited_is_retired",
-      "citation",
       """
-        exists (
-          select 1 from statistic join item on item.id = statistic.item_id
-          where statistic.id = citation.statistic_id
-            and statistic.retired_at is null and item.retired_at is null)
+        create function nothing_cited_is_retired() returns trigger language plpgsql as $$
+        declare is_broken boolean;
+        begin
+          case tg_table_name
+            when 'citation' then is_broken := exists (
+              select 1 from statistic join item on item.id = statistic.item_id
+              where statistic.id = new.statistic_id
+                and coalesce(statistic.retired_at, item.retired_at) is not null);
+            when 'statistic' then is_broken := exists (
+              select 1 from citation where statistic_id = new.id);
+            when 'item' then is_broken := exists (
+              select 1 from citation join statistic on statistic.id = citation.statistic_id
+              where statistic.item_id = new.id);
+          end case;
+          if not is_broken then return null; end if;
+          raise sqlstate '23R01' using constraint = tg_name;
+        end $$;
+        create trigger nothing_cited_is_retired after update on item
+          for each row when (new.retired_at is not null) execute function nothing_cited_is_retired();
+        create trigger nothing_cited_is_retired after update on statistic
+          for each row when (new.retired_at is not null) execute function nothing_cited_is_retired();
+        create trigger nothing_cited_is_retired after insert or update on citation
+          for each row execute function nothing_cited_is_retired()
         """,
     ),
     // Each new report looks for its author's overruled ones. With this, that reads no standing
