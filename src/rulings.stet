@@ -31,13 +31,19 @@ data Contradiction is Json, Row {
 
 // Editors see these too, since another test helps a moderator to decide.
 fn list_contradictions(_: Editor, paging: owned.Wanted<100>) -> Page<Contradiction> {
+  // This doesn't join the active statistics. Until Postgres has sampled their tables it expects
+  // just one, and would then group all of the reports again for each.
   rows: sql.Rows<Contradiction> = """
-    select named.item, named.slug as statistic, patch.version as patch, report_count, first_report_id
+    select item.slug as item, statistic.slug as statistic, patch.version as patch,
+      report_count, first_report_id
     from (
       select statistic_id, patch_id, count(*) as report_count, min(id) as first_report_id
       from {access.reports()} where state = 'standing'
-      group by statistic_id, patch_id having min(value) <> max(value)) disputed
-    join {items.active_statistics()} named on named.id = disputed.statistic_id
+      group by statistic_id, patch_id
+      having min(value) <> max(value)
+        and statistic_id in (select id from {items.active_statistics()} named)) disputed
+    join {access.statistics()} on statistic.id = disputed.statistic_id
+    join {access.items()} on item.id = statistic.item_id
     join {access.patches()} on patch.id = disputed.patch_id
     """
   db.page<Contradiction>(rows, "first_report_id", paging.page())

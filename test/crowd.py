@@ -1,6 +1,6 @@
 #!/usr/bin/env python3
 """Twenty accounts spend their quotas on different values of one statistic, and it's still read."""
-from wiki import call, read, serving
+from wiki import call, read, refusal, serving
 
 # The rows are loaded without the checks on each, which would take most of a minute.
 CROWD = """
@@ -29,3 +29,13 @@ with serving(CROWD):
     assert read("/patches/p0/guides")["items"][0]["status"] == "unknown"
     assert read("/guides/1/releases")["holds_on"] == []
     assert call("GET", "/next-test")["suggestion"]["patch"] == "p1"
+
+    # None of the two million found -1, so a guide that cites it is flagged, and an editor who's
+    # overruled there can't add -2.
+    call("PUT", "/guides/1", {"title": "Trolls", "text": "", "citations": [{**citation, "value": -1}]})
+    assert read("/guides/1/releases")["is_outdated"]
+    reports = "/items/sword/statistics/damage/reports"
+    slip = call("POST", reports, {"patch": "p0", "value": -1})
+    call("POST", f"/reports/{slip['id']}/rulings", {"verdict": "overrule", "reason": "A slip"})
+    assert refusal("POST", reports, {"patch": "p0", "value": -2}) == "overruled"
+    call("POST", reports, {"patch": "p0", "value": 1999999})

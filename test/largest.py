@@ -1,10 +1,11 @@
 #!/usr/bin/env python3
 """Fills the wiki to its quotas, and sends the built program its largest requests."""
-from wiki import call, read, serving
+from wiki import call, read, refusal, serving, sql
 
 # Every statistic is tested on every hundredth patch. Those on the first page of the item table,
 # which are also the ones that the guides cite, are tested on every patch. Each has its id
-# for a value, until that turns negative at p500.
+# for a value, until that turns negative at p500. Postgres isn't told how much is retired, as it
+# doesn't know that just after an upgrade.
 FILL = """
 insert into patch (version, released_on, number_in_day)
 select 'p' || n, date '2020-01-01' + n, 1 from generate_series(0, 999) n;
@@ -17,6 +18,8 @@ insert into report (statistic_id, patch_id, author_id, value, note)
 select statistic.id, patch.id, 2 + statistic.id % 20,
   case when patch.id <= 500 then statistic.id else -statistic.id end, ''
 from statistic, patch where statistic.id <= 1000 or patch.id % 100 = 1;
+alter table item alter retired_at set statistics 0;
+alter table statistic alter retired_at set statistics 0;
 analyze patch, item, statistic, report;
 """
 
@@ -65,6 +68,38 @@ def check_reads():
     assert call("GET", "/next-test")["suggestion"]["patch"] == "p450"
 
 
+def check_retiring():
+    why = {"reason": "🗡" * 2000}
+    assert refusal("POST", "/items/i00020/retire", why) == "cited"
+    call("DELETE", "/guides/20")
+    call("POST", "/items/i00020/statistics/s1/retire", why)
+    call("POST", "/items/i00020/retire", why)
+    assert read("/patches/latest/items")["items"][-1]["slug"] == "i00021"
+    assert read("/items/i00020/statistics/s2")["retired"]["reason"] == why["reason"]
+
+    # The item's 49 fit again, but then there's no room for the one that was retired singly.
+    call("POST", "/items/i09999/statistics", {"slug": "speed"})
+    call("POST", "/items/i00020/reinstate")
+    assert refusal("POST", "/items/i00020/statistics/s1/reinstate") == "quota_reached"
+
+
+def check_disputes():
+    # All that the first guide cites is disputed on every patch, and the rest on the newest.
+    sql("""
+        insert into report (statistic_id, patch_id, author_id, value, note)
+        select statistic_id, patch_id, 1, 0, '' from report
+        where (statistic_id <= 50 or statistic_id <= 1000 and patch_id = 1000)
+        """)
+    assert read("/guides/1/releases")["periods"] == [
+        {"first": "p0", "last": "p499", "status": "unknown"},
+        {"first": "p500", "last": "p999", "status": "outdated"},
+    ]
+    assert len(read("/patches/latest/guides?status=outdated")["items"]) == 19
+    assert len(call("GET", "/contradictions")["items"]) == 100
+
+
 with serving(FILL):
     check_writes()
     check_reads()
+    check_retiring()
+    check_disputes()

@@ -27,6 +27,16 @@ def read(path):
     return call("GET", path, token=None)
 
 
+def refusal(method, path, body=None):
+    """The code of the 409 that this request gets."""
+    try:
+        call(method, path, body)
+    except urllib.error.HTTPError as error:
+        assert error.code == 409, error
+        return json.load(error)["code"]
+    raise AssertionError(f"{method} {path} wasn't refused")
+
+
 def sql(statements):
     """Sends these straight to the database, and returns what they select."""
     psql = ["psql", "--quiet", "--tuples-only", "--set=ON_ERROR_STOP=1", os.environ["DATABASE_URL"]]
