@@ -1,12 +1,7 @@
 # Notes
 
 ## Open questions
-- **Which two tests count as disagreeing?** We compare the nearest tests on either side of a patch. So with 10 on patch 1, 10 on patch 4 and 12 on patch 7, patches 2 and 3 are presumed, and only 5 and 6 are unknown. If any two tests counted, a new test could never narrow a change.
-- **What holds beyond the tests?** The last tested value is presumed for later patches. Patches before the first test are unknown.
-- **Is a ruling final?** It only covers the reports that exist when it's made. A later test that disagrees opens the contradiction again, if it's another editor's. And if the upheld report is withdrawn, its rivals stay overruled until a moderator restores them. Instead, a ruling could close that statistic and patch until a moderator reopens it.
-- **What makes a test useful?** We count the unknown patches that it would clear, and then the presumed ones that it would check. How many people play each release isn't known, so it doesn't count.
-- **Should a moderator's corrections be on the record?** Renaming or redating a patch takes its reports along, so a test of 1.1 can come to confirm 2.0. A moderator's edit of a guide shows under its author's name. Neither leaves a public trace, as a ruling does.
-- **Should callers be limited further?** There's no rate limit, so on a full wiki, 64 readers of the item table at once hold up other readers for about 5 seconds. An editor may also report any number of values for one statistic and patch. A ruling on 100,000 of those may need a retry while others write, and one on 1.5 million runs out of time.
+None.
 
 ## Rules that must always hold
 1. Each statistic has exactly one status on each patch.
@@ -21,15 +16,19 @@
 
 ## Other rules
 - Patches are ordered by date, and then by `number_in_day`, which is 1 if it's left out. No two share both. The date only sets the order, so `latest` may be one that's dated in the future.
+- The nearest tests on either side decide a gap. So with 10 on patch 1, 10 on patch 4 and 12 on patch 7, patches 2 and 3 are presumed, and only 5 and 6 are unknown. The last tested value is presumed for later patches, and those before the first test are unknown.
 - Adding a patch late, or correcting its date, changes the periods around it at once.
+- Moderators' corrections leave no public record. Renaming or redating a patch takes its reports along, and a moderator's edit of a guide shows under its author's name.
 - Versions and slugs have up to 64 of a-z, 0-9, `.`, `_` and `-`, and begin with a letter or a digit.
 - A number is within a trillion of zero, and has up to 6 decimal places. It's never rounded, and 12.50 is the same as 12.5.
 - A contradiction is two standing reports with different values for one statistic on one patch. A majority doesn't settle it. Until it's settled, the untested patches on either side are unknown too.
 - Upholding a report overrules those that contradict it, and restores any overruled ones that agree with it. Overruling one leaves the rest alone. A withdrawn report can't be ruled on.
+- A ruling only covers the reports that exist when it's made, so another editor's test that disagrees opens the contradiction again. Overruled reports stay so until a moderator restores them, even if the upheld one is withdrawn.
 - An editor can't report the same value twice for one statistic and patch, unless they've withdrawn the first. They can't withdraw an overruled report.
 - An editor who has an overruled report on a statistic and patch may only report a value that's standing there, and any other gets 409 `overruled`. If nothing stands there, they may report any new value. Repeating their own gets `already_reported`. That ends if their report is restored.
 - Rulings take effect in the order that they're listed, even if they're made at once. One that changes nothing is still listed.
 - Moderators may rule on their own reports. The reason for a ruling or a retirement can't be blank, and nor can a name or a title. Authors' and moderators' names are public.
+- A test is useful first for the unknown patches that it would clear, and then for the presumed ones that it would check. How many people play each release doesn't count.
 - A test's score is the patches that it would speak for if it agreed with a neighboring test, taking the worse case if there's one on each side. Scores are added up over the statistics, and a tie goes to the newer patch. The statistic to start with is the one that scores most there, or the first by item and slug if several do. A disputed statistic isn't suggested on that patch, but is listed as a contradiction.
 - A guide's `is_outdated` is about the newest patch. It's false while the guide is unknown there, though the guide doesn't hold either. A guide also counts as outdated on patches from before its values came in.
 - A guide cites 1 to 50 statistics, once each, and may cite a value that nobody has tested. If two people edit it, the later edit replaces all of the earlier.
@@ -39,3 +38,5 @@
 - A statistic can be retired singly, or reinstated, while its item is retired. Its page shows its own retirement if it has one, and otherwise its item's. Reinstating it then needs no room, since the limits are checked when the item comes back.
 - A change of role or token applies from the account's next request. A write that began before it may still be saved, if it has all arrived within about 3 seconds.
 - The wiki holds 1,000 patches, 10,000 items and 20,000 statistics, with 50 to an item, not counting what's retired. Reinstating gets 409 `quota_reached` if it would pass one of those. An account may make 100,000 reports and have 1,000 guides. Names have up to 200 characters, notes 2,000 and a guide's text 50,000.
+- There's no rate limit, so on a full wiki, 64 readers of the item table at once hold up other readers for about 5 seconds.
+- Within their 100,000, an editor may report any number of values for one statistic and patch. A ruling on 100,000 of those may need a retry while others write, and one on 1.5 million runs out of time.

@@ -13,7 +13,7 @@ A guide cites values. It's `outdated` on a patch where the wiki shows another va
 An item or a statistic that has a report can't be removed, but a moderator can *retire* it, unless a guide cites it (409 `cited`). A statistic is also retired while its item is. What's retired leaves the list of items, the item tables, the suggestions and the contradictions, and doesn't count toward the limits. It keeps its slug, its reports, its rulings and its page, where `retired` gives the `moderator`, `reason` and `retired_at`. A new report, statistic or citation for it gets 409 `retired`, as does asking for its next test.
 
 ## Running it
-Build it with `stet release`. It needs an empty database on Postgres 14 or later, and any number of copies can share one. HOST and PORT default to 127.0.0.1 and 8080, and HOSTS lists any other names that it answers to.
+Build it with `stet release`. It needs an empty database on Postgres 14 or later, and any number of copies can share one. HOST and PORT default to 127.0.0.1 and 8080, and HOSTS lists any other names that it answers to. It has no rate limit, so a public wiki needs one in front of it.
 
     export ADMIN_TOKEN=$(openssl rand -hex 16)
     DATABASE_URL=postgres://wiki@localhost/wiki out/main &
@@ -48,7 +48,7 @@ A value is a number, or `"absent"` if the patch has no such item or statistic. R
 | | `GET /healthz` | 200 if it's up |
 | Editor | `POST /items` | `slug`, `name`, `statistics?` |
 | | `POST /items/:item/statistics` | `slug` |
-| | `POST STAT/reports` | `patch`, `value`, `note?` |
+| | `POST STAT/reports` | `patch`, `value`, `note?`. An editor who's been overruled there has to agree with a standing report, if there is one |
 | | `POST /reports/:id/withdraw` | Only their own |
 | | `GET /next-test`, `GET /items/:item/next-test`, `GET STAT/next-test` | The patch to test, what that would gain, and a statistic to start with |
 | | `GET /contradictions` | Those that are still open |
@@ -72,7 +72,7 @@ Each proof is about one step between the database and the JSON. That a route giv
 - A value is confirmed exactly where it was tested and no test there says otherwise.
 - The patches between two neighboring tested ones are presumed if all the tests at both ends agree, and are otherwise unknown.
 - A guide is confirmed exactly where every value that it cites is confirmed. It holds exactly where each is confirmed or presumed, and is outdated exactly where one is shown to be different, or is missing from a dispute that speaks for the patch. That goes for its periods, `holds_on` and its entry in a release's list. Its `is_outdated` is true exactly when it's outdated on the newest patch.
-- A dispute speaks for just its own patch, and for the later ones if none of those is tested. So a citation is flagged wherever its statistic has tests and none has its value. Looking up whether a dispute includes a value is only tested.
+- A dispute speaks for its own patch, for the later ones if none of those is tested, and for no other. A citation is flagged on a patch that has tests but none with its value, as long as the database also says that no report there has it. That lookup is only tested.
 - A patch is chosen to test as long as any statistic is untested on any patch, and the statistic to start with is untested on that one. No patch has a higher sum of scores, and a tie goes to the newer. The size of each score is only tested, and so is whether that patch is really the most useful.
 
 **Checked by the database on every write:**
@@ -80,8 +80,9 @@ Each proof is about one step between the database and the JSON. That a route giv
 - A ruling is never rewritten or deleted, and does just what its verdict says. No report is overruled or restored without a new ruling.
 - A guide cites something, and nothing that's retired.
 
-**Only tested:** all of the SQL, joining the proved steps, assembling the item table, filtering guides, the names and counts in a suggestion's reply, and writing the JSON.
-- The server is compared with a plain model (src/model.tests) as reports, withdrawals, rulings and guides come in, and as patches are added out of order, moved, renamed and removed. That covers periods, item tables, guides' releases and lists, contradictions, reports, rulings and suggestions. The model has two items, three statistics, three values and up to eight patches, and only reads a list's first page.
+**Only tested:** all of the SQL, joining the proved steps, assembling the item table, filtering guides, what retiring hides and refuses, what an overruled editor may report, the names and counts in a suggestion's reply, and writing the JSON.
+- The server is compared with a plain model (src/model.tests) as reports, withdrawals, rulings and guides come in, as items and statistics are retired and reinstated, and as patches are added out of order, moved, renamed and removed. That covers periods, item tables, guides' releases and lists, contradictions, reports, rulings and suggestions. The model has two items, three statistics, three values and up to eight patches, and only reads a list's first page. Apart from the model's rules, those tests check that a guide is flagged wherever every tester found it wrong, and that an overruled editor starts no contradiction.
+- In a wiki that's nearly full, drawn additions, retirements and reinstatements are refused exactly when they would pass a limit.
 - Statistics are read in batches of 50. Other tests give 120 of them different values, and read them through the item table, guides that cite several items, and a suggestion.
-- Tests also cover who may do what, the limits, simultaneous and repeated requests, that rulings made at once agree with their record, that suggestions find a change by halving, and that a token isn't stored, logged or given away by another caller's replies.
+- Tests also cover who may do what, the limits, simultaneous and repeated requests, that rulings made at once agree with their record, that a citation and a retirement at once don't both go through, that suggestions find a change by halving, and that a token isn't stored, logged or given away by another caller's replies.
 - With 1,000 patches, 20,000 statistics and 1.2 million reports, the slowest request took about 2 seconds. A ruling that overruled 100,000 reports took about 3. A statistic with 2 million different values can still be read.
