@@ -24,7 +24,7 @@ pub fn of_item(edit tx: Tx, slug: Str) -> Retirement? {
   tx.one<Retirement>("""
     select moderator.name as moderator, retired_because as reason, retired_at
     from {access.items()} join {access.account_names()} moderator on moderator.id = item.retired_by
-    where slug = {slug} and retired_because is not null and retired_at is not null
+    where slug = {slug}
     """)
 }
 
@@ -34,7 +34,7 @@ pub fn of_statistic(edit tx: Tx, statistic: Statistic) -> Retirement? {
     select moderator.name as moderator, retired_because as reason, retired_at
     from {access.statistics()}
     join {access.account_names()} moderator on moderator.id = statistic.retired_by
-    where statistic.id = {statistic.id} and retired_because is not null and retired_at is not null
+    where statistic.id = {statistic.id}
     """)
   own else of_item(edit tx, statistic.item)
 }
