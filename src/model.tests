@@ -91,7 +91,8 @@ pub fn Model.remove_patch(edit self, version: Version) -> Int {
 
 pub fn Model.is_overruled(self, by: Person, stat: Stat, patch: Version) -> Bool {
   @reports.any(report => {
-    report.state is :overruled and (report.sent.by, report.sent.stat, report.sent.patch) == (by, stat, patch)
+    report.state is :overruled
+      and (report.sent.by, report.sent.stat, report.sent.patch) == (by, stat, patch)
   })
 }
 
