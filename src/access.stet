@@ -137,6 +137,14 @@ pub fn own_rulings(moderator: Moderator) -> Writable<Rulings> {
   Rulings.rows().restrict_to("moderator_id = {account_id(moderator.id)}")
 }
 
+// ## Patch notes
+
+pub type Changes {}
+Changes is tables.Shared { name = "noted_change" }
+
+pub fn changes() -> Rows<Changes> { Changes.rows().read_only() }
+pub fn changes_to_manage(_: Moderator) -> Writable<Changes> { Changes.rows() }
+
 // ## Guides
 
 pub type Guides {}

@@ -226,5 +226,16 @@ pub Migrations is db.Schema {
         on report (author_id, statistic_id, patch_id) where state = 'overruled'
         """,
     ),
+    db.step(
+      "create_noted_change",
+      """
+        create table noted_change (
+          statistic_id bigint not null references statistic on delete cascade,
+          patch_id bigint not null references patch on delete cascade,
+          value text,
+          primary key (statistic_id, patch_id));
+        create index noted_change_by_patch on noted_change (patch_id)
+        """,
+    ),
   ]
 }

@@ -13,6 +13,7 @@ import ./database
 import ./guide_status
 import ./guides
 import ./items
+import ./patch_notes
 import ./patches
 import ./reading
 import ./reports
@@ -28,6 +29,7 @@ fn add_routes(edit router: http.Router<Text>) {
   reports.add_routes(edit router)
   rulings.add_routes(edit router)
   guides.add_routes(edit router)
+  patch_notes.add_routes(edit router)
 
   // These read many timelines. Other requests get a turn after each batch of them.
   router.with(http.Options { cpu: 10s }, group => {

@@ -30,7 +30,10 @@ fn set_up_people(name: Str) -> Customer {
     _ = author.put("/guides/{author.post("/guides", guide).int_at("id")}", guide)
   }
 
-  for path in [damage, "{damage}/rulings", "{damage}/next-test"] { _ = editor.get(path) }
+  _ = scenes.note(moderator, "p2", ["damage 3", "weight"])
+  for path in [damage, "{damage}/rulings", "{damage}/next-test", "/patches/p2/notes"] {
+    _ = editor.get(path)
+  }
 
   // A moderator makes some mistakes, and removes them.
   patch = json.object().text("version", name).text("released_on", "2026-06-01").finish()
@@ -60,6 +63,7 @@ fn set_up_people(name: Str) -> Customer {
     never_changes: [
       ([editor], "select * from patch"),
       ([editor], "select * from ruling"),
+      ([editor], "select * from noted_change"),
       ([editor], "select * from item where slug in ('sword', {name})"),
       ([editor], "select * from statistic where retired_at is not null"),
       ([editor], "select * from report where (state = 'overruled' or {others})"),

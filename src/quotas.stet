@@ -8,6 +8,7 @@ pub const statistics_per_item = 50
 pub const reports_per_account = 100_000
 pub const guides_per_account = 1000
 pub const citations_per_guide = 50
+pub const changes_per_request = 1000
 
 // Refuses to add to `count` things, if that would make more than `most`.
 pub fn check_room(count: Int, most: Int, adding: Size = 1) {

@@ -136,6 +136,26 @@ pub fn reinstate(moderator: TestClient, path: Str) -> Reply {
   moderator.post("{path}/reinstate", "")
 }
 
+pub data Noted is json.Json { item: Text, statistic: Text, value: Text? }
+
+pub fn put_notes(moderator: TestClient, patch: Str, changes: [Noted]) -> Reply {
+  moderator.put("/patches/{patch}/notes", json.object().put("changes", changes).finish())
+}
+
+// Notes these changes to the sword, each like "damage 12", or "damage" if no value is announced.
+pub fn note(moderator: TestClient, patch: Str, changes: [Str]) -> Reply {
+  put_notes(moderator, patch, changes.map(change => {
+    (statistic, value) = change.cut(' ')
+    Noted { item: "sword", statistic, value }
+  }))
+}
+
+// A patch's changes, written as they are for `note`.
+pub fn notes(patch: Str) -> List<Text> {
+  listed = anonymous().get("/patches/{patch}/notes").json_at("changes")
+  json.decode<List<Noted>>(listed).map(change => "{change.statistic} {change.value else ""}".trim())
+}
+
 // Three editors and a moderator.
 pub data People { ann: TestClient, bo: TestClient, cy: TestClient, mo: TestClient }
 
@@ -148,6 +168,23 @@ pub fn with_small_wiki(scene: fn(People)) {
     ann = add_editor("Ann")
     expect report(ann, "1.1", "10").status() == 201
     expect ann.post("/guides", draft([("damage", "10")])).int_at("id") == 1
+    scene(People { ann, bo: add_editor("Bo"), cy: add_editor("Cy"), mo: add_moderator("Mo") })
+  })
+}
+
+// There are patches 1.1 to 1.8 and a sword. Ann has reported its damage as 10 and its weight as 3
+// on 1.2. Guide 1 cites damage 10, and guide 2 cites damage 12.
+pub fn with_eight_patches(scene: fn(People)) {
+  with_server(() => {
+    for n in 1..=8 { expect release("1.{n}", "2026-0{n}-01").status() == 201 }
+    add_sword(patch_count: 0)
+    ann = add_editor("Ann")
+    expect report(ann, "1.2", "10").status() == 201
+    expect report(ann, "1.2", "3", weight).status() == 201
+    for value in ["10", "12"] {
+      expect ann.post("/guides", draft([("damage", value)])).status() == 201
+    }
+
     scene(People { ann, bo: add_editor("Bo"), cy: add_editor("Cy"), mo: add_moderator("Mo") })
   })
 }

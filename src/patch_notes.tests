@@ -1,0 +1,135 @@
+import json
+import keys
+import sql { Sql }
+import tasks
+import server/scenarios { anonymous }
+import server/test_db
+import ./scenes {
+  Noted, broken_rule, note, notes, outcome, reinstate, retire, weight, with_eight_patches,
+}
+
+with scenarios
+with Keys, keys.KeyChecks = scenes.test_keys()
+
+test "a moderator replaces a patch's notes, and anyone can read them" {
+  with_eight_patches(people => {
+    expect anonymous().get("/patches/1.6/notes").body == `{"patch":"1.6","changes":[]}`
+    sent = `{"changes":[{"item":"sword","statistic":"weight"},{"item":"sword","statistic":"damage","value":12.50}]}`
+    expect people.mo.put("/patches/1.6/notes", sent).status() == 204
+    expect anonymous().get("/patches/1.6/notes").json_at("changes")
+      == `[{"item":"sword","statistic":"damage","value":"12.5"},{"item":"sword","statistic":"weight"}]`
+
+    expect note(people.mo, "1.8", ["damage 1"]).status() == 204
+    expect note(people.mo, "1.6", ["weight absent"]).status() == 204
+    expect notes("1.6") == ["weight absent"] and notes("latest") == ["damage 1"]
+    expect anonymous().get("/patches/latest/notes").text_at("patch") == "1.8"
+    expect anonymous().get("/patches/1.9/notes").status() == 404
+  })
+}
+
+test "refused notes change nothing" {
+  with_eight_patches(people => {
+    _ = note(people.mo, "1.6", ["damage 12"])
+    too_many = List.filled_by(1001, n => "s{n}")
+    for (caller, patch, changes, refusal) in [
+      (anonymous(), "1.6", ["weight 4"], "401"),
+      (people.ann, "1.6", ["weight 4"], "403"),
+      (people.mo, "1.9", ["weight 4"], "404"),
+      (people.mo, "latest", ["weight 4"], "404"),
+      (people.mo, "1.6", ["weight 0.0000001"], "400"),
+    ] {
+      expect outcome(note(caller, patch, changes)) == refusal
+      expect notes("1.6") == ["damage 12"] and notes("1.8").is_empty()
+    }
+
+    twice = note(people.mo, "1.6", ["weight 4", "weight"])
+    expect twice.status() == 400 and twice.text_at("code") == "noted_twice"
+    expect notes("1.6") == ["damage 12"]
+    expect note(people.mo, "1.6", ["weight", "colour"]).status() == 404
+    expect notes("1.6") == ["damage 12"]
+    expect note(people.mo, "1.6", too_many.map(slug => slug[..])).status() == 400
+    expect notes("1.6") == ["damage 12"]
+    expect people.mo.put("/patches/1.6/notes", `{}`).status() == 400
+    expect notes("1.6") == ["damage 12"]
+
+    expect note(people.mo, "1.6", []).status() == 204
+    expect notes("1.6").is_empty()
+  })
+}
+
+// Twenty items have 50 statistics each. Each slug is a number that's padded to 64 digits.
+const longest_slugs: Sql = """
+  with items as (
+    insert into item (slug, name) select lpad(n::text, 64, '0'), n from generate_series(0, 19) n
+    returning id)
+  insert into statistic (item_id, slug)
+  select id, lpad(n::text, 64, '0') from items, generate_series(0, 49) n
+  """
+
+test "notes for 1,000 statistics with the longest slugs are read back in one reply" {
+  set_time_limit(2m)
+  with_eight_patches(people => {
+    expect broken_rule(longest_slugs) is none
+    changes = List.filled_by(1000, n => Noted {
+      item: (n / 50).zero_pad(64),
+      statistic: (n % 50).zero_pad(64),
+      value: "-999999999999.{n.zero_pad(5)}1",
+    })
+
+    expect scenes.put_notes(people.mo, "1.6", changes.reversed()).status() == 204
+    expect json.decode<List<Noted>>(anonymous().get("/patches/1.6/notes").json_at("changes"))
+      == changes
+  })
+}
+
+test "a change to what's retired is hidden, kept, and comes back" {
+  with_eight_patches(people => {
+    _ = note(people.mo, "1.6", ["weight 4"])
+    expect retire(people.mo, weight).status() == 204
+    expect notes("1.6").is_empty()
+    expect outcome(note(people.mo, "1.6", ["weight 4"])) == "409 retired"
+
+    expect note(people.mo, "1.6", ["damage 12"]).status() == 204
+    expect reinstate(people.mo, weight).status() == 204
+    expect notes("1.6") == ["damage 12", "weight 4"]
+
+    // The same goes for a whole item.
+    for guide in [1, 2] { _ = people.ann.delete("/guides/{guide}") }
+    expect retire(people.mo, "/items/sword").status() == 204
+    expect notes("1.6").is_empty()
+    expect outcome(note(people.mo, "1.6", ["damage 12"])) == "409 retired"
+    expect note(people.mo, "1.6", []).status() == 204
+    expect reinstate(people.mo, "/items/sword").status() == 204
+    expect notes("1.6") == ["damage 12", "weight 4"]
+  })
+}
+
+test "notes follow a renamed patch, and are removed with a patch, an item or a statistic" {
+  (removed, left) =
+    each(("/patches/new", 0), ("/items/axe", 1), ("/items/axe/statistics/damage", 2))
+  with_eight_patches(people => {
+    _ = people.ann.post("/items", `{"slug":"axe","name":"Axe","statistics":["damage","weight"]}`)
+    _ = scenes.put_notes(people.mo, "1.6", [
+      Noted { item: "axe", statistic: "damage", value: "1" },
+      Noted { item: "axe", statistic: "weight", value: "2" },
+      Noted { item: "sword", statistic: "damage", value: "3" },
+    ])
+
+    _ = people.mo.put("/patches/1.6", `{"version":"new","released_on":"2027-01-01"}`)
+    expect notes("new") == ["damage 1", "weight 2", "damage 3"]
+    expect people.mo.delete(removed).status() == 204
+    expect test_db.rows("select * from noted_change").size == left
+  })
+}
+
+test "notes that are sent at once aren't mixed" {
+  with_eight_patches(people => {
+    sent: [Str] = ["damage 12", "weight 4", "damage 13"]
+    statuses = simulate(only: [], () => {
+      tasks.map_index(sent.size, n => note(people.mo, "1.6", [sent[n]]).status())
+    })
+
+    expect statuses == [204, 204, 204]
+    expect sent.any(change => notes("1.6") == [change])
+  })
+}
