@@ -4,8 +4,8 @@ import json { Json }
 import keys
 import server/scenarios { Reply, TestClient, anonymous, kill, start }
 import ./model {
-  Amount, Cite, Cites, Guide, Item, Model, Person, Release, Ruling, Sent, Stat, Target, Verdict,
-  Version,
+  Amount, Announced, Announcements, Cite, Cites, Guide, Item, Model, Person, Release, Ruling, Sent,
+  Stat, Target, Verdict, Version,
 }
 import ./scenes { add_editor, admin, with_server }
 
@@ -25,6 +25,7 @@ type Step =
   | add_guide(Person, Cites)
   | replace_guide(Person, u8, Cites)
   | remove_guide(Person, u8)
+  | note(Version, Announcements)
   | retire(Target, u8)
   | reinstate(Target)
   | restart
@@ -50,6 +51,10 @@ fn guide_body(cites: [Cite]) -> Text {
   scenes.draft_of(cites.map(cite => {
     scenes.Cited { item: cite.stat.item, statistic: cite.stat.slug, value: cite.amount.value }
   }))
+}
+
+fn as_sent(stat: Stat, amount: Amount?) -> scenes.Noted {
+  scenes.Noted { item: stat.item, statistic: stat.slug, value: amount.map(each => copy each.value) }
 }
 
 // Nothing has the id 0.
@@ -109,6 +114,11 @@ fn take_step(edit model: Model, editors: [TestClient], step: Step) {
       id = picked(guide_ids, pick)
       expect editors[Int(by)].delete("/guides/{id}").status() == model.remove_guide(by, id)
     }
+    :note(version, listed) => {
+      changes = listed.map(each => as_sent(each.stat, each.amount))
+      expect scenes.put_notes(admin(), version.name, changes).status()
+        == model.note(version, listed)
+    }
     :retire(target, reason) => {
       reply = scenes.retire(admin(), target_path(target), "{reason}")
       expect reply.status() == model.retire(target, "{reason}")
@@ -143,9 +153,17 @@ fn as_periods(versions: [Version], statuses: [Text]) -> List<Text> {
   periods
 }
 
-data Cell is Json { status: Text, value: Text? }
+data Speaker { patch: Text, value: Text? }
+data Cell is Json { status: Text, value: Text?, noted: Speaker? }
 
-fn Cell.fact(self) -> Text { "{@status} {@value else ""}".trim() }
+fn cell(model: Model, stat: Stat, patch: Int) -> Cell {
+  (status, value) = model.facts(stat)[patch].cut(' ')
+  noted = model.speaking(stat, patch).map(change => {
+    Speaker { patch: change.patch.name, value: change.amount.map(each => copy each.value) }
+  })
+
+  Cell { status, value, noted }
+}
 
 data TableRow is Json { slug: Text, statistics: Map<Text, Cell> }
 
@@ -153,18 +171,28 @@ fn compare_facts(model: Model) {
   versions = model.versions()
   for stat in Stat.all {
     expect scenes.periods(path(stat)) == as_periods(versions, model.facts(stat))
-    expect anonymous().get(path(stat)).json_at("disputed_on") == names(model.disputed_on(stat))
+    page = anonymous().get(path(stat))
+    expect page.json_at("disputed_on") == names(model.disputed_on(stat))
+    expect page.json_at("noted_on") == names(model.noted_on(stat))
   }
 
   for at, version in versions {
     rows = items_of<TableRow>("/patches/{version.name}/items")
     expect rows.map(row => row.slug) == model.active_items().map(item => copy item.name)
     cells = rows.flat_map(row => {
-      row.statistics.map((slug, cell) => "{row.slug} {slug} {cell.fact()}")
+      row.statistics.map((slug, shown) => ("{row.slug} {slug}", copy shown))
     })
 
     expect cells
-      == model.active_stats().map(stat => "{stat.item} {stat.slug} {model.facts(stat)[at]}")
+      == model.active_stats().map(stat => ("{stat.item} {stat.slug}", cell(model, stat, at)))
+  }
+}
+
+fn compare_notes(model: Model) {
+  for version in model.versions() {
+    changes = model.active_stats().filter_map(stat => model.change_on(stat, version))
+    expect anonymous().get("/patches/{version.name}/notes").json_at("changes")
+      == json.encode(changes.map(change => as_sent(change.stat, change.amount)))
   }
 }
 
@@ -194,6 +222,7 @@ fn compare_latest(model: Model) {
   for target in [
     "/patches/VERSION/items",
     "/patches/VERSION/guides",
+    "/patches/VERSION/notes",
     "{scenes.damage}/reports?patch=VERSION",
   ] {
     expect anonymous().get(target.replace("VERSION", "latest")).body
@@ -228,12 +257,11 @@ data Listed is Json { id: Int, author: Text, status: Text, citations: List<Reaso
 
 fn listed(model: Model, guide: Guide, patch: Int) -> Listed {
   citations = guide.cites.sorted_by(cite => Int(cite.stat)).map(cite => {
-    (status, value) = model.facts(cite.stat)[patch].cut(' ')
     Reason {
       item: cite.stat.item,
       statistic: cite.stat.slug,
       cited: cite.amount.value,
-      cell: Flat(Cell { status, value }),
+      cell: Flat(cell(model, cite.stat, patch)),
       is_outdated: model.is_outdated(cite, patch),
     }
   })
@@ -358,7 +386,8 @@ fn compare_suggestion(model: Model, target: Target?) {
 
 fn compare(model: Model) {
   compare_facts(model)
-  compare_guides(model)
+  compare_notes(model)
+  compare_guides(model.without_notes())
   compare_latest(model)
   compare_contradictions(model)
   compare_retirements(model)
@@ -417,7 +446,12 @@ test "the server agrees with a plain model after each kind of step" {
   set_time_limit(5m)
   steps: List<Step> = [
     :restart,
+    :note(:e, [Announced { stat: :sword_weight, amount: :high }]),
     :rule(:uphold, 1),
+    :note(:b, [
+      Announced { stat: :sword_weight, amount: none },
+      Announced { stat: :axe_damage, amount: :low },
+    ]),
     :add_patch(Release { version: :f, day: 3 }),
     :report(Sent { by: :ann, stat: :axe_damage, patch: :c, amount: :low }),
     :correct_patch(:d, Release { version: :g, day: 6 }),
@@ -430,6 +464,7 @@ test "the server agrees with a plain model after each kind of step" {
     :remove_guide(:bo, 1),
     :retire(:item(:sword), 1),
     :retire(:stat(:sword_weight), 2),
+    :note(:b, [Announced { stat: :sword_damage, amount: :low }]),
     :remove_guide(:bo, 1),
     :retire(:item(:sword), 3),
     :reinstate(:item(:sword)),
@@ -463,16 +498,12 @@ data Dispute { stat: Stat, patch: OpeningPatch, is_found: [Bool; 3] }
 type OpeningPatch = Version where Int(it) <= Int(Version.e)
 type Disputes = List<Dispute> where it.size <= 6
 
-// Each statistic has a guide for each value. The steps that follow take some reports away again.
-test "guides agree with a plain model, whichever values are disputed" (
-  disputes: Disputes,
-  steps: Steps,
-) {
-  set_time_limit(5m)
-  guides = Stat.all.flat_map(stat => Amount.all.map(amount => Step.add_guide(:ann, [
-    Cite { stat, amount },
-  ])))
-  reports = disputes.flat_map(dispute => {
+fn guide_for_each_value() -> List<Step> {
+  Stat.all.flat_map(stat => Amount.all.map(amount => Step.add_guide(:ann, [Cite { stat, amount }])))
+}
+
+fn reports_in(disputes: [Dispute]) -> List<Step> {
+  disputes.flat_map(dispute => {
     Amount.all.filter(amount => dispute.is_found[Int(amount)]).map(amount => Step.report(Sent {
       by: :ann,
       stat: dispute.stat,
@@ -480,8 +511,16 @@ test "guides agree with a plain model, whichever values are disputed" (
       amount,
     }))
   })
+}
 
-  play([guides + reports + steps.filter(step => step is :withdraw(_, _) | :rule(_, _))])
+// Each statistic has a guide for each value. The steps that follow take some reports away again.
+test "guides agree with a plain model, whichever values are disputed" (
+  disputes: Disputes,
+  steps: Steps,
+) {
+  set_time_limit(5m)
+  retractions = steps.filter(step => step is :withdraw(_, _) | :rule(_, _))
+  play([guide_for_each_value() + reports_in(disputes) + retractions])
 }
 
 // The steps of an argument about the sword's damage on patch b, where the opening left a dispute.
@@ -504,4 +543,25 @@ test "reports agree with a plain model, however a ruling is fought" (first: Verd
   })
 
   play([[Step.rule(first, 1)] + steps + last_words])
+}
+
+// Notes for one of the opening's patches. Each statistic may have a change, with or without a
+// value.
+data Notes { patch: OpeningPatch, changes: [Amount??; 3] }
+
+type SomeNotes = List<Notes> where it.size <= 5
+type FewSteps = List<Step> where it.size <= 8
+
+// Each statistic has a guide for each value, and any of the opening's patches may be tested.
+test "the server agrees with a plain model, whatever the notes say" (
+  notes: SomeNotes,
+  disputes: Disputes,
+  steps: FewSteps,
+) {
+  set_time_limit(5m)
+  noting = notes.map(each => Step.note(each.patch, Stat.all.filter_map(stat => {
+    each.changes[Int(stat)].map(amount => Announced { stat, amount })
+  })))
+
+  play([guide_for_each_value() + noting + reports_in(disputes) + steps])
 }

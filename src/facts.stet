@@ -1,9 +1,12 @@
-// Works out one statistic's status on every patch from its tests. A patch is known here by its
-// position in the order of release, from 0.
+// Works out one statistic's status on every patch from its tests and the changes that are noted. A
+// patch is known here by its position in the order of release, from 0.
 import ./values { Value }
 
 // A report that's standing: it hasn't been withdrawn or overruled.
 pub data Test { patch: Size, value: Value }
+
+// What a patch's notes announce, with the new value if they give it.
+pub data Change { patch: Size, value: Value? }
 
 // What the tests of one patch found.
 pub type Finding = untested | agreed(Value) | disputed
@@ -11,9 +14,20 @@ pub type Finding = untested | agreed(Value) | disputed
 // What the wiki says of one patch.
 pub type Fact = confirmed(Value) | presumed(Value) | unknown
 
-// Both lists have an entry for each patch.
-pub type Timeline { pub readonly findings: List<Finding>, pub readonly facts: List<Fact> }
-  claim @facts.size == @findings.size
+// Each list has an entry for each patch.
+pub type Timeline {
+  pub readonly findings: List<Finding>,
+  pub readonly facts: List<Fact>,
+
+  // The facts as they would be if there were no notes.
+  pub readonly without_notes: List<Fact>,
+
+  // The change that's noted on the patch, and the one that speaks for it.
+  pub readonly noted: List<Change?>,
+  pub readonly speaking: List<Change?>,
+}
+  claim @facts.size == @findings.size and @without_notes.size == @findings.size
+  claim @noted.size == @findings.size and @speaking.size == @findings.size
 
 spec fn is_tested(tests: [Test], patch: Int) -> Bool {
   any test in tests { test.patch == patch }
@@ -40,9 +54,15 @@ spec fn sums_up(finding: Finding, tests: [Test], patch: Int) -> Bool {
   }
 }
 
-// The tests may be in any order.
-pub fn Timeline.new(patch_count: Size, tests: [Test]) -> Timeline {
+// The change has come by this patch, and nobody has tested since.
+spec fn is_unchecked(change: Change, tests: [Test], patch: Int) -> Bool {
+  change.patch <= patch and none_between(tests, change.patch - 1, patch + 1)
+}
+
+// The tests and the changes may be in any order.
+pub fn Timeline.new(patch_count: Size, tests: [Test], changes: [Change]) -> Timeline {
   require tests.all(test => test.patch < patch_count)
+  require changes.all(change => change.patch < patch_count)
 
   // Each patch has exactly one status.
   claim result.facts.size == patch_count
@@ -58,13 +78,13 @@ pub fn Timeline.new(patch_count: Size, tests: [Test]) -> Timeline {
       == if all_found(tests, test.patch, test.value) { :confirmed(test.value) } else { :unknown }
   }
 
-  // From one test to the next, the patches are presumed if all the tests at both ends agree, and
-  // are otherwise unknown.
+  // Without notes, the patches from one test to the next are presumed if all the tests at both ends
+  // agree, and are otherwise unknown.
   claim every a in tests {
     every b in tests {
       if none_between(tests, a.patch, b.patch) {
         every patch in a.patch + 1..b.patch {
-          result.facts[patch]
+          result.without_notes[patch]
             == if all_found(tests, a.patch, a.value) and all_found(tests, b.patch, a.value) {
               :presumed(a.value)
             } else {
@@ -79,7 +99,7 @@ pub fn Timeline.new(patch_count: Size, tests: [Test]) -> Timeline {
   claim every last in tests {
     if none_between(tests, last.patch, patch_count) {
       every patch in last.patch + 1..patch_count {
-        result.facts[patch]
+        result.without_notes[patch]
           == if all_found(tests, last.patch, last.value) { :presumed(last.value) } else { :unknown }
       }
     }
@@ -87,11 +107,67 @@ pub fn Timeline.new(patch_count: Size, tests: [Test]) -> Timeline {
 
   // Nothing is known before the first test.
   claim every patch in 0..patch_count {
-    if none_between(tests, -1, patch + 1) { result.facts[patch] == :unknown }
+    if none_between(tests, -1, patch + 1) { result.without_notes[patch] == :unknown }
+  }
+
+  claim every patch in 0..patch_count { is_noted_on(result.noted[patch], changes, patch) }
+
+  // The newest change so far speaks, unless somebody has tested since.
+  claim every patch in 0..patch_count {
+    match result.speaking[patch] {
+      some(change) => changes.has(change)
+        and is_unchecked(change, tests, patch)
+        and every other in changes { not (change.patch < other.patch <= patch) }
+      none => every change in changes { not is_unchecked(change, tests, patch) }
+    }
+  }
+
+  // It's unknown there, and notes change nothing else.
+  claim every patch in 0..patch_count {
+    result.facts[patch]
+      == if result.speaking[patch] is none { result.without_notes[patch] } else { :unknown }
   }
 
   findings = findings_of(patch_count, tests)
-  Timeline { findings, facts: facts_of(findings) }
+  without_notes = facts_of(findings)
+  noted = noted_of(patch_count, changes)
+  speaking = speaking_of(findings, noted)
+  facts = List.filled_by(patch_count, patch => {
+    if speaking[patch] is none { without_notes[patch] } else { Fact.unknown }
+  })
+
+  Timeline { findings, facts, without_notes, noted, speaking }
+}
+
+// Whatever the rule is, a value is only presumed past a noted change if it's been tested since.
+pub proof fn nothing_is_presumed_across_a_change(
+  patch_count: Size,
+  tests: [Test],
+  changes: [Change],
+  change: Change,
+  patch: Size,
+) {
+  require tests.all(test => test.patch < patch_count)
+  require changes.all(each => each.patch < patch_count)
+  require changes.has(change) and change.patch <= patch < patch_count
+  require every test in tests { test.patch < change.patch or test.patch > patch }
+  claim Timeline(patch_count, tests, changes).facts[patch] == :unknown
+}
+
+// Nor do notes ever give a patch a value, or touch one that's been tested.
+pub proof fn notes_only_cast_doubt(
+  patch_count: Size,
+  tests: [Test],
+  changes: [Change],
+  patch: Size,
+) {
+  require tests.all(test => test.patch < patch_count)
+  require changes.all(change => change.patch < patch_count)
+  require patch < patch_count
+
+  spec fact = Timeline(patch_count, tests, changes).facts[patch]
+  claim fact == Timeline(patch_count, tests, []).facts[patch]
+    or (fact == :unknown and not is_tested(tests, patch))
 }
 
 // What a citation is judged by on one patch. `dispute` is the disputed patch that speaks for it.
@@ -108,7 +184,7 @@ spec fn speaks_for(findings: [Finding], disputed: Int, patch: Int) -> Bool {
 pub fn Timeline.entries(self) -> List<Entry> {
   claim result.size == @facts.size
   claim every patch, entry in result {
-    entry.fact == @facts[patch] and match entry.dispute {
+    entry.fact == @without_notes[patch] and match entry.dispute {
       some(disputed) => speaks_for(@findings, disputed, patch)
       none => every disputed in 0..@findings.size { not speaks_for(@findings, disputed, patch) }
     }
@@ -118,7 +194,7 @@ pub fn Timeline.entries(self) -> List<Entry> {
   List.filled_by(@facts.size, patch => {
     nearest = if last_tested is some(last) and last < patch { last } else { patch }
     Entry {
-      fact: @facts[patch],
+      fact: @without_notes[patch],
       dispute: if @findings[nearest] is :disputed { nearest } else { none },
     }
   })
@@ -196,4 +272,35 @@ fn facts_of(findings: [Finding]) -> List<Fact> {
 fn fact_between(earlier: Finding, later: Finding) -> Fact {
   :agreed(value) = earlier else return :unknown
   if later is :untested or later == earlier { :presumed(value) } else { :unknown }
+}
+
+spec fn is_noted_on(noted: Change?, changes: [Change], patch: Int) -> Bool {
+  match noted {
+    some(change) => changes.has(change) and change.patch == patch
+    none => every change in changes { change.patch != patch }
+  }
+}
+
+fn noted_of(patch_count: Size, changes: [Change]) -> List<Change?> {
+  require changes.all(change => change.patch < patch_count)
+  claim result.size == patch_count
+  claim every patch in 0..patch_count { is_noted_on(result[patch], changes, patch) }
+
+  var noted: List<Change?> = List.filled(patch_count, none)
+  for change in changes { noted[change.patch] = change }
+  noted
+}
+
+// A change speaks from its own patch on, short of the first that's tested or has a newer change.
+fn speaking_of(findings: [Finding], noted: [Change?]) -> List<Change?> {
+  require noted.size == findings.size
+  claim result.size == findings.size
+
+  var speaking = List<Change?>(), latest: Change? = none
+  for patch, finding in findings {
+    latest = if finding is :untested { noted[patch] else latest } else { none }
+    speaking.push(latest)
+  }
+
+  speaking
 }

@@ -81,7 +81,7 @@ pub proof fn found_wrong_is_flagged(
   require any test in tests { test.patch == patch }
   require every test in tests { test.patch != patch or test.value != citation.value }
   require not taken.has(Side { statistic_id: citation.statistic.id, patch, value: citation.value })
-  claim check_of(citation, Timeline(patch_count, tests).entries()[patch], taken).is_outdated()
+  claim check_of(citation, Timeline(patch_count, tests, []).entries()[patch], taken).is_outdated()
 }
 
 // Each cited statistic's entry on every patch.

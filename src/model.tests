@@ -34,6 +34,10 @@ pub data Cite { stat: Stat, amount: Amount }
 pub type Cites = List<Cite> where it.size <= 3
 pub data Guide { id: Int, by: Person, cites: List<Cite> }
 
+pub data Announced { stat: Stat, amount: Amount? }
+pub type Announcements = List<Announced> where it.size <= 3
+pub data Change { patch: Version, stat: Stat, amount: Amount? }
+
 // What a moderator can retire.
 pub type Item = axe | sword
 pub type Target = item(Item) | stat(Stat)
@@ -43,6 +47,7 @@ pub data Model {
   reports: List<Report> = [],
   rulings: List<Ruling> = [],
   guides: List<Guide> = [],
+  changes: List<Change> = [],
 
   // Each with its reason.
   retired: Map<Target, Text> = Map(),
@@ -79,6 +84,10 @@ pub fn Model.correct_patch(edit self, version: Version, new: Release) -> Int {
     if report.sent.patch == version { report.sent.patch = new.version }
   }
 
+  for edit change in @changes {
+    if change.patch == version { change.patch = new.version }
+  }
+
   200
 }
 
@@ -86,6 +95,7 @@ pub fn Model.remove_patch(edit self, version: Version) -> Int {
   if not @versions().has(version) { return 404 }
   if @reports.any(report => report.sent.patch == version) { return 409 }
   @releases.retain(release => release.version != version)
+  @changes.retain(change => change.patch != version)
   204
 }
 
@@ -168,6 +178,18 @@ pub fn Model.remove_guide(edit self, by: Person, id: Int) -> Int {
   204
 }
 
+pub fn Model.note(edit self, patch: Version, listed: [Announced]) -> Int {
+  if not @versions().has(patch) { return 404 }
+  for at, each in listed {
+    if @is_retired(each.stat) { return 409 }
+    if listed[..at].any(earlier => earlier.stat == each.stat) { return 400 }
+  }
+
+  @changes = @changes.filter(change => change.patch != patch or @is_retired(change.stat))
+    + listed.map(each => Change { patch, stat: each.stat, amount: each.amount })
+  204
+}
+
 pub fn Model.retire(edit self, target: Target, reason: Str) -> Int {
   if @guides.any(guide => guide.cites.any(cite => target.covers(cite.stat))) { return 409 }
   if not @retired.has(target) { @retired[target] = reason }
@@ -222,10 +244,32 @@ fn fact(evidence: Evidence, patch: Int) -> Text {
   if Set.of(earlier + later).size == 1 { "presumed {earlier[0]}" } else { "unknown" }
 }
 
+pub fn Model.change_on(self, stat: Stat, patch: Version) -> Change? {
+  @changes.first_where(change => change.stat == stat and change.patch == patch)
+}
+
+pub fn Model.noted_on(self, stat: Stat) -> List<Version> {
+  @versions().filter(patch => @change_on(stat, patch) is not none)
+}
+
+// Looks back from a patch for the change that speaks for it, and gives up at a standing report.
+pub fn Model.speaking(self, stat: Stat, patch: Int) -> Change? {
+  for version in @versions()[..patch + 1].reversed() {
+    if not @standing(stat, version).is_empty() { return none }
+    if @change_on(stat, version) is some(change) { return change }
+  }
+
+  none
+}
+
+pub fn Model.without_notes(self) -> Model { Model { ..copy self, changes: [] } }
+
 // One for each patch, such as "presumed 1".
 pub fn Model.facts(self, stat: Stat) -> List<Text> {
   evidence = @evidence(stat)
-  List.filled_by(evidence.size, patch => fact(evidence, patch))
+  List.filled_by(evidence.size, patch => {
+    if @speaking(stat, patch) is none { fact(evidence, patch) } else { "unknown" }
+  })
 }
 
 pub fn Model.disputed_on(self, stat: Stat) -> List<Version> {

@@ -5,7 +5,7 @@ import server/db { Page, Tx }
 import server/http { Anyone }
 import server/owned
 import server/verbs { Verbs }
-import ./facts { Fact, Timeline }
+import ./facts { Change, Fact, Timeline }
 import ./items { Item }
 import ./patches { History }
 import ./periods
@@ -41,8 +41,26 @@ pub fn view(fact: Fact) -> FactView {
   }
 }
 
+// The change that speaks for a patch, as it's sent.
+pub data ChangeView is Json { patch: Text, value: Value? }
+
+pub spec fn shows_change(sent: ChangeView?, change: Change?, history: History) -> Bool {
+  noted = change else return sent is none
+  sent is some(shown)
+    and noted.patch < history.patches.size
+    and shown.patch == history.patches[noted.patch].version
+    and shown.value == noted.value
+}
+
+pub fn change_view(change: Change?, history: History) -> ChangeView? {
+  claim shows_change(result, change, history)
+
+  noted = try change
+  ChangeView { patch: history.version(noted.patch), value: noted.value }
+}
+
 data PeriodView is Json { first: Text, last: Text, fact: Flat<FactView> }
-data Periods is Json { periods: List<PeriodView>, disputed_on: List<Text> }
+data Periods is Json { periods: List<PeriodView>, disputed_on: List<Text>, noted_on: List<Text> }
 data StatisticPage is Json { periods: Flat<Periods>, retired: Retirement? }
 
 fn show_statistic(_: Anyone, edit tx: Tx, item: Slug, statistic: Slug) -> StatisticPage {
@@ -71,6 +89,11 @@ fn periods_of(history: History, timeline: Timeline) -> Periods {
       .filter(patch => timeline.findings[patch] is :disputed)
       .map(patch => history.patches[patch].version)
 
+  claim result.noted_on
+    == range_list(0, history.patches.size)
+      .filter(patch => timeline.noted[patch] is not none)
+      .map(patch => history.patches[patch].version)
+
   Periods {
     periods: periods.of(timeline.facts).map(period => PeriodView {
       first: history.version(period.first),
@@ -78,10 +101,12 @@ fn periods_of(history: History, timeline: Timeline) -> Periods {
       fact: Flat(view(period.status)),
     }),
     disputed_on: history.versions_where(patch => timeline.findings[patch] is :disputed),
+    noted_on: history.versions_where(patch => timeline.noted[patch] is not none),
   }
 }
 
-data TableRow is Json { slug: Text, name: Text, statistics: Map<Text, FactView> }
+data Cell is Json { fact: Flat<FactView>, noted: ChangeView? }
+data TableRow is Json { slug: Text, name: Text, statistics: Map<Text, Cell> }
 data ItemTable is Json { patch: Text, page: Flat<Page<TableRow>> }
 
 fn show_item_table(_: Anyone, edit tx: Tx, version: Slug, paging: owned.Wanted<20>) -> ItemTable {
@@ -96,7 +121,10 @@ fn show_item_table(_: Anyone, edit tx: Tx, version: Slug, paging: owned.Wanted<2
 
   timelines.each_of(edit tx, history, statistics, (statistic, timeline) => {
     edit row = rows.get(statistic.item) else panic("the statistic's item is on the page")
-    row.statistics[statistic.slug] = view(timeline.facts[patch])
+    row.statistics[statistic.slug] = Cell {
+      fact: Flat(view(timeline.facts[patch])),
+      noted: change_view(timeline.speaking[patch], history),
+    }
   })
 
   ItemTable {

@@ -1,6 +1,9 @@
 import keys
 import server/scenarios { anonymous }
-import ./scenes { add_editor, add_sword, admin, damage, release, report, weight, with_server }
+import ./scenes {
+  add_editor, add_sword, admin, damage, note, release, report, weight, with_eight_patches,
+  with_server,
+}
 
 with scenarios
 with Keys, keys.KeyChecks = scenes.test_keys()
@@ -22,7 +25,7 @@ test "the patches between two tests that disagree are unknown" {
       "p7-p7 presumed 12",
     ]
     expect anonymous().get(weight).body
-      == `{"periods":[{"first":"p0","last":"p7","status":"unknown"}],"disputed_on":[]}`
+      == `{"periods":[{"first":"p0","last":"p7","status":"unknown"}],"disputed_on":[],"noted_on":[]}`
   })
 }
 
@@ -75,5 +78,67 @@ test "a wiki with no patches has no periods and no table" {
     add_sword(patch_count: 0)
     expect scenes.periods(damage).is_empty()
     expect anonymous().get("/patches/latest/items").status() == 404
+  })
+}
+
+fn cell(patch: Str, statistic: Str = "damage") -> Text {
+  anonymous().get("/patches/{patch}/items").json_at("items.0.statistics.{statistic}")
+}
+
+test "a noted change makes the statistic unknown from its patch on, until it's taken back" {
+  with_eight_patches(people => {
+    _ = note(people.mo, "1.6", ["damage 12"])
+    expect scenes.periods(damage)
+      == ["1.1-1.1 unknown", "1.2-1.2 confirmed 10", "1.3-1.5 presumed 10", "1.6-1.8 unknown"]
+    expect anonymous().get(damage).json_at("noted_on") == `["1.6"]`
+    expect cell("1.8") == `{"status":"unknown","noted":{"patch":"1.6","value":"12"}}`
+    expect cell("1.8", "weight") == `{"status":"presumed","value":"3"}`
+    expect not anonymous().get("/patches/1.5/items").contains("noted")
+
+    _ = note(people.mo, "1.6", [])
+    expect scenes.periods(damage)[2..] == ["1.3-1.8 presumed 10"]
+  })
+}
+
+test "a change stops short of the next test" {
+  with_eight_patches(people => {
+    _ = note(people.mo, "1.6", ["damage"])
+    _ = report(people.ann, "1.8", "12")
+    expect scenes.periods(damage)[2..] == ["1.3-1.7 unknown", "1.8-1.8 confirmed 12"]
+    expect cell("1.5") == `{"status":"unknown"}`
+    expect cell("1.7") == `{"status":"unknown","noted":{"patch":"1.6"}}`
+    expect cell("1.8") == `{"status":"confirmed","value":"12"}`
+  })
+}
+
+test "a change stops short of a newer one" {
+  with_eight_patches(people => {
+    for (patch, change) in [("1.6", "damage 10"), ("1.4", "damage 12")] {
+      _ = note(people.mo, patch, [change])
+    }
+
+    _ = report(people.ann, "1.8", "10")
+    expect scenes.periods(damage)[2..]
+      == ["1.3-1.3 presumed 10", "1.4-1.7 unknown", "1.8-1.8 confirmed 10"]
+    expect anonymous().get(damage).json_at("noted_on") == `["1.4","1.6"]`
+    expect cell("1.5") == `{"status":"unknown","noted":{"patch":"1.4","value":"12"}}`
+    expect cell("1.6") == `{"status":"unknown","noted":{"patch":"1.6","value":"10"}}`
+  })
+}
+
+test "a change counts on a retired statistic's page, and moves and goes with its patch" {
+  with_eight_patches(people => {
+    _ = note(people.mo, "1.6", ["weight 4"])
+    _ = scenes.retire(people.mo, weight)
+    expect scenes.periods(weight)[2..] == ["1.3-1.5 presumed 3", "1.6-1.8 unknown"]
+
+    _ = note(people.mo, "1.6", ["damage 12"])
+    _ = scenes.reinstate(people.mo, weight)
+    _ = people.mo.put("/patches/1.6", `{"version":"1.6","released_on":"2026-09-01"}`)
+    expect scenes.periods(damage)[2..] == ["1.3-1.8 presumed 10", "1.6-1.6 unknown"]
+
+    expect people.mo.delete("/patches/1.6").status() == 204
+    expect anonymous().get(damage).json_at("noted_on") == "[]"
+    expect anonymous().get("/guides/1/releases").json_at("is_outdated") == "false"
   })
 }

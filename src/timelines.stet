@@ -3,7 +3,7 @@ import sql { Row }
 import server/db { Tx }
 import server/row_ids { Id }
 import ./access { Patches, Statistics }
-import ./facts { Test, Timeline }
+import ./facts { Change, Test, Timeline }
 import ./items { Statistic }
 import ./patches { History, Patch }
 import ./values { Value }
@@ -16,6 +16,8 @@ data Found is Row {
   value: Value,
   rival: Value?,
 }
+
+data Noted is Row { statistic_id: Id<Statistics>, patch_id: Id<Patches>, value: Value? }
 
 // This many statistics are read at once, so memory doesn't grow with the size of the wiki.
 const batch_size = 50
@@ -39,9 +41,18 @@ pub fn each_of(
       group by statistic_id, patch_id order by statistic_id, patch_id
       """)
 
+    noted = tx.all<Noted>("select * from {access.changes()} where statistic_id = any({ids})")
+
     var tests = tests_by_statistic(rows, positions)
+    var changes = changes_by_statistic(noted, positions)
     for statistic in batch {
-      visit(statistic, Timeline(history.patches.size, tests.get_or_insert(statistic.id, [])))
+      timeline = Timeline(
+        history.patches.size,
+        tests.get_or_insert(statistic.id, []),
+        changes.get_or_insert(statistic.id, []),
+      )
+
+      visit(statistic, timeline)
     }
   }
 }
@@ -94,6 +105,38 @@ fn tests_by_statistic(rows: [Found], positions: Positions) -> TestsByStatistic {
     edit tests = by_statistic.get_or_insert(found.statistic_id, [])
     tests.push(Test { patch, value: found.value })
     if found.rival is some(value) { tests.push(Test { patch, value }) }
+  }
+
+  by_statistic
+}
+
+spec fn is_read_from(change: Change, noted: Noted, patches: [Patch]) -> Bool {
+  change.value == noted.value
+    and change.patch < patches.size
+    and patches[change.patch].id == noted.patch_id
+}
+
+type ChangesByStatistic = Map<Id<Statistics>, List<Change>>
+
+fn changes_by_statistic(rows: [Noted], positions: Positions) -> ChangesByStatistic {
+  // No change is left out, and none counts for another statistic or another patch.
+  claim every noted in rows {
+    result.get(noted.statistic_id) is some(changes)
+      and any change in changes { is_read_from(change, noted, positions.patches) }
+  }
+
+  claim every id, changes in result {
+    every change in changes {
+      any noted in rows {
+        noted.statistic_id == id and is_read_from(change, noted, positions.patches)
+      }
+    }
+  }
+
+  var by_statistic: ChangesByStatistic = Map()
+  for noted in rows {
+    patch = positions.by_id.get(noted.patch_id) else panic("a change's patch is in the history")
+    by_statistic.get_or_insert(noted.statistic_id, []).push(Change { patch, value: noted.value })
   }
 
   by_statistic

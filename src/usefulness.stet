@@ -15,7 +15,7 @@ fn Gain.is_at_least(self, other: Gain) -> Bool {
 // Every untested patch has something to teach, and no other does.
 spec fn suits(gain: Gain, timeline: Timeline, patch: Int) -> Bool {
   is_untested = timeline.findings[patch] is :untested
-  is_unknown = timeline.facts[patch] is :unknown
+  is_unknown = timeline.without_notes[patch] is :unknown
   (gain.clears > 0) == (is_untested and is_unknown)
     and (gain.checks > 0) == (is_untested and not is_unknown)
 }
@@ -35,7 +35,7 @@ fn gains(timeline: Timeline) -> List<Gain> {
 
       count = if run.status is :untested { reach(timeline.findings, run, patch) } else { 0 }
       found.push(
-        if timeline.facts[patch] is :unknown {
+        if timeline.without_notes[patch] is :unknown {
           Gain { clears: count }
         } else {
           Gain { checks: count }
