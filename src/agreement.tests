@@ -387,7 +387,7 @@ fn compare_suggestion(model: Model, target: Target?) {
 fn compare(model: Model) {
   compare_facts(model)
   compare_notes(model)
-  compare_guides(model.without_notes())
+  compare_guides(model)
   compare_latest(model)
   compare_contradictions(model)
   compare_retirements(model)

@@ -170,8 +170,9 @@ pub proof fn notes_only_cast_doubt(
     or (fact == :unknown and not is_tested(tests, patch))
 }
 
-// What a citation is judged by on one patch. `dispute` is the disputed patch that speaks for it.
-pub data Entry { fact: Fact, dispute: Size? }
+// What a citation is judged by on one patch. `dispute` is the disputed patch that speaks for it,
+// and `change` is the noted change that does.
+pub data Entry { fact: Fact, without_notes: Fact, dispute: Size?, change: Change? }
 
 // A dispute speaks for its own patch, and for the later ones if none of those is tested.
 spec fn speaks_for(findings: [Finding], disputed: Int, patch: Int) -> Bool {
@@ -184,7 +185,11 @@ spec fn speaks_for(findings: [Finding], disputed: Int, patch: Int) -> Bool {
 pub fn Timeline.entries(self) -> List<Entry> {
   claim result.size == @facts.size
   claim every patch, entry in result {
-    entry.fact == @without_notes[patch] and match entry.dispute {
+    entry.without_notes == @without_notes[patch] and entry.change == @speaking[patch]
+  }
+
+  claim every patch, entry in result {
+    entry.fact == @facts[patch] and match entry.dispute {
       some(disputed) => speaks_for(@findings, disputed, patch)
       none => every disputed in 0..@findings.size { not speaks_for(@findings, disputed, patch) }
     }
@@ -194,8 +199,10 @@ pub fn Timeline.entries(self) -> List<Entry> {
   List.filled_by(@facts.size, patch => {
     nearest = if last_tested is some(last) and last < patch { last } else { patch }
     Entry {
-      fact: @without_notes[patch],
+      fact: @facts[patch],
+      without_notes: @without_notes[patch],
       dispute: if @findings[nearest] is :disputed { nearest } else { none },
+      change: @speaking[patch],
     }
   })
 }

@@ -7,12 +7,12 @@ import server/owned
 import server/row_ids { Id }
 import server/verbs { Verbs }
 import ./access { Statistics }
-import ./facts { Entry, Fact, Test, Timeline }
+import ./facts { Change, Entry, Fact, Test, Timeline }
 import ./guides { Citation, Heading }
 import ./items { Statistic }
 import ./patches { History }
 import ./periods
-import ./reading { FactView }
+import ./reading { ChangeView, FactView }
 import ./sides { Side }
 import ./standings { Check, Standing }
 import ./timelines
@@ -53,42 +53,74 @@ fn side_of(citation: Citation, entry: Entry) -> Side? {
 
 // `taken` has the citations' sides that a standing report is on too.
 fn check_of(citation: Citation, entry: Entry, taken: Set<Side>) -> Check {
-  Check {
-    cited: citation.value,
-    fact: entry.fact,
-    is_refuted: side_of(citation, entry) is some(side) and not taken.has(side),
+  is_on_no_side = side_of(citation, entry) is some(side) and not taken.has(side)
+  is_refuted = match entry.change {
+    none => is_on_no_side
+    some(change) => match change.value {
+      some(announced) => announced != citation.value
+      none => entry.without_notes is not :unknown or is_on_no_side
+    }
   }
+
+  Check { cited: citation.value, fact: entry.fact, is_refuted }
 }
 
-// The wiki shows another value, or it shows none because of a dispute where nobody found this one.
+// The wiki shows another value, or it shows none because of a change that the citation hasn't
+// followed, or of a dispute where nobody found this one.
 spec fn is_wrong(citation: Citation, entry: Entry, taken: Set<Side>) -> Bool {
-  match entry.fact {
-    :confirmed(value) | :presumed(value) => value != citation.value
-    :unknown => entry.dispute is some(patch)
-      and not taken.has(Side { statistic_id: citation.statistic.id, patch, value: citation.value })
-  }
+  if entry.fact is :confirmed(value) | :presumed(value) { return value != citation.value }
+  change = entry.change else return is_missing_from_dispute(citation, entry, taken)
+  if change.value is some(announced) { return announced != citation.value }
+
+  // With no value announced, only a citation that would be unknown anyway is spared.
+  not (entry.without_notes is :unknown and not is_missing_from_dispute(citation, entry, taken))
+}
+
+spec fn is_missing_from_dispute(citation: Citation, entry: Entry, taken: Set<Side>) -> Bool {
+  entry.dispute is some(patch)
+    and not taken.has(Side { statistic_id: citation.statistic.id, patch, value: citation.value })
 }
 
 // Whatever the rule is, a citation is flagged on a patch where every tester found it wrong.
 pub proof fn found_wrong_is_flagged(
   patch_count: Size,
   tests: [Test],
+  changes: [Change],
   patch: Size,
   citation: Citation,
   taken: Set<Side>,
 ) {
   require tests.all(test => test.patch < patch_count)
+  require changes.all(change => change.patch < patch_count)
   require any test in tests { test.patch == patch }
   require every test in tests { test.patch != patch or test.value != citation.value }
   require not taken.has(Side { statistic_id: citation.statistic.id, patch, value: citation.value })
-  claim check_of(citation, Timeline(patch_count, tests, []).entries()[patch], taken).is_outdated()
+
+  spec entry = Timeline(patch_count, tests, changes).entries()[patch]
+  claim check_of(citation, entry, taken).is_outdated()
+}
+
+// Nor do notes have any say on a patch that's been tested.
+pub proof fn tests_outrank_notes(
+  patch_count: Size,
+  tests: [Test],
+  changes: [Change],
+  patch: Size,
+  citation: Citation,
+  taken: Set<Side>,
+) {
+  require tests.all(test => test.patch < patch_count)
+  require changes.all(change => change.patch < patch_count)
+  require any test in tests { test.patch == patch }
+  claim check_of(citation, Timeline(patch_count, tests, changes).entries()[patch], taken)
+    == check_of(citation, Timeline(patch_count, tests, []).entries()[patch], taken)
 }
 
 // Each cited statistic's entry on every patch.
 type CitedFacts = Map<Id<Statistics>, List<Entry>>
 
 spec fn entry_for(citation: Citation, facts: CitedFacts, patch: Int) -> Entry {
-  blank = Entry { fact: :unknown, dispute: none }
+  blank = Entry { fact: :unknown, without_notes: :unknown, dispute: none, change: none }
   found = facts.get(citation.statistic.id) else return blank
   found.get(patch) else blank
 }
@@ -184,6 +216,7 @@ data CheckView {
   statistic: Text,
   cited: Value,
   fact: Flat<FactView>,
+  noted: ChangeView?,
   is_outdated: Bool,
 }
 
@@ -212,7 +245,8 @@ fn list_guides(
   asked = citations.filter_map(citation => side_of(citation, of_cited(facts, citation)))
   taken = sides.taken(edit tx, history, Set.of(asked))
   var items = page.items.map(heading => {
-    listed(heading, citations.filter(citation => citation.guide_id == heading.id), facts, taken)
+    own = citations.filter(citation => citation.guide_id == heading.id)
+    listed(history, heading, own, facts, taken)
   })
 
   if filter.status is some(wanted) { items.retain(guide => guide.status == wanted) }
@@ -228,16 +262,19 @@ spec fn explains(sent: CheckView, citation: Citation, entry: Entry, taken: Set<S
 }
 
 fn listed(
+  history: History,
   heading: Heading,
   citations: [Citation],
   facts: Map<Id<Statistics>, Entry>,
   taken: Set<Side>,
 ) -> Listed {
-  // Each citation is listed beside its own statistic's fact, and is flagged if it's wrong.
+  // Each citation is listed beside its own statistic's fact and change, and is flagged if it's
+  // wrong.
   claim result.citations.size == citations.size
   claim every at, citation in citations {
     facts.get(citation.statistic.id) is some(entry)
       and explains(result.citations[at], citation, entry, taken)
+      and reading.shows_change(result.citations[at].noted, entry.change, history)
   }
 
   // The guide's status follows from what's listed under it.
@@ -258,6 +295,7 @@ fn listed(
       statistic: citations[at].statistic.slug,
       cited: checks[at].cited,
       fact: Flat(reading.view(checks[at].fact)),
+      noted: reading.change_view(of_cited(facts, citations[at]).change, history),
       is_outdated: checks[at].is_outdated(),
     }),
   }

@@ -1,6 +1,9 @@
 import keys
 import server/scenarios { anonymous }
-import ./scenes { add_sword, admin, draft, release, report, weight, with_server, with_small_wiki }
+import ./scenes {
+  add_sword, admin, draft, note, release, report, weight, with_eight_patches, with_server,
+  with_small_wiki,
+}
 
 with scenarios
 with Keys, keys.KeyChecks = scenes.test_keys()
@@ -139,5 +142,75 @@ test "a dispute says nothing of the patches between it and a later test" {
       "1.5-1.5 confirmed",
     ]
     expect not is_flagged(cites_10)
+  })
+}
+
+// With eight patches, there's also a guide that cites damage 12.
+const cites_12: Str = "/guides/2/releases"
+
+// Both guides' periods from 1.3 on, or from 1.2 if that has the same status.
+fn later_periods() -> List<List<Text>> {
+  [cites_10, cites_12].map(guide => {
+    scenes.periods(guide)
+      .filter(period => not period.contains("-1.1") and not period.contains("-1.2"))
+  })
+}
+
+test "an announced value flags the guides that cite another, and leaves its own unknown" {
+  with_eight_patches(people => {
+    _ = note(people.mo, "1.6", ["damage 12"])
+    expect later_periods()
+      == [["1.3-1.5 presumed", "1.6-1.8 outdated"], ["1.2-1.5 outdated", "1.6-1.8 unknown"]]
+    expect anonymous().get(cites_10).json_at("holds_on") == `["1.2","1.3","1.4","1.5"]`
+    expect is_flagged(cites_10) and not is_flagged(cites_12)
+
+    flagged = anonymous().get("/patches/1.8/guides?status=outdated")
+    expect flagged.int_at("items.size") == 1 and flagged.int_at("items.0.id") == 1
+    expect flagged.json_at("items.0.citations.0")
+      == `{"item":"sword","statistic":"damage","cited":"10","status":"unknown","noted":{"patch":"1.6","value":"12"},"is_outdated":true}`
+  })
+}
+
+test "a change with no value flags every guide that wouldn't be unknown anyway" {
+  with_eight_patches(people => {
+    _ = note(people.mo, "1.6", ["damage"])
+    expect later_periods() == [["1.3-1.5 presumed", "1.6-1.8 outdated"], ["1.2-1.8 outdated"]]
+
+    _ = report(people.ann, "1.8", "12")
+    expect later_periods()
+      == [["1.3-1.7 unknown", "1.8-1.8 outdated"], ["1.3-1.7 unknown", "1.8-1.8 confirmed"]]
+  })
+}
+
+test "a guide follows each of two changes in turn" {
+  with_eight_patches(people => {
+    for (patch, change) in [("1.4", "damage 12"), ("1.6", "damage 10")] {
+      _ = note(people.mo, patch, [change])
+    }
+
+    _ = report(people.ann, "1.8", "10")
+    expect later_periods() == [
+      ["1.3-1.3 presumed", "1.4-1.5 outdated", "1.6-1.7 unknown", "1.8-1.8 confirmed"],
+      ["1.2-1.3 outdated", "1.4-1.5 unknown", "1.6-1.8 outdated"],
+    ]
+  })
+}
+
+test "an announced value outranks an earlier dispute, but a change with no value doesn't" {
+  with_eight_patches(people => {
+    _ = report(people.ann, "1.4", "13")
+    _ = report(people.bo, "1.4", "14")
+    _ = note(people.mo, "1.7", ["damage 12"])
+    expect later_periods() == [
+      ["1.3-1.3 unknown", "1.4-1.8 outdated"],
+      ["1.3-1.3 unknown", "1.4-1.6 outdated", "1.7-1.8 unknown"],
+    ]
+
+    _ = note(people.mo, "1.7", ["damage"])
+    expect scenes.periods(cites_12).last() == "1.4-1.8 outdated"
+
+    // Once a side has its value, it would be unknown without the notes.
+    _ = report(people.cy, "1.4", "12")
+    expect scenes.periods(cites_12).last() == "1.3-1.8 unknown"
   })
 }

@@ -279,6 +279,12 @@ pub fn Model.disputed_on(self, stat: Stat) -> List<Version> {
 }
 
 pub fn Model.is_outdated(self, cite: Cite, patch: Int) -> Bool {
+  if @speaking(cite.stat, patch) is some(change) {
+    if change.amount is some(announced) { return announced != cite.amount }
+    return @without_notes().guide_status(Guide { id: 0, by: :ann, cites: [cite] }, patch)
+      != "unknown"
+  }
+
   shown = @facts(cite.stat)[patch]
   if shown != "unknown" { return not shown.ends_with(" {cite.amount.value}") }
 

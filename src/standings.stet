@@ -3,7 +3,7 @@ import ./facts { Fact }
 import ./values { Value }
 
 // A value that a guide cites, beside what the wiki says of that statistic on the patch.
-// `is_refuted` if a dispute speaks for the patch, and no side of it has that value.
+// `is_refuted` if a noted change or a dispute speaks for the patch, and goes against that value.
 pub data Check { cited: Value, fact: Fact, is_refuted: Bool }
 
 pub type Standing = confirmed | presumed | unknown | outdated
