@@ -188,11 +188,16 @@ fn compare_facts(model: Model) {
   }
 }
 
+data ListedChange is Json { change: Flat<scenes.Noted>, outcome: Text }
+
 fn compare_notes(model: Model) {
   for version in model.versions() {
     changes = model.active_stats().filter_map(stat => model.change_on(stat, version))
     expect anonymous().get("/patches/{version.name}/notes").json_at("changes")
-      == json.encode(changes.map(change => as_sent(change.stat, change.amount)))
+      == json.encode(changes.map(change => ListedChange {
+        change: Flat(as_sent(change.stat, change.amount)),
+        outcome: model.outcome(change),
+      }))
   }
 }
 

@@ -29,13 +29,13 @@ fn add_routes(edit router: http.Router<Text>) {
   reports.add_routes(edit router)
   rulings.add_routes(edit router)
   guides.add_routes(edit router)
-  patch_notes.add_routes(edit router)
 
   // These read many timelines. Other requests get a turn after each batch of them.
   router.with(http.Options { cpu: 10s }, group => {
     reading.add_routes(edit group)
     guide_status.add_routes(edit group)
     suggestions.add_routes(edit group)
+    patch_notes.add_routes(edit group)
   })
 
   router.health("/healthz", () => true)

@@ -272,6 +272,16 @@ pub fn Model.facts(self, stat: Stat) -> List<Text> {
   })
 }
 
+pub fn Model.outcome(self, change: Change) -> Text {
+  if @standing(change.stat, change.patch).is_empty() { return "untested" }
+  if @disputed_on(change.stat).has(change.patch) { return "disputed" }
+
+  facts = @facts(change.stat)
+  at = @versions().find(change.patch) else panic("a change goes with its patch")
+  if change.amount is some(amount) and facts[at] != "confirmed {amount.value}" { return "refuted" }
+  if at > 0 and facts[at - 1] == facts[at] { "refuted" } else { "tested" }
+}
+
 pub fn Model.disputed_on(self, stat: Stat) -> List<Version> {
   @versions().filter(patch => {
     Set.of(@standing(stat, patch).map(report => report.sent.amount)).size > 1

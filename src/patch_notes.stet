@@ -1,5 +1,6 @@
 // Moderators enter the changes that a patch's notes announce, and anyone can read them.
 import error
+import format { Flat }
 import json { Json }
 import sql { Row }
 import server/db { Tx }
@@ -7,9 +8,11 @@ import server/http { Anyone }
 import server/row_ids { Id }
 import server/verbs { Verbs }
 import ./access { Moderator, Patches, Statistics }
-import ./items
+import ./facts { Change, Timeline }
+import ./items { Statistic }
 import ./patches
 import ./quotas
+import ./timelines
 import ./values { Value }
 import ./words { Slug }
 
@@ -23,19 +26,58 @@ pub fn add_routes(edit router: http.Router<Text>) {
 }
 
 // `value` is the new one, if that's announced.
-data Announced is Row { item: Slug, statistic: Slug, value: Value? }
-data Notes is Json { patch: Text, changes: List<Announced> }
+data Announced { item: Slug, statistic: Slug, value: Value? }
+
+type Outcome = untested | disputed | refuted | tested
+
+data Listed { change: Flat<Announced>, outcome: Outcome }
+data Notes is Json { patch: Text, changes: List<Listed> }
 
 fn show_notes(_: Anyone, edit tx: Tx, version: Slug) -> Notes {
   history = patches.history(edit tx)
   patch = history.position(version)
-  changes = tx.all<Announced>("""
-    select item, slug as statistic, value
+  statistics = tx.all<Statistic>("""
+    select named.*
     from {access.changes()} join {items.active_statistics()} named on named.id = statistic_id
     where patch_id = {history.patches[patch].id} order by item, slug
     """)
 
+  var changes = List<Listed>()
+  timelines.each_of(edit tx, history, statistics, (statistic, timeline) => {
+    change = timeline.noted[patch] else panic("the statistic has a change on this patch")
+    changes.push(Listed {
+      change: Flat(Announced {
+        item: statistic.item,
+        statistic: statistic.slug,
+        value: change.value,
+      }),
+      outcome: outcome_of(change, timeline),
+    })
+  })
+
   Notes { patch: history.version(patch), changes }
+}
+
+// What the tests on a change's own patch made of it.
+fn outcome_of(change: Change, timeline: Timeline) -> Outcome {
+  require change.patch < timeline.findings.size
+  spec finding = timeline.findings[change.patch]
+  claim (result is :untested) == (finding is :untested)
+  claim (result is :disputed) == (finding is :disputed)
+  claim (result is :tested)
+    == (finding is :agreed(value)
+      and (change.value is none or change.value == value)
+      and (change.patch == 0 or timeline.findings[change.patch - 1] != finding))
+
+  match timeline.findings[change.patch] {
+    :untested => :untested
+    :disputed => :disputed
+    :agreed(found) => {
+      is_another = change.value is some(announced) and announced != found
+      is_unchanged = change.patch > 0 and timeline.findings[change.patch - 1] == :agreed(found)
+      if is_another or is_unchanged { :refuted } else { :tested }
+    }
+  }
 }
 
 type Announcements = List<Announced> where it.size <= quotas.changes_per_request

@@ -5,8 +5,9 @@ import tasks
 import server/scenarios { anonymous }
 import server/test_db
 import ./scenes {
-  Noted, broken_rule, note, notes, outcome, reinstate, retire, weight, with_eight_patches,
+  Noted, broken_rule, note, notes, outcome, reinstate, report, retire, weight, with_eight_patches,
 }
+import ./sketches
 
 with scenarios
 with Keys, keys.KeyChecks = scenes.test_keys()
@@ -17,7 +18,7 @@ test "a moderator replaces a patch's notes, and anyone can read them" {
     sent = `{"changes":[{"item":"sword","statistic":"weight"},{"item":"sword","statistic":"damage","value":12.50}]}`
     expect people.mo.put("/patches/1.6/notes", sent).status() == 204
     expect anonymous().get("/patches/1.6/notes").json_at("changes")
-      == `[{"item":"sword","statistic":"damage","value":"12.5"},{"item":"sword","statistic":"weight"}]`
+      == `[{"item":"sword","statistic":"damage","value":"12.5","outcome":"untested"},{"item":"sword","statistic":"weight","outcome":"untested"}]`
 
     expect note(people.mo, "1.8", ["damage 1"]).status() == 204
     expect note(people.mo, "1.6", ["weight absent"]).status() == 204
@@ -27,9 +28,67 @@ test "a moderator replaces a patch's notes, and anyone can read them" {
   })
 }
 
+fn outcome_on(patch: Str) -> Text {
+  anonymous().get("/patches/{patch}/notes").text_at("changes.0.outcome")
+}
+
+// All that readers are told of the sword's damage on 1.6 and after.
+fn pages() -> List<Text> {
+  [
+    "/patches/1.6/notes",
+    scenes.damage,
+    "/patches/1.8/items",
+    "/patches/1.8/guides",
+    "/guides/1/releases",
+    "/guides/2/releases",
+  ].map(path => anonymous().get(path).body)
+}
+
+test "a change's outcome follows the reports on its patch" {
+  with_eight_patches(people => {
+    _ = note(people.mo, "1.6", ["damage 12"])
+    expect outcome_on("1.6") == "untested"
+    before = pages()
+
+    by_ann = report(people.ann, "1.6", "10").int_at("id")
+    expect outcome_on("1.6") == "refuted"
+    expect scenes.periods(scenes.damage).last() == "1.7-1.8 presumed 10"
+    expect anonymous().get("/guides/1/releases").json_at("holds_on")
+      == `["1.2","1.3","1.4","1.5","1.6","1.7","1.8"]`
+
+    by_bo = report(people.bo, "1.6", "12").int_at("id")
+    expect outcome_on("1.6") == "disputed"
+    _ = people.ann.post("/reports/{by_ann}/withdraw", "")
+    expect outcome_on("1.6") == "tested"
+    _ = people.bo.post("/reports/{by_bo}/withdraw", "")
+    expect pages() == before
+
+    _ = note(people.mo, "1.3", ["weight"])
+    _ = report(people.ann, "1.3", "3", weight)
+    expect outcome_on("1.3") == "refuted"
+  })
+}
+
+// The outcome of a change on the last of these patches.
+fn last_outcome(sketch: Str, notes: Str) -> Outcome {
+  timeline = sketches.timeline(sketch, notes)
+  outcome_of(timeline.noted[sketch.size - 1] else panic("it's noted there"), timeline)
+}
+
+// The announced value is still no change if it's confirmed just before.
+expect last_outcome("22", ".2") == :refuted
+expect last_outcome("12", ".?") == :tested
+
+// A value that's only presumed or disputed there refutes nothing, and the first patch has none.
+expect last_outcome("1.1", "..?") == :tested
+expect last_outcome("!1", ".?") == :tested
+expect last_outcome("1", "?") == :tested
+
 test "refused notes change nothing" {
   with_eight_patches(people => {
     _ = note(people.mo, "1.6", ["damage 12"])
+    expect notes("1.6") == ["damage 12"]
+    before = pages()
     too_many = List.filled_by(1001, n => "s{n}")
     for (caller, patch, changes, refusal) in [
       (anonymous(), "1.6", ["weight 4"], "401"),
@@ -39,18 +98,18 @@ test "refused notes change nothing" {
       (people.mo, "1.6", ["weight 0.0000001"], "400"),
     ] {
       expect outcome(note(caller, patch, changes)) == refusal
-      expect notes("1.6") == ["damage 12"] and notes("1.8").is_empty()
+      expect pages() == before
     }
 
     twice = note(people.mo, "1.6", ["weight 4", "weight"])
     expect twice.status() == 400 and twice.text_at("code") == "noted_twice"
-    expect notes("1.6") == ["damage 12"]
+    expect pages() == before
     expect note(people.mo, "1.6", ["weight", "colour"]).status() == 404
-    expect notes("1.6") == ["damage 12"]
+    expect pages() == before
     expect note(people.mo, "1.6", too_many.map(slug => slug[..])).status() == 400
-    expect notes("1.6") == ["damage 12"]
+    expect pages() == before
     expect people.mo.put("/patches/1.6/notes", `{}`).status() == 400
-    expect notes("1.6") == ["damage 12"]
+    expect pages() == before
 
     expect note(people.mo, "1.6", []).status() == 204
     expect notes("1.6").is_empty()
