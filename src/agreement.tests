@@ -377,6 +377,7 @@ fn compare_suggestion(model: Model, target: Target?) {
   expected = model.suggestion(stats).map(best => {
     json.object()
       .text("patch", best.patch.name)
+      .put("checks_notes", best.notes)
       .put("clears_unknown", best.clears)
       .put("checks_presumed", best.checks)
       .object(

@@ -350,18 +350,28 @@ fn score(evidence: Evidence, patch: Int) -> Score {
   (cleared.min() else panic("there's an outcome"), 0)
 }
 
-pub data Suggestion { patch: Version, clears: Int, checks: Int, start_with: Stat }
+fn Model.checks_note(self, stat: Stat, patch: Int) -> Bool {
+  (versions, noted_on) = (@versions(), @noted_on(stat))
+  is_next_noted = versions.get(patch + 1) is some(next) and noted_on.has(next)
+  noted_on.has(versions[patch]) or (@facts(stat)[patch] == "unknown" and is_next_noted)
+}
+
+pub data Suggestion { patch: Version, notes: Int, clears: Int, checks: Int, start_with: Stat }
 
 pub fn Model.suggestion(self, stats: [Stat]) -> Suggestion? {
   var best: Suggestion? = none
   for at, patch in @versions() {
     untested = stats.filter(stat => @standing(stat, patch).is_empty())
-    scores = untested.map(stat => score(@evidence(stat), at))
+    scores = untested.map(stat => {
+      (clears, checks) = score(@evidence(stat), at)
+      (if @checks_note(stat, at) { 1 } else { 0 }, clears, checks)
+    })
+
     top = scores.max() else continue
-    (clears, checks) = (scores.sum(each => each.0), scores.sum(each => each.1))
-    if best is some(older) and (older.clears, older.checks) > (clears, checks) { continue }
+    total = (scores.sum(each => each.0), scores.sum(each => each.1), scores.sum(each => each.2))
+    if best is some(older) and (older.notes, older.clears, older.checks) > total { continue }
     start_with = untested[scores.find(top) else panic("it's one of them")]
-    best = Suggestion { patch, clears, checks, start_with }
+    best = Suggestion { patch, notes: total.0, clears: total.1, checks: total.2, start_with }
   }
 
   best

@@ -17,7 +17,14 @@ pub fn add_routes(edit router: http.Router<Text>) {
 }
 
 data StartWith { item: Text, statistic: Text }
-data Suggestion { patch: Text, clears_unknown: Int, checks_presumed: Int, start_with: StartWith }
+
+data Suggestion {
+  patch: Text,
+  checks_notes: Int,
+  clears_unknown: Int,
+  checks_presumed: Int,
+  start_with: StartWith,
+}
 
 // There's no suggestion once every patch has been tested.
 data Advice { suggestion: Suggestion? }
@@ -49,6 +56,7 @@ fn advise(edit tx: Tx, statistics: [Statistic]) -> Advice {
   Advice {
     suggestion: Suggestion {
       patch: history.version(best.patch),
+      checks_notes: best.total.notes,
       clears_unknown: best.total.clears,
       checks_presumed: best.total.checks,
       start_with: StartWith { item: lead.item, statistic: lead.slug },

@@ -2,21 +2,24 @@
 import ./facts { Finding, Timeline }
 import ./periods { Period }
 
-// The unknown patches that a test would clear, and the presumed ones that it would check. Gains are
-// compared in that order.
-pub data Gain { clears: Size = 0, checks: Size = 0 }
+// The notes that a test would check, the unknown patches that it would clear, and the presumed ones
+// that it would check. Gains are compared in that order. The last two take no account of notes.
+pub data Gain { notes: Size = 0, clears: Size = 0, checks: Size = 0 }
 
-fn Gain.is_zero(self) -> Bool { @clears == 0 and @checks == 0 }
+fn Gain.is_zero(self) -> Bool { @notes == 0 and @clears == 0 and @checks == 0 }
 
 fn Gain.is_at_least(self, other: Gain) -> Bool {
-  @clears > other.clears or (@clears == other.clears and @checks >= other.checks)
+  (@notes, @clears, @checks) >= (other.notes, other.clears, other.checks)
 }
 
 // Every untested patch has something to teach, and no other does.
 spec fn suits(gain: Gain, timeline: Timeline, patch: Int) -> Bool {
   is_untested = timeline.findings[patch] is :untested
   is_unknown = timeline.without_notes[patch] is :unknown
-  (gain.clears > 0) == (is_untested and is_unknown)
+  is_beside_change = timeline.noted[patch] is not none
+    or (timeline.facts[patch] is :unknown and timeline.noted.get(patch + 1) is some(some(_)))
+  gain.notes == (if is_untested and is_beside_change { 1 } else { 0 })
+    and (gain.clears > 0) == (is_untested and is_unknown)
     and (gain.checks > 0) == (is_untested and not is_unknown)
 }
 
@@ -34,17 +37,27 @@ fn gains(timeline: Timeline) -> List<Gain> {
       invariant every done, gain in found { suits(gain, timeline, done) }
 
       count = if run.status is :untested { reach(timeline.findings, run, patch) } else { 0 }
+      notes = if checks_note(timeline, patch) { 1 } else { 0 }
       found.push(
         if timeline.without_notes[patch] is :unknown {
-          Gain { clears: count }
+          Gain { notes, clears: count }
         } else {
-          Gain { checks: count }
+          Gain { notes, checks: count }
         }
       )
     }
   }
 
   found
+}
+
+// A change is placed by testing its own patch, and the one before if that's in doubt.
+fn checks_note(timeline: Timeline, patch: Size) -> Bool {
+  require patch < timeline.findings.size
+
+  if timeline.findings[patch] is not :untested { return false }
+  is_next_noted = patch + 1 < timeline.noted.size and timeline.noted[patch + 1] is not none
+  timeline.noted[patch] is not none or (is_next_noted and timeline.facts[patch] is :unknown)
 }
 
 // How many of an untested gap's patches a test of `patch` speaks for, if it agrees with a test at
@@ -82,6 +95,10 @@ spec fn is_untested(added: Added, patch: Int) -> Bool {
   added.timeline.findings.get(patch) is some(:untested)
 }
 
+spec fn total_notes(added: [Added], patch: Int) -> Int {
+  added.sum(each => gain_on(each, patch).notes)
+}
+
 spec fn total_clears(added: [Added], patch: Int) -> Int {
   added.sum(each => gain_on(each, patch).clears)
 }
@@ -91,7 +108,9 @@ spec fn total_checks(added: [Added], patch: Int) -> Int {
 }
 
 spec fn adds_up(total: Gain, added: [Added], patch: Int) -> Bool {
-  total.clears == total_clears(added, patch) and total.checks == total_checks(added, patch)
+  total.notes == total_notes(added, patch)
+    and total.clears == total_clears(added, patch)
+    and total.checks == total_checks(added, patch)
 }
 
 // The lead is untested on the patch, and no statistic gains more there.
@@ -105,7 +124,8 @@ spec fn leads(lead: Lead?, added: [Added], patch: Int) -> Bool {
     and chosen.gain == gain_on(added[chosen.statistic], patch)
     and every each in added {
       gain = gain_on(each, patch)
-      (chosen.gain.clears, chosen.gain.checks) >= (gain.clears, gain.checks)
+      (chosen.gain.notes, chosen.gain.clears, chosen.gain.checks)
+        >= (gain.notes, gain.clears, gain.checks)
     }
 }
 
@@ -140,7 +160,11 @@ fn Prospect.plus(self, statistic: Size, gain: Gain) -> Prospect {
   if gain.is_zero() { return self }
   keeps_lead = @lead is some(lead) and lead.gain.is_at_least(gain)
   Prospect {
-    total: Gain { clears: @total.clears + gain.clears, checks: @total.checks + gain.checks },
+    total: Gain {
+      notes: @total.notes + gain.notes,
+      clears: @total.clears + gain.clears,
+      checks: @total.checks + gain.checks,
+    },
     lead: if keeps_lead { @lead } else { Lead { statistic, gain } },
   }
 }
@@ -176,7 +200,7 @@ spec fn is_best(best: Choice?, prospects: [Prospect]) -> Bool {
     and prospects[choice.patch] == Prospect { total: choice.total, lead: choice.lead }
     and every patch, other in prospects {
       other.lead is none
-        or (other.total.clears, other.total.checks, patch)
-          <= (choice.total.clears, choice.total.checks, choice.patch)
+        or (other.total.notes, other.total.clears, other.total.checks, patch)
+          <= (choice.total.notes, choice.total.clears, choice.total.checks, choice.patch)
     }
 }

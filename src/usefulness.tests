@@ -34,6 +34,21 @@ test "the patch that helps several statistics wins, and leads with the one that 
   }
 }
 
+// How many notes a test of each patch would check.
+fn notes_checked(sketch: Str, notes: Str) -> Text {
+  gains(sketches.timeline(sketch, notes)).map(gain => "{gain.notes}").join("")
+}
+
+// The patch before a change only counts if it's unknown, and a tested patch never does.
+expect notes_checked("1....", "...2.") == "00010"
+expect notes_checked("1..2.", "...2.") == "00100"
+expect notes_checked("1..1.", "...2.") == "00000"
+expect notes_checked("1.!..", "...2.") == "00010"
+
+// An earlier change may be what makes it unknown, and a statistic counts once between two changes.
+expect notes_checked("1.....", ".2..3.") == "010110"
+expect notes_checked("1..", ".23") == "011"
+
 fn with_test(sketch: Str, patch: Size, digit: Str) -> Text {
   "{sketch[..patch]}{digit}{sketch[patch + 1..]}"
 }
