@@ -111,18 +111,9 @@ pub fn Timeline.new(patch_count: Size, tests: [Test], changes: [Change]) -> Time
   }
 
   claim every patch in 0..patch_count { is_noted_on(result.noted[patch], changes, patch) }
+  claim every patch in 0..patch_count { is_speaking(result.speaking[patch], tests, changes, patch) }
 
-  // The newest change so far speaks, unless somebody has tested since.
-  claim every patch in 0..patch_count {
-    match result.speaking[patch] {
-      some(change) => changes.has(change)
-        and is_unchecked(change, tests, patch)
-        and every other in changes { not (change.patch < other.patch <= patch) }
-      none => every change in changes { not is_unchecked(change, tests, patch) }
-    }
-  }
-
-  // It's unknown there, and notes change nothing else.
+  // It's unknown where a change speaks, and notes change nothing else.
   claim every patch in 0..patch_count {
     result.facts[patch]
       == if result.speaking[patch] is none { result.without_notes[patch] } else { :unknown }
@@ -131,7 +122,7 @@ pub fn Timeline.new(patch_count: Size, tests: [Test], changes: [Change]) -> Time
   findings = findings_of(patch_count, tests)
   without_notes = facts_of(findings)
   noted = noted_of(patch_count, changes)
-  speaking = speaking_of(findings, noted)
+  speaking = speaking_of(findings, noted, proof_only(tests), proof_only(changes))
   facts = List.filled_by(patch_count, patch => {
     if speaking[patch] is none { without_notes[patch] } else { Fact.unknown }
   })
@@ -298,13 +289,37 @@ fn noted_of(patch_count: Size, changes: [Change]) -> List<Change?> {
   noted
 }
 
+// The newest change so far speaks for a patch, unless somebody has tested since.
+spec fn is_speaking(speaking: Change?, tests: [Test], changes: [Change], patch: Int) -> Bool {
+  match speaking {
+    some(change) => changes.has(change)
+      and is_unchecked(change, tests, patch)
+      and every other in changes { not (change.patch < other.patch <= patch) }
+    none => every change in changes { not is_unchecked(change, tests, patch) }
+  }
+}
+
 // A change speaks from its own patch on, short of the first that's tested or has a newer change.
-fn speaking_of(findings: [Finding], noted: [Change?]) -> List<Change?> {
+fn speaking_of(
+  findings: [Finding],
+  noted: [Change?],
+  tests: ProofOnly<List<Test>>,
+  changes: ProofOnly<List<Change>>,
+) -> List<Change?> {
   require noted.size == findings.size
+  proved require every patch, finding in findings {
+    (finding is :untested) != is_tested(tests, patch)
+  }
+
+  proved require every patch, change in noted { is_noted_on(change, changes, patch) }
   claim result.size == findings.size
+  claim every patch, change in result { is_speaking(change, tests, changes, patch) }
 
   var speaking = List<Change?>(), latest: Change? = none
   for patch, finding in findings {
+    invariant speaking.size == patch and is_speaking(latest, tests, changes, patch - 1)
+    invariant every done, change in speaking { is_speaking(change, tests, changes, done) }
+
     latest = if finding is :untested { noted[patch] else latest } else { none }
     speaking.push(latest)
   }
