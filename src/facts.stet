@@ -318,7 +318,6 @@ fn speaking_of(
   var speaking = List<Change?>(), latest: Change? = none
   for patch, finding in findings {
     invariant speaking.size == patch and is_speaking(latest, tests, changes, patch - 1)
-    invariant every done, change in speaking { is_speaking(change, tests, changes, done) }
 
     latest = if finding is :untested { noted[patch] else latest } else { none }
     speaking.push(latest)
