@@ -5,12 +5,14 @@ An HTTP service for a game wiki, which tracks when each statistic was true. Edit
 | A statistic is | On a patch where |
 |-|-|
 | `confirmed` | It was tested, and all the tests agree |
-| `presumed` | It wasn't tested, but the nearest tests on both sides agree, or it's after the last test |
-| `unknown` | The nearest tests disagree, its own tests contradict each other, or it's before the first test |
+| `presumed` | It wasn't tested, but the nearest tests on both sides agree, or it's after the last test, and no noted change speaks for the patch |
+| `unknown` | The nearest tests disagree, its own tests contradict each other, it's before the first test, or a noted change speaks for the patch |
 
 A guide cites values. It's `outdated` on a patch where the wiki shows another value for any of them, or where one is disputed and no standing report has the cited value. Such a dispute also makes it outdated on the later patches, if none of those has a standing report. Otherwise it has the weakest status of those that it cites, and it *holds* where that's confirmed or presumed.
 
-An item or a statistic that has a report can't be removed, but a moderator can *retire* it, unless a guide cites it (409 `cited`). A statistic is also retired while its item is. What's retired leaves the list of items, the item tables, the suggestions and the contradictions, and doesn't count toward the limits. It keeps its slug, its reports, its rulings and its page, where `retired` gives the `moderator`, `reason` and `retired_at`. A new report, statistic or citation for it gets 409 `retired`, as does asking for its next test.
+A moderator enters the changes that a patch's notes announce. A change *speaks* for its own patch and the later ones, short of the first that's tested or has a newer change to that statistic. There the item table and the list of guides show it as `noted`, and it decides each citation, even after a dispute. If a value is announced, a citation of that one is unknown and any other is outdated. If none is, a citation is outdated unless it would be unknown without any notes. Editors are sent first to the tests that check the most notes: on a change's own patch, and on the one before if that's unknown.
+
+An item or a statistic that has a report can't be removed, but a moderator can *retire* it, unless a guide cites it (409 `cited`). A statistic is also retired while its item is. What's retired leaves the list of items, the item tables, the patches' notes, the suggestions and the contradictions, and doesn't count toward the limits. It keeps its slug, its reports, its rulings and its page, where `retired` gives the `moderator`, `reason` and `retired_at`. A new report, statistic, citation or noted change for it gets 409 `retired`, as does asking for its next test.
 
 ## Running it
 Build it with `stet release`. It needs an empty database on Postgres 14 or later, and any number of copies can share one. HOST and PORT default to 127.0.0.1 and 8080, and HOSTS lists any other names that it answers to. It has no rate limit, so a public wiki needs one in front of it.
@@ -40,8 +42,9 @@ A value is a number, or `"absent"` if the patch has no such item or statistic. R
 | Anyone | `GET /patches` | Every patch, oldest first |
 | | `GET /patches/:version/items` | The item table |
 | | `GET /patches/:version/guides` | Each guide's status, and why. `?status=outdated` picks out the flagged ones |
+| | `GET /patches/:version/notes` | All its `changes`, each with an `outcome`: `untested`, `disputed`, `refuted` or `tested` |
 | | `GET /items`, `GET /items/:item` | The items, or one with its statistics, apart from any that were retired singly |
-| | `GET STAT` | Its periods, and the patches where it's disputed |
+| | `GET STAT` | Its periods, and the patches that it's `disputed_on` and `noted_on` |
 | | `GET STAT/reports`, `GET STAT/rulings` | The evidence. Reports take `?patch=` |
 | | `GET /guides/:id` | Its text and citations |
 | | `GET /guides/:id/releases` | Its periods, `holds_on` and `is_outdated` |
@@ -50,11 +53,12 @@ A value is a number, or `"absent"` if the patch has no such item or statistic. R
 | | `POST /items/:item/statistics` | `slug` |
 | | `POST STAT/reports` | `patch`, `value`, `note?`. An editor who's been overruled there has to agree with a standing report, if there is one |
 | | `POST /reports/:id/withdraw` | Only their own |
-| | `GET /next-test`, `GET /items/:item/next-test`, `GET STAT/next-test` | The patch to test, what that would gain, and a statistic to start with |
+| | `GET /next-test`, `GET /items/:item/next-test`, `GET STAT/next-test` | The patch to test, what that would gain (`checks_notes`, `clears_unknown` and `checks_presumed`), and a statistic to start with |
 | | `GET /contradictions` | Those that are still open |
 | | `POST /guides`, `PUT` or `DELETE /guides/:id` | `title`, `text`, `citations`. Only their own, unless they're a moderator |
 | Moderator | `POST /reports/:id/rulings` | `verdict` (`uphold` or `overrule`), `reason` |
 | | `POST /patches`, `PUT` or `DELETE /patches/:version` | `version`, `released_on`, `number_in_day?` |
+| | `PUT /patches/:version/notes` | `changes`, which replace the patch's notes. Up to 1,000, each with `item`, `statistic` and `value?` |
 | | `PUT` or `DELETE /items/:item`, `DELETE STAT` | `name` |
 | | `POST /items/:item/retire`, `POST STAT/retire` | `reason` |
 | | `POST /items/:item/reinstate`, `POST STAT/reinstate` | Undoes that, if there's room. A statistic that was retired singly doesn't come back with its item |
@@ -67,22 +71,24 @@ A list that has `items` comes in pages: pass its `next` as `?after=` until there
 Each proof is about one step between the database and the JSON. That a route gives each step the right statistic, patch and citations, and sends on its answer, is only tested. No proof rules out a 500.
 
 **Proved:**
-- The values that are read are sorted by their own statistic and patch, and none is left out. Reading them is only tested: it takes one value for each, or two if the reports disagree.
-- Each statistic has exactly one status on each patch. The periods that are sent cover each patch once, and an unknown one shows no value. `disputed_on` lists exactly the patches whose tests disagree.
+- The values and the noted changes that are read are sorted by their own statistic and patch, and none is left out. Reading them is only tested: it takes one value for each, or two if the reports disagree.
+- Each statistic has exactly one status on each patch. The periods that are sent cover each patch once, and an unknown one shows no value. `disputed_on` lists exactly the patches whose tests disagree, and `noted_on` those that note a change.
 - A value is confirmed exactly where it was tested and no test there says otherwise.
-- The patches between two neighboring tested ones are presumed if all the tests at both ends agree, and are otherwise unknown.
-- A guide is confirmed exactly where every value that it cites is confirmed. It holds exactly where each is confirmed or presumed, and is outdated exactly where one is shown to be different, or is missing from a dispute that speaks for the patch. That goes for its periods, `holds_on` and its entry in a release's list. Its `is_outdated` is true exactly when it's outdated on the newest patch.
+- Without notes, the patches between two neighboring tested ones are presumed if all the tests at both ends agree, and are otherwise unknown.
+- A statistic is unknown from a noted change's patch until one where it's tested, and the newest change so far is the one that speaks. Notes change no other patch's status, so they never make a value confirmed or presumed. On a tested patch, they don't change how a citation is judged either.
+- A change's outcome is `untested` or `disputed` exactly when its patch is. It's `tested` exactly when the confirmed value is the announced one, if there is one, and isn't also confirmed on the patch before.
+- A guide is confirmed exactly where every value that it cites is confirmed. It holds exactly where each is confirmed or presumed, and is outdated exactly where one is shown to be different, is outdated by a change that speaks for the patch, or, if no change does, is missing from a dispute that speaks for it. That goes for its periods, `holds_on` and its entry in a release's list. Its `is_outdated` is true exactly when it's outdated on the newest patch.
 - A dispute speaks for its own patch, for the later ones if none of those is tested, and for no other. A citation is flagged on a patch that has tests but none with its value, as long as the database also says that no report there has it. That lookup is only tested.
-- A patch is chosen to test as long as any statistic is untested on any patch, and the statistic to start with is untested on that one. No patch has a higher sum of scores, and a tie goes to the newer. The size of each score is only tested, and so is whether that patch is really the most useful.
+- A patch is chosen to test as long as any statistic is untested on any patch, and the statistic to start with is untested on that one. No patch has a higher sum of scores, with the notes that it would check compared first, and a tie goes to the newer. Exactly the statistics whose test would check a note are counted for that. The size of the other two scores is only tested, and so is whether that patch is really the most useful.
 
 **Checked by the database on every write:**
 - A report is never rewritten or deleted, a withdrawal is final, and an overruled report isn't withdrawn.
 - A ruling is never rewritten or deleted, and does just what its verdict says. No report is overruled or restored without a new ruling.
 - A guide cites something, and nothing that's retired.
 
-**Only tested:** all of the SQL, joining the proved steps, assembling the item table, filtering guides, what retiring hides and refuses, what an overruled editor may report, the names and counts in a suggestion's reply, and writing the JSON.
-- The server is compared with a plain model (src/model.tests) as reports, withdrawals, rulings and guides come in, as items and statistics are retired and reinstated, and as patches are added out of order, moved, renamed and removed. That covers periods, item tables, guides' releases and lists, contradictions, reports, rulings and suggestions. The model has two items, three statistics, three values and up to eight patches, and only reads a list's first page. Apart from the model's rules, those tests check that a guide is flagged wherever every tester found it wrong, and that an overruled editor starts no contradiction.
+**Only tested:** all of the SQL, joining the proved steps, assembling the item table, filtering guides, entering, replacing and removing notes, what retiring hides and refuses, what an overruled editor may report, the names and counts in a suggestion's reply, and writing the JSON.
+- The server is compared with a plain model (src/model.tests) as reports, withdrawals, rulings, notes and guides come in, as items and statistics are retired and reinstated, and as patches are added out of order, moved, renamed and removed. That covers periods, item tables, guides' releases and lists, contradictions, reports, rulings, notes and suggestions. The model has two items, three statistics, three values and up to eight patches, and only reads a list's first page. Apart from the model's rules, those tests check that a guide is flagged wherever every tester found it wrong, and that an overruled editor starts no contradiction.
 - In a wiki that's nearly full, drawn additions, retirements and reinstatements are refused exactly when they would pass a limit.
 - Statistics are read in batches of 50. Other tests give 120 of them different values, and read them through the item table, guides that cite several items, and a suggestion.
-- Tests also cover who may do what, the limits, simultaneous and repeated requests, that rulings made at once agree with their record, that a citation and a retirement at once don't both go through, that suggestions find a change by halving, and that a token isn't stored, logged or given away by another caller's replies.
-- With 1,000 patches, 20,000 statistics and 1.2 million reports, the slowest request took about 2 seconds. A ruling that overruled 100,000 reports took about 3. A statistic with 2 million different values can still be read.
+- Tests also cover who may do what, the limits, simultaneous and repeated requests, that rulings made at once agree with their record, that a citation and a retirement at once don't both go through, that notes sent at once aren't mixed, that suggestions find a change by halving, and that a token isn't stored, logged or given away by another caller's replies.
+- With 1,000 patches, 20,000 statistics and 1.2 million reports, the slowest request took about 2 seconds, or 3 with a million noted changes too. A ruling that overruled 100,000 reports took about 3. A statistic with 2 million different values can still be read.
