@@ -1,7 +1,7 @@
 # Notes
 
 ## Open questions
-None.
+- Should a worklist have the statistics that are disputed on its patch? The ticket asks for all that the item table shows as unknown, which includes those. But they have standing reports there, so rule 5 forbids it, and another test wouldn't settle them. For now they're left out of `tests` and `total`, so a worklist can be empty while the table still has unknown cells. They're under `/contradictions`.
 
 ## Rules that must always hold
 1. Each statistic has exactly one status on each patch.
@@ -16,6 +16,8 @@ None.
 10. No value is presumed across a noted change. From its patch on, the statistic is unknown until a patch where somebody tested it.
 11. Patch notes never make a value confirmed or presumed.
 12. On a patch where a statistic has a standing report, patch notes change neither its status nor how a citation of it is judged.
+13. When `/next-test` names a patch, its `start_with` is the first entry of that patch's worklist, and its counts are the sums over the whole list.
+14. A worklist's entry never shows a different status, value or `noted` from the item table's.
 
 ## Other rules
 - Patches are ordered by date, and then by `number_in_day`, which is 1 if it's left out. No two share both. The date only sets the order, so `latest` may be one that's dated in the future.
@@ -39,6 +41,7 @@ None.
 - A test checks a note if the statistic is untested on that patch, and either has a change noted there, or is unknown there and has one noted on the next patch. It counts as unknown for this even if only an earlier change makes it so.
 - A test is useful first for the notes that it would check, then for the unknown patches that it would clear, and then for the presumed ones that it would check. The last two are counted as if there were no notes. How many people play each release doesn't count.
 - For those two, a test's score is the patches that it would speak for if it agreed with a neighboring test, taking the worse case if there's one on each side. Scores are added up over the statistics, and a tie goes to the newer patch. The statistic to start with is the one that scores most there, or the first by item and slug if several do. A disputed statistic isn't suggested on that patch, but is listed as a contradiction.
+- A patch's worklist has each statistic that isn't retired and has no standing report there, with its own three scores. The highest comes first, and ties go by item and slug. So a statistic returns to the list if its reports there are all withdrawn or overruled, and one that's unknown only because of a noted change still scores under `checks_presumed`.
 - A guide's `is_outdated` is about the newest patch. It's false while the guide is unknown there, though the guide doesn't hold either. A guide also counts as outdated on patches from before its values came in.
 - A guide cites 1 to 50 statistics, once each, and may cite a value that nobody has tested. If two people edit it, the later edit replaces all of the earlier.
 - `?status=` filters each page of guides, so a page may be empty and still have a `next`.
