@@ -1,5 +1,5 @@
 // How much a test of each patch would teach.
-import ./facts { Finding, Timeline }
+import ./facts { Change, Fact, Finding, Timeline }
 import ./periods { Period }
 
 // The notes that a test would check, the unknown patches that it would clear, and the presumed ones
@@ -203,4 +203,34 @@ spec fn is_best(best: Choice?, prospects: [Prospect]) -> Bool {
         or (other.total.notes, other.total.clears, other.total.checks, patch)
           <= (choice.total.notes, choice.total.clears, choice.total.checks, choice.patch)
     }
+}
+
+// A statistic to test on one patch, by its place in the order they were added. `change` is the
+// noted one that speaks for the patch.
+pub data Task { statistic: Size, gain: Gain, fact: Fact, change: Change? }
+
+// Gathers what's left to test on one patch.
+pub type Worklist { patch: Size, tasks: List<Task> = [], count: Size = 0 }
+
+pub fn Worklist.new(patch: Size) -> Worklist { Worklist { patch } }
+
+pub fn Worklist.add(edit self, timeline: Timeline) {
+  require @patch < timeline.facts.size
+
+  // A disputed statistic is unknown too, but that's for a moderator to settle.
+  if timeline.findings[@patch] is :untested {
+    @tasks.push(Task {
+      statistic: @count,
+      gain: gains(timeline)[@patch],
+      fact: timeline.facts[@patch],
+      change: timeline.speaking[@patch],
+    })
+  }
+
+  @count += 1
+}
+
+// The most useful comes first, and those that tie stay in the order they were added.
+pub fn Worklist.ranked(self) -> List<Task> {
+  @tasks.sorted_by(task => (-task.gain.notes, -task.gain.clears, -task.gain.checks))
 }

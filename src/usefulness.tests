@@ -86,3 +86,18 @@ test "a test clears as many unknown patches as it promised" {
     expect cleared.min() == gain.clears
   }
 }
+
+// The statistics to test on a patch, by their places in `drawn`, which has their tests and notes.
+fn to_test(patch: Size, drawn: [(Str, Str)]) -> List<Size> {
+  var worklist = Worklist(patch)
+  for (sketch, notes) in drawn { worklist.add(sketches.timeline(sketch, notes)) }
+  worklist.ranked().map(task => task.statistic)
+}
+
+// Notes come first, then unknown patches, and then presumed ones, however many those are.
+expect to_test(3, [("1....", ""), ("..1.2", ""), (".....", ""), ("..1..", "...2.")]) == [3, 2, 1, 0]
+expect to_test(3, [("..1..", ""), ("1....", ""), ("..1..", ""), ("1....", "")]) == [1, 3, 0, 2]
+
+// Nobody is sent to repeat a test, even if it's disputed or there's a note to check.
+expect to_test(1, [(".1.", ""), (".!.", ".2."), ("!..", "")]) == [2]
+expect to_test(0, []).is_empty()
