@@ -105,7 +105,13 @@ fn periods_of(history: History, timeline: Timeline) -> Periods {
   }
 }
 
-data Cell is Json { fact: Flat<FactView>, noted: ChangeView? }
+// What the item table shows of one statistic on one patch.
+pub data Cell is Json { fact: Flat<FactView>, noted: ChangeView? }
+
+pub fn cell_of(fact: Fact, change: Change?, history: History) -> Cell {
+  Cell { fact: Flat(view(fact)), noted: change_view(change, history) }
+}
+
 data TableRow is Json { slug: Text, name: Text, statistics: Map<Text, Cell> }
 data ItemTable is Json { patch: Text, page: Flat<Page<TableRow>> }
 
@@ -121,10 +127,8 @@ fn show_item_table(_: Anyone, edit tx: Tx, version: Slug, paging: owned.Wanted<2
 
   timelines.each_of(edit tx, history, statistics, (statistic, timeline) => {
     edit row = rows.get(statistic.item) else panic("the statistic's item is on the page")
-    row.statistics[statistic.slug] = Cell {
-      fact: Flat(view(timeline.facts[patch])),
-      noted: change_view(timeline.speaking[patch], history),
-    }
+    row.statistics[statistic.slug] =
+      cell_of(timeline.facts[patch], timeline.speaking[patch], history)
   })
 
   ItemTable {

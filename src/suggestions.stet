@@ -1,4 +1,6 @@
-// Tells editors which patch to test next, for a statistic, an item or the whole wiki.
+// Tells editors which patch to test next, for a statistic, an item or the whole wiki, and what to
+// test on the patch that they have installed.
+import format { Flat }
 import json { Json }
 import server/db { Tx }
 import server/http
@@ -6,14 +8,16 @@ import server/verbs { Verbs }
 import ./access { Editor }
 import ./items { Statistic }
 import ./patches
+import ./reading { Cell }
 import ./timelines
-import ./usefulness { Tally }
+import ./usefulness { Tally, Worklist }
 import ./words { Slug }
 
 pub fn add_routes(edit router: http.Router<Text>) {
   router.query("GET /items/:item/statistics/:statistic/next-test", for_statistic)
   router.query("GET /items/:item/next-test", for_item)
   router.query("GET /next-test", for_wiki)
+  router.query("GET /patches/:version/worklist", show_worklist)
 }
 
 data StartWith { item: Text, statistic: Text }
@@ -61,5 +65,42 @@ fn advise(edit tx: Tx, statistics: [Statistic]) -> Advice {
       checks_presumed: best.total.checks,
       start_with: StartWith { item: lead.item, statistic: lead.slug },
     },
+  }
+}
+
+type Limit = Int where 1 <= it <= 1000
+data Wanted is http.Query { limit: Limit = 100 }
+
+data Entry {
+  item: Text,
+  statistic: Text,
+  cell: Flat<Cell>,
+  checks_notes: Int,
+  clears_unknown: Int,
+  checks_presumed: Int,
+}
+
+// `total` counts the whole list, and `tests` is how it begins.
+data WorklistView is Json { patch: Text, total: Int, tests: List<Entry> }
+
+fn show_worklist(_: Editor, edit tx: Tx, version: Slug, wanted: Wanted) -> WorklistView {
+  history = patches.history(edit tx)
+  patch = history.position(version)
+  statistics = items.all_active_statistics(edit tx)
+  var worklist = Worklist(patch)
+  timelines.each_of(edit tx, history, statistics, (_, timeline) => worklist.add(timeline))
+
+  tasks = worklist.ranked()
+  WorklistView {
+    patch: history.version(patch),
+    total: tasks.size,
+    tests: tasks.first_items(wanted.limit).map(task => Entry {
+      item: statistics[task.statistic].item,
+      statistic: statistics[task.statistic].slug,
+      cell: Flat(reading.cell_of(task.fact, task.change, history)),
+      checks_notes: task.gain.notes,
+      clears_unknown: task.gain.clears,
+      checks_presumed: task.gain.checks,
+    }),
   }
 }
