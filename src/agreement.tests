@@ -390,6 +390,54 @@ fn compare_suggestion(model: Model, target: Target?) {
   expect reply.json_at("suggestion") == (expected else "null")
 }
 
+data Counts is Json { checks_notes: Int, clears_unknown: Int, checks_presumed: Int }
+data Named is Json { item: Text, statistic: Text }
+data Entry is Json { named: Flat<Named>, cell: Flat<Cell>, counts: Flat<Counts> }
+data Worklist is Json { patch: Text, total: Int, tests: List<Entry> }
+
+fn compare_worklists(model: Model) {
+  for at, version in model.versions() {
+    tests = model.worklist(at).map(stat => {
+      (checks_notes, clears_unknown, checks_presumed) = model.counts(stat, at)
+      Entry {
+        named: Flat(Named { item: stat.item, statistic: stat.slug }),
+        cell: Flat(cell(model, stat, at)),
+        counts: Flat(Counts { checks_notes, clears_unknown, checks_presumed }),
+      }
+    })
+
+    reply = admin().get("/patches/{version.name}/worklist")
+    expect reply.body == json.encode(Worklist { patch: version.name, total: tests.size, tests })
+
+    // Whatever the rule is, nobody is sent to repeat a test, or told what the table doesn't show.
+    rows = items_of<TableRow>("/patches/{version.name}/items")
+    for entry in json.decode<Worklist>(reply.body).tests {
+      Named { item, statistic } = entry.named.value
+      expect rows.any(row => row.slug == item and row.statistics.get(statistic) == entry.cell.value)
+      expect model.standing(stat_named(item, statistic), version).is_empty()
+    }
+  }
+}
+
+fn stat_named(item: Str, slug: Str) -> Stat {
+  Stat.from_name("{item}_{slug}") else panic("the wiki has no other statistics")
+}
+
+data Suggested { patch: Text, counts: Flat<Counts>, start_with: Named }
+data Advice is Json { suggestion: Suggested? }
+
+// This needs no model, since it only compares two of the server's answers.
+fn check_suggested_worklist() {
+  suggested = json.decode<Advice>(admin().get("/next-test").body).suggestion else return
+  tests = json.decode<Worklist>(admin().get("/patches/{suggested.patch}/worklist").body).tests
+  expect tests[0].named.value == suggested.start_with
+  expect suggested.counts.value == Counts {
+    checks_notes: tests.sum(entry => entry.counts.value.checks_notes),
+    clears_unknown: tests.sum(entry => entry.counts.value.clears_unknown),
+    checks_presumed: tests.sum(entry => entry.counts.value.checks_presumed),
+  }
+}
+
 fn compare(model: Model) {
   compare_facts(model)
   compare_notes(model)
@@ -398,6 +446,8 @@ fn compare(model: Model) {
   compare_contradictions(model)
   compare_retirements(model)
   compare_suggestion(model, none)
+  compare_worklists(model)
+  check_suggested_worklist()
   for item in Item.all { compare_suggestion(model, some(:item(item))) }
   for stat in Stat.all {
     compare_evidence(model, stat)

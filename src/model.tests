@@ -356,17 +356,19 @@ fn Model.checks_note(self, stat: Stat, patch: Int) -> Bool {
   noted_on.has(versions[patch]) or (@facts(stat)[patch] == "unknown" and is_next_noted)
 }
 
+// Notes checked, unknown patches cleared, and presumed ones checked.
+pub fn Model.counts(self, stat: Stat, patch: Int) -> (Int, Int, Int) {
+  (clears, checks) = score(@evidence(stat), patch)
+  (if @checks_note(stat, patch) { 1 } else { 0 }, clears, checks)
+}
+
 pub data Suggestion { patch: Version, notes: Int, clears: Int, checks: Int, start_with: Stat }
 
 pub fn Model.suggestion(self, stats: [Stat]) -> Suggestion? {
   var best: Suggestion? = none
   for at, patch in @versions() {
     untested = stats.filter(stat => @standing(stat, patch).is_empty())
-    scores = untested.map(stat => {
-      (clears, checks) = score(@evidence(stat), at)
-      (if @checks_note(stat, at) { 1 } else { 0 }, clears, checks)
-    })
-
+    scores = untested.map(stat => @counts(stat, at))
     top = scores.max() else continue
     total = (scores.sum(each => each.0), scores.sum(each => each.1), scores.sum(each => each.2))
     if best is some(older) and (older.notes, older.clears, older.checks) > total { continue }
@@ -375,4 +377,20 @@ pub fn Model.suggestion(self, stats: [Stat]) -> Suggestion? {
   }
 
   best
+}
+
+// What the item table shows as unknown or presumed, unless it's disputed. Each turn picks the first
+// of the most useful that are left.
+pub fn Model.worklist(self, patch: Int) -> List<Stat> {
+  var left = @active_stats().filter(stat => {
+    not @facts(stat)[patch].starts_with("confirmed")
+      and not @disputed_on(stat).has(@versions()[patch])
+  })
+
+  var listed = List<Stat>()
+  loop {
+    scores = left.map(stat => @counts(stat, patch))
+    top = scores.max() else return listed
+    listed.push(left.remove(scores.find(top) else panic("it's one of them")))
+  }
 }
