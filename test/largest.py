@@ -68,6 +68,18 @@ def check_reads():
     assert call("GET", "/next-test")["suggestion"]["patch"] == "p450"
 
 
+def check_worklists():
+    # The last item's statistics come first, as no test there is older. The rest are all halfway
+    # between two tests that disagree.
+    worklist = call("GET", "/patches/p450/worklist?limit=1000")
+    assert worklist["total"] == 19_000
+    assert [test["clears_unknown"] for test in worklist["tests"]] == [550] * 49 + [549] + [50] * 950
+    names = [(test["item"], test["statistic"]) for test in worklist["tests"]]
+    assert names[0] == tuple(call("GET", "/next-test")["suggestion"]["start_with"].values())
+    assert [item for item, _ in names[50:]] == [f"i{n:05}" for n in range(21, 40) for _ in range(50)]
+    assert call("GET", "/patches/p400/worklist")["total"] == 50
+
+
 def check_retiring():
     why = {"reason": "🗡" * 2000}
     assert refusal("POST", "/items/i00020/retire", why) == "cited"
@@ -101,5 +113,6 @@ def check_disputes():
 with serving(FILL):
     check_writes()
     check_reads()
+    check_worklists()
     check_retiring()
     check_disputes()

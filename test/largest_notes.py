@@ -40,6 +40,11 @@ def check_statuses():
     suggestion = call("GET", "/next-test")["suggestion"]
     assert (suggestion["patch"], suggestion["checks_notes"]) == ("p901", 20_000)
 
+    worklist = call("GET", "/patches/p901/worklist?limit=1000")
+    assert worklist["total"] == 20_000
+    shown = [(test["status"], test["noted"], test["checks_notes"]) for test in worklist["tests"]]
+    assert shown == [("unknown", {"patch": "p901", "value": "7"}, 1)] * 1000
+
 
 def check_guides():
     for item in range(1, 21):
