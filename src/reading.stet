@@ -109,6 +109,8 @@ fn periods_of(history: History, timeline: Timeline) -> Periods {
 pub data Cell is Json { fact: Flat<FactView>, noted: ChangeView? }
 
 pub fn cell_of(fact: Fact, change: Change?, history: History) -> Cell {
+  claim shows(result.fact.value, fact) and shows_change(result.noted, change, history)
+
   Cell { fact: Flat(view(fact)), noted: change_view(change, history) }
 }
 

@@ -86,7 +86,7 @@ pub data Lead { statistic: Size, gain: Gain }
 // What there is to gain on one patch. It has no lead if every statistic has been tested there.
 data Prospect { total: Gain = Gain {}, lead: Lead? = none }
 
-// A statistic that's in a tally. Only proofs keep these.
+// A statistic that's in a tally or a worklist. Only proofs keep these.
 data Added { timeline: Timeline, gains: List<Gain> }
 
 spec fn gain_on(added: Added, patch: Int) -> Gain { added.gains.get(patch) else Gain {} }
@@ -113,7 +113,11 @@ spec fn adds_up(total: Gain, added: [Added], patch: Int) -> Bool {
     and total.checks == total_checks(added, patch)
 }
 
-// The lead is untested on the patch, and no statistic gains more there.
+spec fn is_more(gain: Gain, other: Gain) -> Bool {
+  (gain.notes, gain.clears, gain.checks) > (other.notes, other.clears, other.checks)
+}
+
+// The lead is untested on the patch, no statistic gains more there, and no earlier one as much.
 spec fn leads(lead: Lead?, added: [Added], patch: Int) -> Bool {
   chosen = lead else return every each in added {
     not is_untested(each, patch) and gain_on(each, patch) == Gain {}
@@ -126,6 +130,9 @@ spec fn leads(lead: Lead?, added: [Added], patch: Int) -> Bool {
       gain = gain_on(each, patch)
       (chosen.gain.notes, chosen.gain.clears, chosen.gain.checks)
         >= (gain.notes, gain.clears, gain.checks)
+    }
+    and every earlier in 0..chosen.statistic {
+      is_more(chosen.gain, gain_on(added[earlier], patch))
     }
 }
 
@@ -209,13 +216,58 @@ spec fn is_best(best: Choice?, prospects: [Prospect]) -> Bool {
 // noted one that speaks for the patch.
 pub data Task { statistic: Size, gain: Gain, fact: Fact, change: Change? }
 
-// Gathers what's left to test on one patch.
-pub type Worklist { patch: Size, tasks: List<Task> = [], count: Size = 0 }
+// The task's statistic is untested on the patch, and it has that statistic's own gain and status.
+spec fn is_true_to(task: Task, added: [Added], patch: Int) -> Bool {
+  each = added.get(task.statistic) else return false
+  is_untested(each, patch)
+    and task.gain == gain_on(each, patch)
+    and is_more(task.gain, Gain {})
+    and each.timeline.facts.get(patch) == some(task.fact)
+    and each.timeline.speaking.get(patch) == some(task.change)
+}
 
-pub fn Worklist.new(patch: Size) -> Worklist { Worklist { patch } }
+// A statistic is only left out if it's been tested on the patch, and so has nothing to gain.
+spec fn is_complete(tasks: [Task], added: [Added], patch: Int) -> Bool {
+  every statistic, each in added {
+    if is_untested(each, patch) {
+      any task in tasks { task.statistic == statistic }
+    } else {
+      gain_on(each, patch) == Gain {}
+    }
+  }
+}
+
+spec fn have_totals(tasks: [Task], added: [Added], patch: Int) -> Bool {
+  tasks.sum(task => task.gain.notes) == total_notes(added, patch)
+    and tasks.sum(task => task.gain.clears) == total_clears(added, patch)
+    and tasks.sum(task => task.gain.checks) == total_checks(added, patch)
+}
+
+// Gathers what's left to test on one patch.
+pub type Worklist {
+  patch: Size,
+  tasks: List<Task> = [],
+  count: Size = 0,
+  added: ProofOnly<List<Added>> = proof_only([]),
+}
+  claim @count == @added.size
+  claim every task in @tasks { is_true_to(task, @added, @patch) }
+  claim is_complete(@tasks, @added, @patch)
+  claim have_totals(@tasks, @added, @patch)
+  claim every later in 0..@tasks.size {
+    every at in 0..later { @tasks[at].statistic < @tasks[later].statistic }
+  }
+
+pub fn Worklist.new(patch: Size) -> Worklist {
+  claim result.patch == patch and result.added.is_empty()
+
+  Worklist { patch }
+}
 
 pub fn Worklist.add(edit self, timeline: Timeline) {
   require @patch < timeline.facts.size
+  claim @patch == old @patch
+  claim @added == old @added + [Added { timeline, gains: gains(timeline) }]
 
   // A disputed statistic is unknown too, but that's for a moderator to settle.
   if timeline.findings[@patch] is :untested {
@@ -228,9 +280,36 @@ pub fn Worklist.add(edit self, timeline: Timeline) {
   }
 
   @count += 1
+  @added = proof_only(@added + [Added { timeline, gains: gains(timeline) }])
 }
 
-// The most useful comes first, and those that tie stay in the order they were added.
+spec fn comes_before(task: Task, other: Task) -> Bool {
+  is_more(task.gain, other.gain) or (task.gain == other.gain and task.statistic < other.statistic)
+}
+
 pub fn Worklist.ranked(self) -> List<Task> {
+  // Nobody is sent to repeat a test, and every test that's left to do is listed.
+  claim every task in result { is_true_to(task, @added, @patch) }
+  claim is_complete(result, @added, @patch)
+  claim have_totals(result, @added, @patch)
+
+  // The most useful comes first, and those that tie stay in the order they were added.
+  claim every later in 0..result.size {
+    every at in 0..later { comes_before(result[at], result[later]) }
+  }
+
   @tasks.sorted_by(task => (-task.gain.notes, -task.gain.clears, -task.gain.checks))
+}
+
+// Given the same statistics, a suggestion starts with the first task on its patch, and its counts
+// are the sums over all of them.
+pub proof fn a_suggestion_sums_up_its_worklist(tally: Tally, choice: Choice, worklist: Worklist) {
+  require tally.best() == some(choice)
+  require worklist.added == tally.added and worklist.patch == choice.patch
+
+  spec tasks = worklist.ranked()
+  claim tasks.first() is some(first) and first.statistic == choice.lead.statistic
+  claim choice.total.notes == tasks.sum(task => task.gain.notes)
+  claim choice.total.clears == tasks.sum(task => task.gain.clears)
+  claim choice.total.checks == tasks.sum(task => task.gain.checks)
 }
