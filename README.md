@@ -12,7 +12,9 @@ A guide cites values. It's `outdated` on a patch where the wiki shows another va
 
 A moderator enters the changes that a patch's notes announce. A change *speaks* for its own patch and the later ones, short of the first that's tested or has a newer change to that statistic. There the item table and the list of guides show it as `noted`, and it decides each citation, even after a dispute. If a value is announced, a citation of that one is unknown and any other is outdated. If none is, a citation is outdated unless it would be unknown without any notes. Editors are sent first to the tests that check the most notes: on a change's own patch, and on the one before if that's unknown.
 
-An item or a statistic that has a report can't be removed, but a moderator can *retire* it, unless a guide cites it (409 `cited`). A statistic is also retired while its item is. What's retired leaves the list of items, the item tables, the patches' notes, the suggestions and the contradictions, and doesn't count toward the limits. It keeps its slug, its reports, its rulings and its page, where `retired` gives the `moderator`, `reason` and `retired_at`. A new report, statistic, citation or noted change for it gets 409 `retired`, as does asking for its next test.
+An editor who'd rather stay on the patch that they have installed asks for its *worklist*. That has the statistics that its item table shows as unknown or presumed, with the most useful test first. Those that are disputed on the patch are left out, since they're for a moderator to settle. Each entry has the `item` and `statistic`, the `status` and any `value` and `noted` from the item table, and a suggestion's three counts for that one test. There are no pages, so ask again after reporting.
+
+An item or a statistic that has a report can't be removed, but a moderator can *retire* it, unless a guide cites it (409 `cited`). A statistic is also retired while its item is. What's retired leaves the list of items, the item tables, the patches' notes, the suggestions, the worklists and the contradictions, and doesn't count toward the limits. It keeps its slug, its reports, its rulings and its page, where `retired` gives the `moderator`, `reason` and `retired_at`. A new report, statistic, citation or noted change for it gets 409 `retired`, as does asking for its next test.
 
 ## Running it
 Build it with `stet release`. It needs an empty database on Postgres 14 or later, and any number of copies can share one. HOST and PORT default to 127.0.0.1 and 8080, and HOSTS lists any other names that it answers to. It has no rate limit, so a public wiki needs one in front of it.
@@ -31,6 +33,7 @@ This adds five patches, a sword, two tests that disagree and a guide. The admin 
 
     wiki /items/sword/statistics/damage   # 1.2 to 1.4 are unknown
     wiki /next-test                       # test 1.3
+    wiki /patches/1.2/worklist            # damage is left to test there
     wiki /patches/1.1/items               # damage is confirmed as 10
     wiki /guides/1/releases               # it holds on 1.1, and is outdated now
 
@@ -54,6 +57,7 @@ A value is a number, or `"absent"` if the patch has no such item or statistic. R
 | | `POST STAT/reports` | `patch`, `value`, `note?`. An editor who's been overruled there has to agree with a standing report, if there is one |
 | | `POST /reports/:id/withdraw` | Only their own |
 | | `GET /next-test`, `GET /items/:item/next-test`, `GET STAT/next-test` | The patch to test, what that would gain (`checks_notes`, `clears_unknown` and `checks_presumed`), and a statistic to start with |
+| | `GET /patches/:version/worklist` | Its `total`, and the first 100 `tests`. `?limit=` takes 1 to 1,000 |
 | | `GET /contradictions` | Those that are still open |
 | | `POST /guides`, `PUT` or `DELETE /guides/:id` | `title`, `text`, `citations`. Only their own, unless they're a moderator |
 | Moderator | `POST /reports/:id/rulings` | `verdict` (`uphold` or `overrule`), `reason` |
@@ -80,15 +84,16 @@ Each proof is about one step between the database and the JSON. That a route giv
 - A guide is confirmed exactly where every value that it cites is confirmed. It holds exactly where each is confirmed or presumed, and is outdated exactly where one is shown to be different, is outdated by a change that speaks for the patch, or, if no change does, is missing from a dispute that speaks for it. That goes for its periods, `holds_on` and its entry in a release's list. Its `is_outdated` is true exactly when it's outdated on the newest patch.
 - A dispute speaks for its own patch, for the later ones if none of those is tested, and for no other. A citation is flagged on a patch that has tests but none with its value, as long as the database also says that no report there has it. That lookup is only tested.
 - A patch is chosen to test as long as any statistic is untested on any patch, and the statistic to start with is untested on that one. No patch has a higher sum of scores, with the notes that it would check compared first, and a tie goes to the newer. Exactly the statistics whose test would check a note are counted for that. The size of the other two scores is only tested, and so is whether that patch is really the most useful.
+- A worklist has exactly the statistics that are untested on its patch, once each, and each with its own status, value and noted change there. Higher scores come first, and those that tie stay in the order that they were read. Given the same statistics, a suggestion starts with the first entry of its patch's worklist, and its counts are the sums over the whole list. That they're read in order of item and slug, and that an entry matches the cell in the item table's reply, is only tested.
 
 **Checked by the database on every write:**
 - A report is never rewritten or deleted, a withdrawal is final, and an overruled report isn't withdrawn.
 - A ruling is never rewritten or deleted, and does just what its verdict says. No report is overruled or restored without a new ruling.
 - A guide cites something, and nothing that's retired.
 
-**Only tested:** all of the SQL, joining the proved steps, assembling the item table, filtering guides, entering, replacing and removing notes, what retiring hides and refuses, what an overruled editor may report, the names and counts in a suggestion's reply, and writing the JSON.
-- The server is compared with a plain model (src/model.tests) as reports, withdrawals, rulings, notes and guides come in, as items and statistics are retired and reinstated, and as patches are added out of order, moved, renamed and removed. That covers periods, item tables, guides' releases and lists, contradictions, reports, rulings, notes and suggestions. The model has two items, three statistics, three values and up to eight patches, and only reads a list's first page. Apart from the model's rules, those tests check that a guide is flagged wherever every tester found it wrong, and that an overruled editor starts no contradiction.
+**Only tested:** all of the SQL, joining the proved steps, assembling the item table, filtering guides, entering, replacing and removing notes, what retiring hides and refuses, what an overruled editor may report, the names and counts in the reply for a suggestion or a worklist, cutting a worklist at its limit, and writing the JSON.
+- The server is compared with a plain model (src/model.tests) as reports, withdrawals, rulings, notes and guides come in, as items and statistics are retired and reinstated, and as patches are added out of order, moved, renamed and removed. That covers periods, item tables, guides' releases and lists, contradictions, reports, rulings, notes, suggestions and worklists. The model has two items, three statistics, three values and up to eight patches, and only reads a list's first page. Apart from the model's rules, those tests check that a guide is flagged wherever every tester found it wrong, that an overruled editor starts no contradiction, and that a worklist agrees with the item table and the suggestion, and has nothing with a standing report.
 - In a wiki that's nearly full, drawn additions, retirements and reinstatements are refused exactly when they would pass a limit.
-- Statistics are read in batches of 50. Other tests give 120 of them different values, and read them through the item table, guides that cite several items, and a suggestion.
+- Statistics are read in batches of 50. Other tests give 120 of them different values, and read them through the item table, guides that cite several items, and a suggestion. Another reads a worklist of 1,503.
 - Tests also cover who may do what, the limits, simultaneous and repeated requests, that rulings made at once agree with their record, that a citation and a retirement at once don't both go through, that notes sent at once aren't mixed, that suggestions find a change by halving, and that a token isn't stored, logged or given away by another caller's replies.
-- With 1,000 patches, 20,000 statistics and 1.2 million reports, the slowest request took about 2 seconds, or 3 with a million noted changes too. A ruling that overruled 100,000 reports took about 3. A statistic with 2 million different values can still be read.
+- With 1,000 patches, 20,000 statistics and 1.2 million reports, the slowest request took about 2 seconds, or 3 with a million noted changes too. A worklist took a little less than `/next-test`. A ruling that overruled 100,000 reports took about 3. A statistic with 2 million different values can still be read.
