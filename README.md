@@ -72,19 +72,35 @@ A value is a number, or `"absent"` if the patch has no such item or statistic. R
 A list that has `items` comes in pages: pass its `next` as `?after=` until there's none. A write that's sent again within a day, with the same `Idempotency-Key` header, is done once, apart from issuing a token.
 
 ## What's proved, and what isn't
-Each proof is about one step between the database and the JSON. That a route gives each step the right statistic, patch and citations, and sends on its answer, is only tested. No proof rules out a 500.
+Each proof is about one step between the database and the JSON, and takes what it's given on trust. These are only tested, so every rule below depends on them:
+- Reading the database. That puts the patches in order, picks out the *standing* reports (those that are neither withdrawn nor overruled), leaves out what's retired, and looks up whether any report in a dispute has a cited value.
+- That each route gives a step the right statistic, patch and citations, and sends on its answer.
 
-**Proved:**
-- The values and the noted changes that are read are sorted by their own statistic and patch, and none is left out. Reading them is only tested: it takes one value for each, or two if the reports disagree.
-- Each statistic has exactly one status on each patch. The periods that are sent cover each patch once, and an unknown one shows no value. `disputed_on` lists exactly the patches whose tests disagree, and `noted_on` those that note a change.
+No proof rules out an error reply. Below, a *test* is a standing report, and a patch is *disputed* if its tests disagree.
+
+**Proved of statistics:**
+- Every value and noted change that's read is counted for its own statistic and patch, and for no other.
+- Each statistic has exactly one status on each patch. Its periods cover each patch once, and an unknown one shows no value. `disputed_on` lists exactly the disputed patches, and `noted_on` those that note a change.
 - A value is confirmed exactly where it was tested and no test there says otherwise.
-- Without notes, the patches between two neighboring tested ones are presumed if all the tests at both ends agree, and are otherwise unknown.
-- A statistic is unknown from a noted change's patch until one where it's tested, and the newest change so far is the one that speaks. Notes change no other patch's status, so they never make a value confirmed or presumed. On a tested patch, they don't change how a citation is judged either.
-- A change's outcome is `untested` or `disputed` exactly when its patch is. It's `tested` exactly when the confirmed value is the announced one, if there is one, and isn't also confirmed on the patch before.
-- A guide is confirmed exactly where every value that it cites is confirmed. It holds exactly where each is confirmed or presumed, and is outdated exactly where one is shown to be different, is outdated by a change that speaks for the patch, or, if no change does, is missing from a dispute that speaks for it. That goes for its periods, `holds_on` and its entry in a release's list. Its `is_outdated` is true exactly when it's outdated on the newest patch.
-- A dispute speaks for its own patch, for the later ones if none of those is tested, and for no other. A citation is flagged on a patch that has tests but none with its value, as long as the database also says that no report there has it. That lookup is only tested.
-- A patch is chosen to test as long as any statistic is untested on any patch, and the statistic to start with is untested on that one. No patch has a higher sum of scores, with the notes that it would check compared first, and a tie goes to the newer. Exactly the statistics whose test would check a note are counted for that. The size of the other two scores is only tested, and so is whether that patch is really the most useful.
-- A worklist has exactly the statistics that are untested on its patch, once each, and each with its own status, value and noted change there. Higher scores come first, and those that tie stay in the order that they were read. Given the same statistics, a suggestion starts with the first entry of its patch's worklist, and its counts are the sums over the whole list. That they're read in order of item and slug, and that an entry matches the cell in the item table's reply, is only tested.
+- Without notes, the patches between two neighboring tested ones are presumed if all the tests at both ends agree, and are otherwise unknown. Those before the first test are unknown. Those after the last are presumed, unless it's disputed.
+- A statistic is unknown from a noted change's patch until one where it's tested, and the newest change so far is the one that speaks. Notes change no other status, so they never make a value confirmed or presumed.
+- A change's outcome is `untested` or `disputed` exactly when its patch is. Otherwise it's `refuted` if the confirmed value differs from an announced one, or is also confirmed on the patch before, and `tested` if not.
+
+**Proved of guides,** in their periods, `holds_on` and a release's list:
+- A guide is confirmed exactly where every value that it cites is confirmed. It holds exactly where each is confirmed or presumed.
+- It's outdated exactly where one of its citations is. A citation is outdated where the wiki shows another value. Where the wiki shows none, a noted change that speaks for the patch decides, as the top of this page says. If none speaks, it's outdated where a dispute counts and no test in it has the cited value.
+- A dispute counts on its own patch, and on the later ones if none of those is tested.
+- On a tested patch, a citation is outdated if no test has its value, and notes never change how it's judged.
+- A guide's `is_outdated` is true exactly when it's outdated on the newest patch.
+
+**Proved of suggestions and worklists:**
+- A patch is suggested as long as any statistic that's asked about is untested on any patch. The statistic to start with is untested on that patch.
+- No patch has higher counts than the suggested one, comparing `checks_notes`, then `clears_unknown`, then `checks_presumed`. A tie goes to the newer patch.
+- `checks_notes` counts exactly the statistics whose test would check a note.
+- Before it's cut at its limit, a worklist has exactly the statistics that are untested on its patch, so none that's disputed there. Each comes once, with its own status, value and noted change. Higher counts come first, and ties stay in the order that they were read.
+- For the same statistics, a suggestion starts with the first entry of its patch's worklist, and its counts are the sums over the whole list.
+
+The sizes of `clears_unknown` and `checks_presumed` are only tested, and so is whether what comes first is really the most useful. It's also only tested that ties go by item and slug, and that a worklist's entry matches its cell in the item table.
 
 **Checked by the database on every write:**
 - A report is never rewritten or deleted, a withdrawal is final, and an overruled report isn't withdrawn.
