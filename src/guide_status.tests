@@ -1,8 +1,8 @@
 import keys
 import server/scenarios { anonymous }
 import ./scenes {
-  add_sword, admin, draft, note, release, report, weight, with_eight_patches, with_server,
-  with_small_wiki,
+  add_sword, admin, cites_10, cites_12, draft, is_flagged, note, release, report, weight,
+  with_eight_patches, with_server, with_small_wiki,
 }
 
 with scenarios
@@ -11,8 +11,6 @@ with Keys, keys.KeyChecks = scenes.test_keys()
 fn write_guide(cited: [(Str, Str)]) -> Text {
   "/guides/{admin().post("/guides", draft(cited)).int_at("id")}/releases"
 }
-
-fn is_flagged(releases: Str) -> Bool { anonymous().get(releases).json_at("is_outdated") == "true" }
 
 test "a guide is only confirmed where all that it cites is" {
   with_server(() => {
@@ -91,9 +89,6 @@ test "a release's list of guides says which values are outdated" {
   })
 }
 
-// The guide in a small wiki, which cites damage 10.
-const cites_10: Str = "/guides/1/releases"
-
 test "a guide keeps its flag when two tests disagree, and neither finds its value" {
   with_small_wiki(people => {
     _ = report(people.ann, "1.4", "12")
@@ -144,9 +139,6 @@ test "a dispute says nothing of the patches between it and a later test" {
     expect not is_flagged(cites_10)
   })
 }
-
-// With eight patches, there's also a guide that cites damage 12.
-const cites_12: Str = "/guides/2/releases"
 
 // Both guides' periods from 1.3 on, or from 1.2 if that has the same status.
 fn later_periods() -> List<List<Text>> {

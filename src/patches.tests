@@ -1,8 +1,12 @@
+import json
 import keys
 import sql { Sql }
 import tasks
-import server/scenarios { anonymous }
-import ./scenes { add_editor, add_moderator, release, admin, with_rows, with_server }
+import server/scenarios { Reply, anonymous, move_clock, wait }
+import ./scenes {
+  add_editor, add_moderator, admin, advice, cites_10, cites_12, damage, is_flagged, note, periods,
+  release, report, with_rows, with_server, with_three_patches,
+}
 
 with scenarios
 with Keys, keys.KeyChecks = scenes.test_keys()
@@ -81,5 +85,67 @@ test "of two patches that are added at once, only one gets the last place" {
   with_rows([all_patches_but_one], () => {
     statuses = tasks.map_index(2, n => release("new{n}", "2026-01-0{n + 1}").status())
     expect statuses.sorted() == [201, 409]
+  })
+}
+
+// ## Patches that aren't out yet
+
+// Each scene begins on this day, just after 09:00 UTC.
+const today: Str = "2027-03-01"
+const tomorrow: Str = "2027-03-02"
+
+fn redate(version: Str, released_on: Str, number_in_day: Int = 1) -> Reply {
+  body = json.object().text("version", version).text("released_on", released_on)
+  admin().put("/patches/{version}", body.put("number_in_day", number_in_day).finish())
+}
+
+fn latest_version() -> Text { anonymous().get("/patches/latest/items").text_at("patch") }
+
+test "a patch's notes flag no guide and send nobody to test it until it's out" {
+  with_three_patches(people => {
+    _ = report(people.ann, "1.3", "10")
+    _ = release("2.0", tomorrow)
+    _ = note(people.mo, "2.0", ["damage 12"])
+    expect periods(cites_10) == ["1.1-1.2 unknown", "1.3-1.3 confirmed", "2.0-2.0 outdated"]
+    expect not is_flagged(cites_10) and is_flagged(cites_12)
+    expect latest_version() == "1.3"
+    for path in ["", "/items/sword", damage] { expect advice(path) == "1.1 0 2 0 damage" }
+    expect people.ann.get("/patches/2.0/worklist").json_at("tests")
+      == `[{"item":"sword","statistic":"damage","status":"unknown","noted":{"patch":"2.0","value":"12"},"checks_notes":1,"clears_unknown":0,"checks_presumed":1}]`
+
+    expect redate("2.0", today).status() == 200
+    expect latest_version() == "2.0"
+    expect is_flagged(cites_10) and not is_flagged(cites_12)
+    expect advice() == "2.0 1 0 1 damage"
+  })
+}
+
+test "a patch takes reports before it's out, and there's no latest if none is out" {
+  with_three_patches(people => {
+    for n in 1..=3 { _ = report(people.ann, "1.{n}", "10") }
+    _ = release("2.0", tomorrow)
+    expect people.ann.get("/next-test").body == `{"suggestion":null}`
+    expect report(people.bo, "2.0", "12").status() == 201
+    expect periods(damage).last() == "2.0-2.0 confirmed 12"
+    expect not is_flagged(cites_10)
+
+    for n in 1..=3 {
+      expect redate("1.{n}", tomorrow, number_in_day: n + 1).status() == 200
+    }
+
+    expect anonymous().get("/patches/latest/items").status() == 404
+    expect not is_flagged(cites_10) and not is_flagged(cites_12)
+    expect versions() == ["2.0", "1.1", "1.2", "1.3"]
+  })
+}
+
+test "a patch comes out at midnight in UTC, with no further request" {
+  with_three_patches(_ => {
+    _ = release("2.0", tomorrow)
+    midnight = (Date.parse(tomorrow) else panic("it's a date")).start_of_day()
+    move_clock(midnight - Clock.now() - 1s)
+    expect latest_version() == "1.3"
+    wait(1s)
+    expect latest_version() == "2.0"
   })
 }

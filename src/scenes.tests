@@ -188,3 +188,35 @@ pub fn with_eight_patches(scene: fn(People)) {
     scene(People { ann, bo: add_editor("Bo"), cy: add_editor("Cy"), mo: add_moderator("Mo") })
   })
 }
+
+// There are patches 1.1 to 1.3, and a sword that only has damage, which nobody has tested. Guide 1
+// cites damage 10, and guide 2 cites damage 12.
+pub fn with_three_patches(scene: fn(People)) {
+  with_server(() => {
+    for n in 1..=3 { expect release("1.{n}", "2026-0{n}-01").status() == 201 }
+    ann = add_editor("Ann")
+    sword = `{"slug":"sword","name":"Sword","statistics":["damage"]}`
+    expect ann.post("/items", sword).status() == 201
+    for value in ["10", "12"] {
+      expect ann.post("/guides", draft([("damage", value)])).status() == 201
+    }
+
+    scene(People { ann, bo: add_editor("Bo"), cy: add_editor("Cy"), mo: add_moderator("Mo") })
+  })
+}
+
+// The releases of those wikis' guides.
+pub const cites_10: Str = "/guides/1/releases"
+pub const cites_12: Str = "/guides/2/releases"
+
+pub fn is_flagged(releases: Str) -> Bool {
+  anonymous().get(releases).json_at("is_outdated") == "true"
+}
+
+// The suggestion for the wiki, or for what's at `path`, as in "1.6 1 0 8 damage".
+pub fn advice(path: Str = "") -> Text {
+  reply = admin().get("{path}/next-test")
+  ["patch", "checks_notes", "clears_unknown", "checks_presumed", "start_with.statistic"]
+    .map(field => reply.json_at("suggestion.{field}").replace(`"`, ""))
+    .join(" ")
+}

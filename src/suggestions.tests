@@ -2,7 +2,7 @@ import json
 import keys
 import server/scenarios { anonymous }
 import ./scenes {
-  People, add_sword, admin, damage, note, report, weight, with_eight_patches, with_server,
+  People, add_sword, admin, advice, damage, note, report, weight, with_eight_patches, with_server,
 }
 
 with scenarios
@@ -35,14 +35,6 @@ test "nothing is suggested once every patch has been tested" {
     expect admin().get("{damage}/next-test").body == `{"suggestion":null}`
     expect admin().get("/next-test").text_at("suggestion.start_with.statistic") == "weight"
   })
-}
-
-// The wiki's suggestion, with its three counts, as in "1.6 1 0 8 damage".
-fn advice() -> Text {
-  reply = admin().get("/next-test")
-  ["patch", "checks_notes", "clears_unknown", "checks_presumed", "start_with.statistic"]
-    .map(field => reply.json_at("suggestion.{field}").replace(`"`, ""))
-    .join(" ")
 }
 
 test "a noted change is placed by testing its patch, and then the one before" {
