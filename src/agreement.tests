@@ -2,10 +2,10 @@
 import format { Flat }
 import json { Json }
 import keys
-import server/scenarios { Reply, TestClient, anonymous, kill, start }
+import server/scenarios { Reply, TestClient, anonymous, kill, move_clock, start }
 import ./model {
-  Amount, Announced, Announcements, Cite, Cites, Guide, Item, Model, Person, Release, Ruling, Sent,
-  Stat, Target, Verdict, Version,
+  Amount, Announced, Announcements, Cite, Cites, Day, Guide, Item, Model, Person, Release, Ruling,
+  Sent, Stat, Target, Today, Verdict, Version,
 }
 import ./scenes { add_editor, admin, with_server }
 
@@ -28,6 +28,7 @@ type Step =
   | note(Version, Announcements)
   | retire(Target, u8)
   | reinstate(Target)
+  | set_clock(Today)
   | restart
 
 fn path(stat: Stat) -> Text { "/items/{stat.item}/statistics/{stat.slug}" }
@@ -39,10 +40,15 @@ fn target_path(target: Target) -> Text {
   }
 }
 
+// The model's last day is the one that a scene begins on.
+fn date_of(day: Day) -> Text {
+  if day == 6 { "2027-03-01" } else { "2027-02-{23 + day}" }
+}
+
 fn patch_body(release: Release) -> Text {
   json.object()
     .text("version", release.version.name)
-    .text("released_on", "2026-01-0{release.day}")
+    .text("released_on", date_of(release.day))
     .put("number_in_day", release.number)
     .finish()
 }
@@ -125,6 +131,10 @@ fn take_step(edit model: Model, editors: [TestClient], step: Step) {
     }
     :reinstate(target) => {
       expect scenes.reinstate(admin(), target_path(target)).status() == model.reinstate(target)
+    }
+    :set_clock(today) => {
+      move_clock(24h * (today - model.today))
+      model.today = today
     }
     :restart => {
       kill()
@@ -221,17 +231,22 @@ fn compare_retirements(model: Model) {
   }
 }
 
-// Every read that names a patch takes "latest" for the newest.
+// Every read that names a patch takes "latest" for the newest that's out.
 fn compare_latest(model: Model) {
-  newest = model.versions().last() else return
   for target in [
     "/patches/VERSION/items",
     "/patches/VERSION/guides",
     "/patches/VERSION/notes",
+    "/patches/VERSION/worklist",
     "{scenes.damage}/reports?patch=VERSION",
   ] {
-    expect anonymous().get(target.replace("VERSION", "latest")).body
-      == anonymous().get(target.replace("VERSION", newest.name)).body
+    reader = if target.ends_with("worklist") { admin() } else { anonymous() }
+    reply = reader.get(target.replace("VERSION", "latest"))
+    if model.latest() is some(at) {
+      expect reply.body == reader.get(target.replace("VERSION", model.versions()[at].name)).body
+    } else {
+      expect reply.status() == 404
+    }
   }
 }
 
@@ -247,7 +262,8 @@ fn compare_releases(model: Model, guide: Guide) {
   expect scenes.periods(releases) == as_periods(versions, statuses)
   reply = anonymous().get(releases)
   expect reply.json_at("holds_on") == names(holds_on)
-  expect reply.json_at("is_outdated") == "{statuses.last() is some("outdated")}"
+  is_outdated = model.latest() is some(at) and statuses[at] == "outdated"
+  expect reply.json_at("is_outdated") == "{is_outdated}"
 }
 
 data Reason is Json {
@@ -511,6 +527,9 @@ test "the server agrees with a plain model after each kind of step" {
     :add_patch(Release { version: :f, day: 3 }),
     :report(Sent { by: :ann, stat: :axe_damage, patch: :c, amount: :low }),
     :correct_patch(:d, Release { version: :g, day: 6 }),
+    :set_clock(0),
+    :set_clock(4),
+    :set_clock(6),
     :rule(:uphold, 2),
     :correct_patch(:b, Release { version: :b, day: 1 }),
     :remove_patch(:e),
@@ -530,10 +549,19 @@ test "the server agrees with a plain model after each kind of step" {
 }
 
 type Steps = List<Step> where it.size <= 20
+type FewSteps = List<Step> where it.size <= 8
 
 test "the server agrees with a plain model after any steps" (steps: Steps) {
   set_time_limit(5m)
   play([steps])
+}
+
+test "the server agrees with a plain model, whichever patches are out" (
+  today: Today,
+  steps: FewSteps,
+) {
+  set_time_limit(5m)
+  play([[Step.set_clock(today)] + steps])
 }
 
 // Something can only be retired once no guide cites it, which is rare after the opening alone.
@@ -606,7 +634,6 @@ test "reports agree with a plain model, however a ruling is fought" (first: Verd
 data Notes { patch: OpeningPatch, changes: [Amount??; 3] }
 
 type SomeNotes = List<Notes> where it.size <= 5
-type FewSteps = List<Step> where it.size <= 8
 
 // Each statistic has a guide for each value, and any of the opening's patches may be tested.
 test "the server agrees with a plain model, whatever the notes say" (

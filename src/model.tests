@@ -5,6 +5,7 @@
 pub type Person = ann | bo
 pub type Version = a | b | c | d | e | f | g | h
 pub type Day = Int where 1 <= it <= 6
+pub type Today = Int where 0 <= it <= 6
 pub type NumberInDay = Int where 1 <= it <= 2
 
 pub table Amount | value: Str {
@@ -43,6 +44,7 @@ pub type Item = axe | sword
 pub type Target = item(Item) | stat(Stat)
 
 pub data Model {
+  today: Today = 6,
   releases: List<Release> = [],
   reports: List<Report> = [],
   rulings: List<Ruling> = [],
@@ -220,6 +222,13 @@ pub fn Model.versions(self) -> List<Version> {
   @releases.sorted_by(release => (release.day, release.number)).map(release => release.version)
 }
 
+pub fn Model.is_out(self, version: Version) -> Bool {
+  @releases.any(release => release.version == version and release.day <= @today)
+}
+
+// The position of the newest patch that's out.
+pub fn Model.latest(self) -> Size? { @versions().find_last_where(version => @is_out(version)) }
+
 pub fn Model.standing(self, stat: Stat, patch: Version) -> List<Report> {
   @reports.filter(
     report => report.state is :standing and report.sent.stat == stat and report.sent.patch == patch
@@ -367,6 +376,7 @@ pub data Suggestion { patch: Version, notes: Int, clears: Int, checks: Int, star
 pub fn Model.suggestion(self, stats: [Stat]) -> Suggestion? {
   var best: Suggestion? = none
   for at, patch in @versions() {
+    if not @is_out(patch) { continue }
     untested = stats.filter(stat => @standing(stat, patch).is_empty())
     scores = untested.map(stat => @counts(stat, at))
     top = scores.max() else continue
