@@ -18,9 +18,11 @@
 12. On a patch where a statistic has a standing report, patch notes change neither its status nor how a citation of it is judged.
 13. When `/next-test` names a patch, its `start_with` is the first entry of that patch's worklist, and its counts are the sums over the whole list.
 14. A worklist's entry never shows a different status, value or `noted` from the item table's.
+15. Nobody is sent by `next-test` to a patch that isn't out, and `latest` is never one.
 
 ## Other rules
-- Patches are ordered by date, and then by `number_in_day`, which is 1 if it's left out. No two share both. The date only sets the order, so `latest` may be one that's dated in the future.
+- Patches are ordered by date, and then by `number_in_day`, which is 1 if it's left out. No two share both.
+- The server's clock says which patches are out. Tests and notes on one that isn't still count in the periods and the scores of those that are.
 - The nearest tests on either side decide a gap. So with 10 on patch 1, 10 on patch 4 and 12 on patch 7, patches 2 and 3 are presumed, and only 5 and 6 are unknown. The last tested value is presumed for later patches, and those before the first test are unknown. A noted change makes it unknown wherever that change speaks.
 - Adding a patch late, or correcting its date, changes the periods around it at once.
 - Moderators' corrections leave no public record. Renaming or redating a patch takes its reports and its notes along, and a moderator's edit of a guide shows under its author's name.
@@ -42,7 +44,7 @@
 - A test is useful first for the notes that it would check, then for the unknown patches that it would clear, and then for the presumed ones that it would check. The last two are counted as if there were no notes. How many people play each release doesn't count.
 - For those two, a test's score is the patches that it would speak for if it agreed with a neighboring test, taking the worse case if there's one on each side. Scores are added up over the statistics, and a tie goes to the newer patch. The statistic to start with is the one that scores most there, or the first by item and slug if several do. A disputed statistic isn't suggested on that patch, but is listed as a contradiction.
 - A patch's worklist has each statistic that isn't retired and has no standing report there, with its own three scores. The highest comes first, and ties go by item and slug. So a statistic returns to the list if its reports there are all withdrawn or overruled, and one that's unknown only because of a noted change still scores under `checks_presumed`.
-- A guide's `is_outdated` is about the newest patch. It's false while the guide is unknown there, though the guide doesn't hold either. A guide also counts as outdated on patches from before its values came in.
+- A guide's `is_outdated` is about the newest patch that's out. It's false while the guide is unknown there, though the guide doesn't hold either. A guide also counts as outdated on patches from before its values came in.
 - A guide cites 1 to 50 statistics, once each, and may cite a value that nobody has tested. If two people edit it, the later edit replaces all of the earlier.
 - `?status=` filters each page of guides, so a page may be empty and still have a `next`.
 - A patch, an item or a statistic can't be removed once it has any report, or while a guide cites it. Noted changes don't stop that, and are removed with it.

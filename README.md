@@ -8,6 +8,8 @@ An HTTP service for a game wiki, which tracks when each statistic was true. Edit
 | `presumed` | It wasn't tested, but the nearest tests on both sides agree, or it's after the last test, and no noted change speaks for the patch |
 | `unknown` | The nearest tests disagree, its own tests contradict each other, it's before the first test, or a noted change speaks for the patch |
 
+A patch is *out* from the start of its date, in UTC. `latest` and a guide's `is_outdated` go by the newest patch that's out, and only those that are out are suggested for a test. If none is, `latest` gets 404, `is_outdated` is false and there's no suggestion. Otherwise a future patch works like any other.
+
 A guide cites values. It's `outdated` on a patch where the wiki shows another value for any of them, or where one is disputed and no standing report has the cited value. Such a dispute also makes it outdated on the later patches, if none of those has a standing report. Otherwise it has the weakest status of those that it cites, and it *holds* where that's confirmed or presumed.
 
 A moderator enters the changes that a patch's notes announce. A change *speaks* for its own patch and the later ones, short of the first that's tested or has a newer change to that statistic. There the item table and the list of guides show it as `noted`, and it decides each citation, even after a dispute. If a value is announced, a citation of that one is unknown and any other is outdated. If none is, a citation is outdated unless it would be unknown without any notes. Editors are sent first to the tests that check the most notes: on a change's own patch, and on the one before if that's unknown.
@@ -74,9 +76,11 @@ A list that has `items` comes in pages: pass its `next` as `?after=` until there
 ## What's proved, and what isn't
 Each proof is about one step between the database and the JSON, and takes what it's given on trust. These are only tested, so every rule below depends on them:
 - Reading the database. That puts the patches in order, picks out the *standing* reports (those that are neither withdrawn nor overruled), leaves out what's retired, and looks up whether any report in a dispute has a cited value.
-- That each route gives a step the right statistic, patch and citations, and sends on its answer.
+- That each route gives a step the right statistic, patch, citations, date and number of patches that are out, and sends on its answer.
 
 No proof rules out an error reply. Below, a *test* is a standing report, and a patch is *disputed* if its tests disagree.
+
+**Proved of patches:** `latest` is the newest patch that's out, and is only refused if none is.
 
 **Proved of statistics:**
 - Every value and noted change that's read is counted for its own statistic and patch, and for no other.
@@ -91,11 +95,11 @@ No proof rules out an error reply. Below, a *test* is a standing report, and a p
 - It's outdated exactly where one of its citations is. A citation is outdated where the wiki shows another value. Where the wiki shows none, a noted change that speaks for the patch decides, as the top of this page says. If none speaks, it's outdated where a dispute counts and no test in it has the cited value.
 - A dispute counts on its own patch, and on the later ones if none of those is tested.
 - On a tested patch, a citation is outdated if no test has its value, and notes never change how it's judged.
-- A guide's `is_outdated` is true exactly when it's outdated on the newest patch.
+- A guide's `is_outdated` is true exactly when it's outdated on the newest patch that's out.
 
 **Proved of suggestions and worklists:**
-- A patch is suggested as long as any statistic that's asked about is untested on any patch. The statistic to start with is untested on that patch.
-- No patch has higher counts than the suggested one, comparing `checks_notes`, then `clears_unknown`, then `checks_presumed`. A tie goes to the newer patch.
+- A patch is suggested as long as any statistic that's asked about is untested on any patch that's out. The suggested patch is out, and the statistic to start with is untested there.
+- No patch that's out has higher counts than the suggested one, comparing `checks_notes`, then `clears_unknown`, then `checks_presumed`. A tie goes to the newer patch.
 - `checks_notes` counts exactly the statistics whose test would check a note.
 - Before it's cut at its limit, a worklist has exactly the statistics that are untested on its patch, so none that's disputed there. Each comes once, with its own status, value and noted change. Higher counts come first, and ties stay in the order that they were read.
 - For the same statistics, a suggestion starts with the first entry of its patch's worklist, and its counts are the sums over the whole list.
@@ -108,7 +112,7 @@ The sizes of `clears_unknown` and `checks_presumed` are only tested, and so is w
 - A guide cites something, and nothing that's retired.
 
 **Only tested:** all of the SQL, joining the proved steps, assembling the item table, filtering guides, entering, replacing and removing notes, what retiring hides and refuses, what an overruled editor may report, the names and counts in the reply for a suggestion or a worklist, cutting a worklist at its limit, and writing the JSON.
-- The server is compared with a plain model (src/model.tests) as reports, withdrawals, rulings, notes and guides come in, as items and statistics are retired and reinstated, and as patches are added out of order, moved, renamed and removed. That covers periods, item tables, guides' releases and lists, contradictions, reports, rulings, notes, suggestions and worklists. The model has two items, three statistics, three values and up to eight patches, and only reads a list's first page. Apart from the model's rules, those tests check that a guide is flagged wherever every tester found it wrong, that an overruled editor starts no contradiction, and that a worklist agrees with the item table and the suggestion, and has nothing with a standing report.
+- The server is compared with a plain model (src/model.tests) as reports, withdrawals, rulings, notes and guides come in, as items and statistics are retired and reinstated, as patches are added out of order, moved, renamed and removed, and as the date changes. That covers periods, item tables, guides' releases and lists, contradictions, reports, rulings, notes, suggestions and worklists. The model has two items, three statistics, three values and up to eight patches, and only reads a list's first page. Apart from the model's rules, those tests check that a guide is flagged wherever every tester found it wrong, that an overruled editor starts no contradiction, and that a worklist agrees with the item table and the suggestion, and has nothing with a standing report.
 - In a wiki that's nearly full, drawn additions, retirements and reinstatements are refused exactly when they would pass a limit.
 - Statistics are read in batches of 50. Other tests give 120 of them different values, and read them through the item table, guides that cite several items, and a suggestion. Another reads a worklist of 1,503.
 - Tests also cover who may do what, the limits, simultaneous and repeated requests, that rulings made at once agree with their record, that a citation and a retirement at once don't both go through, that notes sent at once aren't mixed, that suggestions find a change by halving, and that a token isn't stored, logged or given away by another caller's replies.

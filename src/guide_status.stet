@@ -26,7 +26,7 @@ pub fn add_routes(edit router: http.Router<Text>) {
 
 data PeriodView { first: Text, last: Text, status: Standing }
 
-// `is_outdated` is about the newest patch.
+// `is_outdated` is about the newest patch that's out.
 data Releases is Json { is_outdated: Bool, holds_on: List<Text>, periods: List<PeriodView> }
 
 fn show_releases(_: Anyone, edit tx: Tx, id: Int) -> Releases {
@@ -165,10 +165,11 @@ fn releases(
   taken: Set<Side>,
 ) -> Releases {
   spec count = history.patches.size
+  spec latest = history.out_count() - 1
 
-  // Only the newest patch decides the flag, so a guide for today's values never has it.
-  claim result.is_outdated == (count > 0 and any_wrong(citations, facts, taken, count - 1))
-  claim if all_shown(citations, facts, count - 1) { not result.is_outdated }
+  // Only the newest patch that's out decides the flag, so a guide for today's values never has it.
+  claim result.is_outdated == (latest >= 0 and any_wrong(citations, facts, taken, latest))
+  claim if all_shown(citations, facts, latest) { not result.is_outdated }
 
   // It holds on just those patches where the wiki shows every value that it cites.
   claim result.holds_on
@@ -185,7 +186,7 @@ fn releases(
 
   statuses = statuses_of(history.patches.size, citations, facts, taken)
   Releases {
-    is_outdated: statuses.last() is some(:outdated),
+    is_outdated: statuses[..history.out_count()].last() is some(:outdated),
     holds_on: history.versions_where(patch => statuses[patch].holds()),
     periods: periods.of(statuses).map(period => PeriodView {
       first: history.version(period.first),

@@ -54,8 +54,8 @@ test "only the newest patch decides whether a guide is flagged" {
     expect scenes.periods(for_today) == ["p0-p0 outdated", "p1-p1 unknown", "p2-p2 confirmed"]
     expect not is_flagged(for_today) and is_flagged(for_old)
 
-    // The value is changed back, in a patch that's dated in the future.
-    _ = release("next", "2999-01-01")
+    // The value is changed back, in a newer patch.
+    _ = release("next", "2027-01-01")
     _ = report(admin(), "next", "10")
     expect is_flagged(for_today) and not is_flagged(for_old)
 

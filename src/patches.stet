@@ -26,31 +26,51 @@ pub data Patch is Json, Row {
   number_in_day: Int,
 }
 
-// Every patch, oldest first.
-pub data History is Json { patches: List<Patch> }
+// Every patch, oldest first, and the date in UTC when they were read.
+pub data History { patches: List<Patch>, today: Date }
 
 pub fn history(edit tx: Tx) -> History {
   History {
     patches: tx.all<Patch>("select * from {access.patches()} order by released_on, number_in_day"),
+    today: time.date(Clock.now()),
   }
 }
 
-// Readers can use this word in place of the newest patch's version.
+// How many patches are out. They come before those that aren't.
+pub fn History.out_count(self) -> Size {
+  claim result <= @patches.size
+  claim every at in 0..result { @patches[at].released_on <= @today }
+  claim if result < @patches.size { @patches[result].released_on > @today }
+
+  @patches.find_where(patch => patch.released_on > @today) else @patches.size
+}
+
+// Readers can use this word for the newest patch that's out.
 const latest: Str = "latest"
 
 pub fn History.position(self, version: Str) -> Size {
   claim if succeeds {
     if version == "latest" {
-      result == @patches.size - 1
+      result == @out_count() - 1 and @patches[result].released_on <= @today
     } else {
       @patches[result].version == version
     }
   }
 
-  claim succeeds == any patch in @patches { version == "latest" or patch.version == version }
+  claim succeeds
+    == if version == "latest" {
+      @out_count() > 0
+    } else {
+      any patch in @patches { patch.version == version }
+    }
 
-  @patches.find_last_where(patch => version == latest or patch.version == version)
-    else fail error.not_found("there's no such patch")
+  found = if version == latest {
+    Size.of(@out_count() - 1)
+  } else {
+    @patches.find_where(patch => patch.version == version)
+  }
+
+  found else fail error.not_found("there's no such patch")
 }
 
 pub fn History.version(self, position: Size) -> Text { @patches[position].version }
@@ -70,7 +90,11 @@ pub fn find(edit tx: Tx, version: Str) -> Patch {
     else fail error.not_found("there's no such patch")
 }
 
-fn list_patches(_: Anyone, edit tx: Tx) -> History { history(edit tx) }
+data PatchList is Json { patches: List<Patch> }
+
+fn list_patches(_: Anyone, edit tx: Tx) -> PatchList {
+  PatchList { patches: history(edit tx).patches }
+}
 
 type Version = Slug where it != latest, "can't be \"latest\""
 

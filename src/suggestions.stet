@@ -30,7 +30,7 @@ data Suggestion {
   start_with: StartWith,
 }
 
-// There's no suggestion once every patch has been tested.
+// There's no suggestion once every patch that's out has been tested.
 data Advice { suggestion: Suggestion? }
 Advice is Json { writes_null = true }
 
@@ -55,7 +55,7 @@ fn advise(edit tx: Tx, statistics: [Statistic]) -> Advice {
   var tally = Tally(history.patches.size)
   timelines.each_of(edit tx, history, statistics, (_, timeline) => tally.add(timeline))
 
-  best = tally.best() else return Advice { suggestion: none }
+  best = tally.best(history.out_count()) else return Advice { suggestion: none }
   lead = statistics[best.lead.statistic]
   Advice {
     suggestion: Suggestion {

@@ -178,21 +178,27 @@ fn Prospect.plus(self, statistic: Size, gain: Gain) -> Prospect {
 
 pub data Choice { patch: Size, total: Gain, lead: Lead }
 
-pub fn Tally.best(self) -> Choice? {
+// Chooses among the first `out_count` patches, which are those that are out.
+pub fn Tally.best(self, out_count: Size) -> Choice? {
+  require out_count <= @prospects.size
+
+  // Nobody is sent to a patch that they can't install.
+  claim if result is some(choice) { choice.patch < out_count }
+
   // Nobody is sent to repeat a test, and there's a choice as long as any test is left to do.
   claim if result is some(choice) { leads(choice.lead, @added, choice.patch) }
   claim if result is none {
-    every patch in 0..@prospects.size {
+    every patch in 0..out_count {
       every each in @added { not is_untested(each, patch) }
     }
   }
 
   // The counts are those of all the statistics. No patch scores more, and a tie goes to the newer.
   claim if result is some(choice) { adds_up(choice.total, @added, choice.patch) }
-  claim is_best(result, @prospects)
+  claim is_best(result, @prospects[..out_count])
 
   var best: Choice? = none
-  for patch, prospect in @prospects {
+  for patch, prospect in @prospects[..out_count] {
     lead = prospect.lead else continue
     if best is some(so_far) and not prospect.total.is_at_least(so_far.total) { continue }
     best = Choice { patch, total: prospect.total, lead }
@@ -303,8 +309,14 @@ pub fn Worklist.ranked(self) -> List<Task> {
 
 // Given the same statistics, a suggestion starts with the first task on its patch, and its counts
 // are the sums over all of them.
-pub proof fn a_suggestion_sums_up_its_worklist(tally: Tally, choice: Choice, worklist: Worklist) {
-  require tally.best() == some(choice)
+pub proof fn a_suggestion_sums_up_its_worklist(
+  tally: Tally,
+  out_count: Size,
+  choice: Choice,
+  worklist: Worklist,
+) {
+  require out_count <= tally.prospects.size
+  require tally.best(out_count) == some(choice)
   require worklist.added == tally.added and worklist.patch == choice.patch
 
   spec tasks = worklist.ranked()

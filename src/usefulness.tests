@@ -3,7 +3,7 @@ import ./sketches
 fn choose(drawn: [Str]) -> Choice? {
   var tally = Tally(drawn[0].size)
   for sketch in drawn { tally.add(sketches.timeline(sketch)) }
-  tally.best()
+  tally.best(out_count: drawn[0].size)
 }
 
 fn next_patch(sketch: Str) -> Size? { choose([sketch])?.patch }

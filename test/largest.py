@@ -34,7 +34,7 @@ def check_writes():
     report = {"patch": "p999", "value": "-1000000000000", "note": "🗡" * 2000}
     added = call("POST", "/items/last/statistics/s1/reports", report)
     call("POST", f"/reports/{added['id']}/rulings", {"verdict": "uphold", "reason": "🗡" * 2000})
-    call("PUT", "/patches/p999", {"version": "p999", "released_on": "2030-01-01"})
+    call("PUT", "/patches/p999", {"version": "p999", "released_on": "2023-01-01"})
     for item in range(1, 21):
         citations = [
             {"item": f"i{item:05}", "statistic": f"s{n}", "value": first_value(item, n)}
