@@ -4,8 +4,8 @@ import sql { Sql }
 import tasks
 import server/scenarios { Reply, anonymous, move_clock, wait }
 import ./scenes {
-  add_editor, add_moderator, admin, advice, cites_10, cites_12, damage, is_flagged, note, periods,
-  release, report, with_rows, with_server, with_three_patches,
+  People, add_editor, add_moderator, admin, advice, cites_10, cites_12, damage, is_flagged, note,
+  outcome, periods, release, report, rule, with_rows, with_server, with_three_patches,
 }
 
 with scenarios
@@ -147,5 +147,97 @@ test "a patch comes out at midnight in UTC, with no further request" {
     expect latest_version() == "1.3"
     wait(1s)
     expect latest_version() == "2.0"
+  })
+}
+
+// ## Removing a patch that has reports
+
+// Ann's report 1 is on 1.1. On 1.33, her report 2 is withdrawn, and Bo's report 3 is overruled.
+fn with_mistake_removed(scene: fn(People)) {
+  with_three_patches(people => {
+    _ = report(people.ann, "1.1", "10")
+    _ = release("1.33", "2026-04-01")
+    _ = report(people.ann, "1.33", "12")
+    _ = report(people.bo, "1.33", "13")
+    expect outcome(people.mo.delete("/patches/1.33")) == "409 tested"
+    _ = people.ann.post("/reports/2/withdraw", "")
+    expect outcome(people.mo.delete("/patches/1.33")) == "409 tested"
+    _ = rule(people.mo, 3, "overrule")
+    expect outcome(people.mo.delete("/patches/1.33")) == "204"
+    scene(people)
+  })
+}
+
+data Listed is json.Json { patch: Text, state: Text, patch_removed: Bool? = none }
+
+fn reports(query: Str = "") -> List<Listed> {
+  json.decode<List<Listed>>(anonymous().get("{damage}/reports{query}").json_at("items"))
+}
+
+test "a patch is removed once no report stands there, and its record stays" {
+  with_mistake_removed(people => {
+    expect latest_version() == "1.3"
+    expect periods(damage) == ["1.1-1.1 confirmed 10", "1.2-1.3 presumed 10"]
+    expect advice() == "1.3 0 0 2 damage"
+    expect anonymous().get("/patches/1.33/items").status() == 404
+
+    for id in [2, 3] {
+      for verdict in ["uphold", "overrule"] {
+        expect outcome(rule(people.mo, id, verdict)) == "409 patch_removed"
+      }
+    }
+
+    expect anonymous().get("{damage}/rulings").int_at("items.size") == 1
+    expect not anonymous().get("{damage}/reports").json_at("items.0").contains("patch_removed")
+    expect reports() == [
+      Listed { patch: "1.1", state: "standing" },
+      Listed { patch: "1.33", state: "withdrawn", patch_removed: true },
+      Listed { patch: "1.33", state: "overruled", patch_removed: true },
+    ]
+  })
+}
+
+test "a removed patch's reports never count for a new one with its version" {
+  with_mistake_removed(people => {
+    expect release("1.33", "2026-04-01").status() == 201
+    expect reports("?patch=1.33").is_empty()
+    expect outcome(report(people.ann, "1.33", "12")) == "201"
+    expect outcome(report(people.bo, "1.33", "13")) == "201"
+    expect anonymous().get(damage).json_at("disputed_on") == `["1.33"]`
+
+    expect rule(people.mo, 5, "uphold").status() == 201
+    expect reports()[2..] == [
+      Listed { patch: "1.33", state: "overruled", patch_removed: true },
+      Listed { patch: "1.33", state: "overruled" },
+      Listed { patch: "1.33", state: "standing" },
+    ]
+  })
+}
+
+test "a patch isn't removed while a report stands there for something retired" {
+  with_server(() => {
+    scenes.add_sword(patch_count: 1)
+    _ = report(admin(), "p0", "10")
+    expect scenes.retire(admin(), "/items/sword").status() == 204
+    expect outcome(admin().delete("/patches/p0")) == "409 tested"
+  })
+}
+
+test "a removed patch leaves no place in the limit, no notes and no reply to repeat" {
+  is_reported = each(false, true)
+  with_rows([all_patches_but_one], () => {
+    scenes.add_sword(patch_count: 0)
+    retrying = admin().with_header("idempotency-key", "k")
+    typo = `{"version":"typo","released_on":"2026-01-01"}`
+    expect retrying.post("/patches", typo).status() == 201
+    expect note(admin(), "typo", ["damage 12"]).status() == 204
+    if is_reported {
+      _ = admin().post("/reports/{report(admin(), "typo", "12").int_at("id")}/withdraw", "")
+    }
+
+    expect admin().delete("/patches/typo").status() == 204
+    expect retrying.post("/patches", typo).status() == 409
+    expect release("typo", "2026-01-01").status() == 201
+    expect anonymous().get(damage).json_at("noted_on") == "[]"
   })
 }
