@@ -95,7 +95,7 @@ fn take_step(edit model: Model, editors: [TestClient], step: Step) {
     :rule(verdict, pick) => {
       (report_id, reason) = (picked(report_ids, pick), "reason {model.rulings.size}")
       reply = scenes.rule(admin(), report_id, verdict.name, reason)
-      expect reply.status() == model.rule(Ruling { report_id, verdict, reason })
+      expect scenes.outcome(reply) == model.rule(Ruling { report_id, verdict, reason })
     }
     :add_patch(new) => {
       expect admin().post("/patches", patch_body(new)).status() == model.add_patch(new)
@@ -105,7 +105,8 @@ fn take_step(edit model: Model, editors: [TestClient], step: Step) {
       expect reply.status() == model.correct_patch(version, new)
     }
     :remove_patch(version) => {
-      expect admin().delete("/patches/{version.name}").status() == model.remove_patch(version)
+      reply = admin().delete("/patches/{version.name}")
+      expect scenes.outcome(reply) == model.remove_patch(version)
     }
     :add_guide(by, cites) => {
       reply = editors[Int(by)].post("/guides", guide_body(cites))
@@ -324,7 +325,15 @@ fn compare_guides(model: Model) {
   }
 }
 
-data ReportRow is Json { id: Int, patch: Text, value: Text, state: Text, author: Text }
+data ReportRow is Json {
+  id: Int,
+  patch: Text,
+  value: Text,
+  state: Text,
+  author: Text,
+  patch_removed: Bool?,
+}
+
 data RulingRow is Json { report_id: Int, verdict: Text, reason: Text }
 
 fn compare_evidence(model: Model, stat: Stat) {
@@ -335,12 +344,13 @@ fn compare_evidence(model: Model, stat: Stat) {
     value: report.sent.amount.value,
     state: report.state.name,
     author: report.sent.by.name,
+    patch_removed: if report.patch_removed { true } else { none },
   })
 
   expect items_of<ReportRow>("{path(stat)}/reports") == rows
   for version in model.versions() {
     expect items_of<ReportRow>("{path(stat)}/reports?patch={version.name}")
-      == rows.filter(row => row.patch == version.name)
+      == rows.filter(row => row.patch == version.name and row.patch_removed is none)
   }
 
   rulings = model.rulings.filter(ruling => reports.any(report => report.id == ruling.report_id))
@@ -612,8 +622,8 @@ test "guides agree with a plain model, whichever values are disputed" (
 type Move = report(Person, Amount) | withdraw(Person, u8) | rule(Verdict, u8) | elsewhere(Sent)
 type Moves = List<Move> where it.size <= 30
 
-test "reports agree with a plain model, however a ruling is fought" (first: Verdict, moves: Moves) {
-  set_time_limit(5m)
+// In the end everybody tries every value.
+fn argument(moves: [Move]) -> List<Step> {
   steps = moves.map(move => match move {
     :report(by, amount) => Step.report(Sent { by, stat: :sword_damage, patch: :b, amount })
     :withdraw(by, pick) => Step.withdraw(by, pick)
@@ -621,12 +631,34 @@ test "reports agree with a plain model, however a ruling is fought" (first: Verd
     :elsewhere(sent) => Step.report(sent)
   })
 
-  // It begins with a ruling on Bo's report, and in the end everybody tries every value.
-  last_words = Person.all.flat_map(by => {
+  steps + Person.all.flat_map(by => {
     Amount.all.map(amount => Step.report(Sent { by, stat: :sword_damage, patch: :b, amount }))
   })
+}
 
-  play([[Step.rule(first, 1)] + steps + last_words])
+test "reports agree with a plain model, however a ruling is fought" (first: Verdict, moves: Moves) {
+  set_time_limit(5m)
+
+  // It begins with a ruling on Bo's report.
+  play([[Step.rule(first, 1)] + argument(moves)])
+}
+
+const without_b: List<Step> = [:rule(:overrule, 1), :withdraw(:ann, 2), :remove_patch(:b)]
+
+// The version goes to a new patch, or to one that's renamed.
+test "reports agree with a plain model, when a removed patch's version is used again" (
+  renamed: OpeningPatch?,
+  moves: Moves,
+) {
+  set_time_limit(5m)
+  heir = Release { version: :b, day: 4, number: 2 }
+  reuse = if renamed is some(version) {
+    Step.correct_patch(version, heir)
+  } else {
+    Step.add_patch(heir)
+  }
+
+  play([without_b + [reuse] + argument(moves) + [Step.remove_patch(:b)]])
 }
 
 // Notes for one of the opening's patches. Each statistic may have a change, with or without a

@@ -28,8 +28,11 @@ pub type State = standing | withdrawn | overruled
 pub type Verdict = uphold | overrule
 
 // `id` is the one that the server gave it.
-pub data Report { id: Int, sent: Sent, state: State = :standing }
+pub data Report { id: Int, sent: Sent, state: State = :standing, patch_removed: Bool = false }
 pub data Ruling { report_id: Int, verdict: Verdict, reason: Text }
+
+// A removed patch's reports keep its version, but aren't on a new patch that has it.
+pub fn Report.is_on(self, patch: Version) -> Bool { @sent.patch == patch and not @patch_removed }
 
 pub data Cite { stat: Stat, amount: Amount }
 pub type Cites = List<Cite> where it.size <= 3
@@ -83,7 +86,7 @@ pub fn Model.correct_patch(edit self, version: Version, new: Release) -> Int {
   if @releases.any(other => other.version != version and clash(other, new)) { return 409 }
   @releases[at] = new
   for edit report in @reports {
-    if report.sent.patch == version { report.sent.patch = new.version }
+    if report.is_on(version) { report.sent.patch = new.version }
   }
 
   for edit change in @changes {
@@ -93,18 +96,23 @@ pub fn Model.correct_patch(edit self, version: Version, new: Release) -> Int {
   200
 }
 
-pub fn Model.remove_patch(edit self, version: Version) -> Int {
-  if not @versions().has(version) { return 404 }
-  if @reports.any(report => report.sent.patch == version) { return 409 }
+pub fn Model.remove_patch(edit self, version: Version) -> Text {
+  if not @versions().has(version) { return "404" }
+  if Stat.all.any(stat => not @standing(stat, version).is_empty()) { return "409 tested" }
   @releases.retain(release => release.version != version)
   @changes.retain(change => change.patch != version)
-  204
+  for edit report in @reports {
+    if report.is_on(version) { report.patch_removed = true }
+  }
+
+  "204"
 }
 
 pub fn Model.is_overruled(self, by: Person, stat: Stat, patch: Version) -> Bool {
   @reports.any(report => {
     report.state is :overruled
-      and (report.sent.by, report.sent.stat, report.sent.patch) == (by, stat, patch)
+      and (report.sent.by, report.sent.stat) == (by, stat)
+      and report.is_on(patch)
   })
 }
 
@@ -112,7 +120,9 @@ pub fn Model.is_overruled(self, by: Person, stat: Stat, patch: Version) -> Bool 
 pub fn Model.add_report(edit self, id: Int, sent: Sent) -> Text {
   if @is_retired(sent.stat) { return "409 retired" }
   if not @versions().has(sent.patch) { return "404" }
-  if @reports.any(report => report.sent == sent and report.state is not :withdrawn) {
+  if @reports.any(
+    report => report.sent == sent and report.is_on(sent.patch) and report.state is not :withdrawn
+  ) {
     return "409 already_reported"
   }
 
@@ -131,13 +141,14 @@ pub fn Model.withdraw(edit self, by: Person, id: Int) -> Int {
   204
 }
 
-pub fn Model.rule(edit self, ruling: Ruling) -> Int {
+pub fn Model.rule(edit self, ruling: Ruling) -> Text {
   (id, verdict) = (ruling.report_id, ruling.verdict)
-  subject = @reports.first_where(report => report.id == id) else return 404
-  if subject.state is :withdrawn { return 409 }
+  subject = @reports.first_where(report => report.id == id) else return "404"
+  if subject.patch_removed { return "409 patch_removed" }
+  if subject.state is :withdrawn { return "409 withdrawn" }
 
   for edit report in @reports {
-    is_rival = report.sent.stat == subject.sent.stat and report.sent.patch == subject.sent.patch
+    is_rival = report.sent.stat == subject.sent.stat and report.is_on(subject.sent.patch)
     if verdict is :uphold and is_rival and report.state is not :withdrawn {
       report.state = if report.sent.amount == subject.sent.amount { :standing } else { :overruled }
     } else if report.id == id {
@@ -146,7 +157,7 @@ pub fn Model.rule(edit self, ruling: Ruling) -> Int {
   }
 
   @rulings.push(ruling)
-  201
+  "201"
 }
 
 // The status for the first of these that can't be cited.
@@ -231,7 +242,7 @@ pub fn Model.latest(self) -> Size? { @versions().find_last_where(version => @is_
 
 pub fn Model.standing(self, stat: Stat, patch: Version) -> List<Report> {
   @reports.filter(
-    report => report.state is :standing and report.sent.stat == stat and report.sent.patch == patch
+    report => report.state is :standing and report.sent.stat == stat and report.is_on(patch)
   )
 }
 

@@ -241,3 +241,23 @@ test "a removed patch leaves no place in the limit, no notes and no reply to rep
     expect anonymous().get(damage).json_at("noted_on") == "[]"
   })
 }
+
+test "no report comes to stand on a patch that's removed at the same moment" {
+  is_restored = each(false, true)
+  with_three_patches(people => {
+    _ = rule(people.mo, report(people.bo, "1.3", "11").int_at("id"), "overrule")
+    outcomes = simulate(only: [], () => tasks.map_index(2, n => {
+      if n == 0 { return outcome(admin().delete("/patches/1.3")) }
+      outcome(
+        if is_restored { rule(people.mo, 1, "uphold") } else { report(people.ann, "1.3", "10") }
+      )
+    }))
+
+    if versions().has("1.3") {
+      expect outcomes == ["409 tested", "201"]
+    } else {
+      expect outcomes == ["204", if is_restored { "409 patch_removed" } else { "404" }]
+      expect reports() == [Listed { patch: "1.3", state: "overruled", patch_removed: true }]
+    }
+  })
+}
