@@ -19,6 +19,7 @@
 13. When `/next-test` names a patch, its `start_with` is the first entry of that patch's worklist, and its counts are the sums over the whole list.
 14. A worklist's entry never shows a different status, value or `noted` from the item table's.
 15. Nobody is sent by `next-test` to a patch that isn't out, and `latest` is never one.
+16. Removing a patch loses no report or ruling, and no report ever stands on a removed patch, even if the requests come at once.
 
 ## Other rules
 - Patches are ordered by date, and then by `number_in_day`, which is 1 if it's left out. No two share both.
@@ -47,7 +48,8 @@
 - A guide's `is_outdated` is about the newest patch that's out. It's false while the guide is unknown there, though the guide doesn't hold either. A guide also counts as outdated on patches from before its values came in.
 - A guide cites 1 to 50 statistics, once each, and may cite a value that nobody has tested. If two people edit it, the later edit replaces all of the earlier.
 - `?status=` filters each page of guides, so a page may be empty and still have a `next`.
-- A patch, an item or a statistic can't be removed once it has any report, or while a guide cites it. Noted changes don't stop that, and are removed with it.
+- An item or a statistic can't be removed once it has any report, even on a removed patch, or while a guide cites it. Noted changes don't stop that, and are removed with it.
+- A removed patch can't be brought back. Its reports still count toward their authors' limits. A ruling on one gets `patch_removed` even if it's withdrawn.
 - What's retired can still be ruled on, and its reports withdrawn. A moderator can rename or remove it like anything else. Retiring it again keeps the first moderator, reason and time, and reinstating it erases them.
 - A statistic can be retired singly, or reinstated, while its item is retired. Its page shows its own retirement if it has one, and otherwise its item's. Reinstating it then needs no room, since the limits are checked when the item comes back.
 - A change of role or token applies from the account's next request. A write that began before it may still be saved, if it has all arrived within about 3 seconds.

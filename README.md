@@ -16,6 +16,8 @@ A moderator enters the changes that a patch's notes announce. A change *speaks* 
 
 An editor who'd rather stay on the patch that they have installed asks for its *worklist*. That has the statistics that its item table shows as unknown or presumed, with the most useful test first. Those that are disputed on the patch are left out, since they're for a moderator to settle. Each entry has the `item` and `statistic`, the `status` and any `value` and `noted` from the item table, and a suggestion's three counts for that one test. There are no pages, so ask again after reporting.
 
+A moderator can remove a patch, with its notes, unless a report stands there, even for something retired (409 `tested`). Its withdrawn and overruled reports stay in their statistics' lists, with the version that it had and `"patch_removed":true`, and their rulings stay too. They can't be ruled on (409 `patch_removed`), and never count for a new patch with that version.
+
 An item or a statistic that has a report can't be removed, but a moderator can *retire* it, unless a guide cites it (409 `cited`). A statistic is also retired while its item is. What's retired leaves the list of items, the item tables, the patches' notes, the suggestions, the worklists and the contradictions, and doesn't count toward the limits. It keeps its slug, its reports, its rulings and its page, where `retired` gives the `moderator`, `reason` and `retired_at`. A new report, statistic, citation or noted change for it gets 409 `retired`, as does asking for its next test.
 
 ## Running it
@@ -109,11 +111,12 @@ The sizes of `clears_unknown` and `checks_presumed` are only tested, and so is w
 **Checked by the database on every write:**
 - A report is never rewritten or deleted, a withdrawal is final, and an overruled report isn't withdrawn.
 - A ruling is never rewritten or deleted, and does just what its verdict says. No report is overruled or restored without a new ruling.
+- No report stands on a removed patch, and a patch that has reports is only removed if its version is kept for them.
 - A guide cites something, and nothing that's retired.
 
 **Only tested:** all of the SQL, joining the proved steps, assembling the item table, filtering guides, entering, replacing and removing notes, what retiring hides and refuses, what an overruled editor may report, the names and counts in the reply for a suggestion or a worklist, cutting a worklist at its limit, and writing the JSON.
 - The server is compared with a plain model (src/model.tests) as reports, withdrawals, rulings, notes and guides come in, as items and statistics are retired and reinstated, as patches are added out of order, moved, renamed and removed, and as the date changes. That covers periods, item tables, guides' releases and lists, contradictions, reports, rulings, notes, suggestions and worklists. The model has two items, three statistics, three values and up to eight patches, and only reads a list's first page. Apart from the model's rules, those tests check that a guide is flagged wherever every tester found it wrong, that an overruled editor starts no contradiction, and that a worklist agrees with the item table and the suggestion, and has nothing with a standing report.
 - In a wiki that's nearly full, drawn additions, retirements and reinstatements are refused exactly when they would pass a limit.
 - Statistics are read in batches of 50. Other tests give 120 of them different values, and read them through the item table, guides that cite several items, and a suggestion. Another reads a worklist of 1,503.
-- Tests also cover who may do what, the limits, simultaneous and repeated requests, that rulings made at once agree with their record, that a citation and a retirement at once don't both go through, that notes sent at once aren't mixed, that suggestions find a change by halving, and that a token isn't stored, logged or given away by another caller's replies.
+- Tests also cover who may do what, the limits, simultaneous and repeated requests, that rulings made at once agree with their record, that a citation and a retirement at once don't both go through, nor a patch's removal and a report that would stand there, that notes sent at once aren't mixed, that suggestions find a change by halving, and that a token isn't stored, logged or given away by another caller's replies.
 - With 1,000 patches, 20,000 statistics and 1.2 million reports, the slowest request took about 2 seconds, or 3 with a million noted changes too. A worklist took a little less than `/next-test`. A ruling that overruled 100,000 reports took about 3. A statistic with 2 million different values can still be read.

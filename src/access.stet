@@ -77,6 +77,16 @@ pub Patches is row_ids.Table {
 pub fn patches() -> Rows<Patches> { Patches.rows().read_only() }
 pub fn patches_to_manage(_: Moderator) -> Writable<Patches> { Patches.rows() }
 
+pub type RemovedPatches {}
+
+RemovedPatches is tables.Shared {
+  name = "removed_patch"
+  fixed = ["id", "version"]
+}
+
+pub fn removed_patches() -> Rows<RemovedPatches> { RemovedPatches.rows().read_only() }
+pub fn removed_patches_to_add(_: Moderator) -> Writable<RemovedPatches> { RemovedPatches.rows() }
+
 // ## Items and their statistics
 
 pub type Items {}

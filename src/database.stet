@@ -237,5 +237,42 @@ pub Migrations is db.Schema {
         create index noted_change_by_patch on noted_change (patch_id)
         """,
     ),
+    // A removed patch leaves its id and version here, for its reports to show. No id is used again.
+    db.step(
+      "create_removed_patch",
+      "create table removed_patch (id bigint primary key, version text not null)",
+    ),
+    // So a report's patch is in either table, and the next two take the place of its foreign key.
+    db.step(
+      "standing_report_has_a_patch",
+      """
+        create function standing_report_has_a_patch() returns trigger language plpgsql as $$ begin
+          perform 1 from patch where id = new.patch_id for key share;
+          if found then return null; end if;
+          raise sqlstate '23R01' using constraint = tg_name;
+        end $$;
+        create trigger standing_report_has_a_patch after insert or update of state on report
+          for each row when (new.state = 'standing') execute function standing_report_has_a_patch()
+        """,
+    ),
+    db.step(
+      "removal_loses_no_report",
+      """
+        create function removal_loses_no_report() returns trigger language plpgsql as $$ begin
+          if 0 = (
+            select count(*) from report where patch_id = old.id
+              and (state = 'standing' or not exists (select 1 from removed_patch where id = old.id)))
+          then return null; end if;
+          raise sqlstate '23R01' using constraint = tg_name;
+        end $$;
+        create constraint trigger removal_loses_no_report after delete on patch
+          initially deferred for each row execute function removal_loses_no_report()
+        """,
+    ),
+    // This locks both tables, so it takes them in the order that requests do.
+    db.step(
+      "let_reports_outlast_their_patch",
+      "lock table patch; alter table report drop constraint report_patch_id_fkey",
+    ),
   ]
 }

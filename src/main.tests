@@ -62,6 +62,7 @@ fn set_up_people(name: Str) -> Customer {
     people: [admin(), moderator, editor],
     never_changes: [
       ([editor], "select * from patch"),
+      ([editor], "select * from removed_patch"),
       ([editor], "select * from ruling"),
       ([editor], "select * from noted_change"),
       ([editor], "select * from item where slug in ('sword', {name})"),

@@ -141,6 +141,26 @@ fn check_is_distinct(edit tx: Tx, new: NewPatch, except: Id<Patches>?) {
   }
 }
 
+// Its notes go with it, but its reports stay on the record.
 fn remove_patch(moderator: Moderator, edit tx: Tx, version: Slug) {
-  tx.must_change("delete from {access.patches_to_manage(moderator)} where version = {version}")
+  id = find(edit tx, version).id
+
+  // For `exists`, Postgres might scan every patch's reports in the hope of an early match.
+  standing_count = row.required(
+    tx.one<Int>(
+      "select count(*) from {access.reports()} where patch_id = {id} and state = 'standing'"
+    )
+  )
+  if standing_count > 0 {
+    fail error.conflict("a report stands on that patch", code: "tested")
+  }
+
+  tx.must_change("delete from {access.patches_to_manage(moderator)} where id = {id}")
+  tx.execute(
+    "insert into {access.removed_patches_to_add(moderator)} (id, version) values ({id}, {version})"
+  )
+}
+
+pub fn is_removed(edit tx: Tx, id: Int) -> Bool {
+  tx.one<Int>("select id from {access.removed_patches()} where id = {id}") is not none
 }

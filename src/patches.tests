@@ -4,8 +4,9 @@ import sql { Sql }
 import tasks
 import server/scenarios { Reply, anonymous, move_clock, wait }
 import ./scenes {
-  People, add_editor, add_moderator, admin, advice, cites_10, cites_12, damage, is_flagged, note,
-  outcome, periods, release, report, rule, with_rows, with_server, with_three_patches,
+  People, add_editor, add_moderator, admin, advice, broken_rule, cites_10, cites_12, damage,
+  is_flagged, note, outcome, periods, release, report, rule, with_rows, with_server,
+  with_three_patches,
 }
 
 with scenarios
@@ -259,5 +260,25 @@ test "no report comes to stand on a patch that's removed at the same moment" {
       expect outcomes == ["204", if is_restored { "409 patch_removed" } else { "404" }]
       expect reports() == [Listed { patch: "1.3", state: "overruled", patch_removed: true }]
     }
+  })
+}
+
+test "the database refuses to lose a report with its patch, or to let one stand on a removed one" {
+  with_mistake_removed(people => {
+    expect broken_rule("""
+      with gone as (delete from patch where version = '1.1' returning id, version)
+      insert into removed_patch select * from gone
+      """)
+      == "removal_loses_no_report"
+    _ = people.ann.post("/reports/1/withdraw", "")
+    expect broken_rule("delete from patch where version = '1.1'") == "removal_loses_no_report"
+
+    expect broken_rule("update report set state = 'standing' where id = 3")
+      == "standing_report_has_a_patch"
+    expect broken_rule("""
+      insert into report (statistic_id, patch_id, author_id, value, note)
+      select 1, id, 1, '10', '' from removed_patch
+      """)
+      == "standing_report_has_a_patch"
   })
 }

@@ -32,6 +32,9 @@ data Report is Json, Row {
   note: Text,
   author: Text,
   reported_at: Moment,
+
+  // This is either true or left out.
+  patch_removed: Bool?,
 }
 
 data Filter is http.Query { patch: Slug? = none }
@@ -52,9 +55,13 @@ fn list_reports(
   }
 
   rows: sql.Rows<Report> = """
-    select report.id, patch.version as patch, value, state, note, author.name as author, reported_at
+    select report.id, patch.version as patch, value, state, note, author.name as author, reported_at,
+      patch_removed
     from {reports}
-    join {access.patches()} on patch.id = report.patch_id
+    join (
+      select id, version, null as patch_removed from {access.patches()}
+      union all select id, version, true from {access.removed_patches()}
+    ) patch on patch.id = report.patch_id
     join {access.account_names()} author on author.id = report.author_id
     """
   tx.page<Report>(rows, "id", paging.page())

@@ -68,16 +68,14 @@ test "only its author withdraws a report, and it stays on the record" {
   })
 }
 
-test "nothing that has a report can be removed" {
+test "no item or statistic that has a report can be removed" {
   with_server(() => {
     add_sword(patch_count: 1)
     id = report(admin(), "p0", "1").int_at("id")
     state = each("standing", "withdrawn", "overruled")
     if state == "withdrawn" { _ = admin().post("/reports/{id}/withdraw", "") }
     if state == "overruled" { _ = scenes.rule(admin(), id, "overrule") }
-    for path in ["/patches/p0", "/items/sword", damage] {
-      expect admin().delete(path).status() == 409
-    }
+    for path in ["/items/sword", damage] { expect admin().delete(path).status() == 409 }
 
     expect states() == [state]
   })

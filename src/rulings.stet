@@ -10,6 +10,7 @@ import server/row
 import server/verbs { Verbs }
 import ./access { Editor, Moderator }
 import ./items
+import ./patches
 import ./reports { State }
 import ./values { Value }
 import ./words { Reason, Slug }
@@ -61,6 +62,10 @@ data Added is Json, Row { id: Int }
 fn add_ruling(moderator: Moderator, edit tx: Tx, id: Int, new: NewRuling) -> Created<Added> {
   open = access.reports_to_rule_on(moderator)
   subject = error.found(tx.find<Subject>(access.reports(), id))
+  if patches.is_removed(edit tx, subject.patch_id) {
+    fail error.conflict("a moderator has removed its patch", code: "patch_removed")
+  }
+
   if subject.state is :withdrawn {
     fail error.conflict("its author has withdrawn it", code: "withdrawn")
   }

@@ -10,7 +10,7 @@ insert into item (slug, name) values ('sword', 'Sword');
 insert into statistic (item_id, slug) values (1, 'damage'), (1, 'weight');
 insert into account (name, role) select n, 'editor' from generate_series(2, 21) n;
 alter table report disable trigger user, drop constraint report_statistic_id_fkey,
-  drop constraint report_patch_id_fkey, drop constraint report_author_id_fkey;
+  drop constraint report_author_id_fkey;
 insert into report (statistic_id, patch_id, author_id, value, note)
 select 1, 1, 2 + n / 100000, n, '' from generate_series(0, 1999999) n;
 analyze report;
