@@ -4,7 +4,7 @@ import tasks
 import server/scenarios { TestClient, anonymous, wait }
 import ./scenes {
   add_editor, add_moderator, add_sword, admin, broken_rule, damage, outcome, periods, release,
-  report, rule, states, weight, with_server, with_small_wiki,
+  report, rule, states, weight, with_server, with_small_wiki, with_three_patches,
 }
 
 with scenarios
@@ -274,5 +274,31 @@ test "an editor's report during the ruling against them is overruled or refused"
     is_saved = states().size == 3
     expect outcomes == ["201", if is_saved { "201" } else { "409 overruled" }]
     expect periods(damage) == ["p0-p0 confirmed 10"]
+  })
+}
+
+test "an editor who was overruled in favor of a withdrawn report can send theirs again" {
+  with_three_patches(people => {
+    for patch in ["1.1", "1.3"] { _ = report(people.cy, patch, "12") }
+    upheld = report(people.ann, "1.2", "10").int_at("id")
+    _ = report(people.bo, "1.2", "11")
+    _ = rule(people.mo, upheld, "uphold")
+    expect outcome(report(people.bo, "1.2", "11")) == "409 already_reported"
+
+    _ = people.ann.post("/reports/{upheld}/withdraw", "")
+    expect people.bo.get("/patches/1.2/worklist").int_at("total") == 1
+    expect outcome(report(people.bo, "1.2", "11")) == "201"
+    expect periods(damage).has("1.2-1.2 confirmed 11")
+    expect states()[2..] == ["withdrawn", "overruled", "standing"]
+    expect outcome(report(people.bo, "1.2", "11")) == "409 already_reported"
+    expect outcome(report(people.bo, "1.2", "999")) == "409 overruled"
+  })
+}
+
+test "a report that was itself given the verdict overrule can't be sent again" {
+  with_three_patches(people => {
+    _ = rule(people.mo, report(people.bo, "1.2", "11").int_at("id"), "overrule")
+    expect outcome(report(people.bo, "1.2", "11")) == "409 already_reported"
+    expect outcome(report(people.bo, "1.2", "10")) == "201"
   })
 }
