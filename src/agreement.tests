@@ -18,6 +18,7 @@ with Keys, keys.KeyChecks = scenes.test_keys()
 type Step =
   | report(Sent)
   | withdraw(Person, u8)
+  | withdraw_all(Stat, Version)
   | rule(Verdict, u8)
   | add_patch(Release)
   | correct_patch(Version, Release)
@@ -91,6 +92,10 @@ fn take_step(edit model: Model, editors: [TestClient], step: Step) {
     :withdraw(by, pick) => {
       id = picked(report_ids, pick)
       expect editors[Int(by)].post("/reports/{id}/withdraw", "").status() == model.withdraw(by, id)
+    }
+    :withdraw_all(stat, patch) => for report in model.standing(stat, patch) {
+      reply = editors[Int(report.sent.by)].post("/reports/{report.id}/withdraw", "")
+      expect reply.status() == model.withdraw(report.sent.by, report.id)
     }
     :rule(verdict, pick) => {
       (report_id, reason) = (picked(report_ids, pick), "reason {model.rulings.size}")
@@ -641,6 +646,22 @@ test "reports agree with a plain model, however a ruling is fought" (first: Verd
 
   // It begins with a ruling on Bo's report.
   play([[Step.rule(first, 1)] + argument(moves)])
+}
+
+type FewMoves = List<Move> where it.size <= 8
+
+test "reports agree with a plain model, when an overruled editor tests where nothing stands" (
+  before: FewMoves,
+  after: FewMoves,
+) {
+  set_time_limit(5m)
+  retest: List<Step> = [
+    :withdraw_all(:sword_damage, :b),
+    :report(Sent { by: :bo, stat: :sword_damage, patch: :b, amount: :high }),
+  ]
+
+  // It begins with Ann's report being upheld over Bo's.
+  play([[Step.rule(:uphold, 2)] + argument(before) + retest + argument(after)])
 }
 
 const without_b: List<Step> = [:rule(:overrule, 1), :withdraw(:ann, 2), :remove_patch(:b)]

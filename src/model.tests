@@ -116,15 +116,22 @@ pub fn Model.is_overruled(self, by: Person, stat: Stat, patch: Version) -> Bool 
   })
 }
 
+fn Model.is_repeat(self, sent: Sent) -> Bool {
+  same = @reports.filter(report => {
+    report.sent == sent and report.is_on(sent.patch) and report.state is not :withdrawn
+  })
+
+  if not @standing(sent.stat, sent.patch).is_empty() { return not same.is_empty() }
+  @rulings.any(
+    ruling => ruling.verdict is :overrule and same.any(report => report.id == ruling.report_id)
+  )
+}
+
 // A report can conflict in several ways, so this gives the code too.
 pub fn Model.add_report(edit self, id: Int, sent: Sent) -> Text {
   if @is_retired(sent.stat) { return "409 retired" }
   if not @versions().has(sent.patch) { return "404" }
-  if @reports.any(
-    report => report.sent == sent and report.is_on(sent.patch) and report.state is not :withdrawn
-  ) {
-    return "409 already_reported"
-  }
+  if @is_repeat(sent) { return "409 already_reported" }
 
   standing = @standing(sent.stat, sent.patch).map(report => report.sent.amount)
   is_allowed = standing.is_empty() or standing.has(sent.amount)
