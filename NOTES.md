@@ -32,8 +32,8 @@
 - A contradiction is two standing reports with different values for one statistic on one patch. A majority doesn't settle it. Until it's settled, the untested patches on either side are unknown too.
 - Upholding a report overrules those that contradict it, and restores any overruled ones that agree with it. Overruling one leaves the rest alone. A withdrawn report can't be ruled on.
 - A ruling only covers the reports that exist when it's made, so another editor's test that disagrees opens the contradiction again. Overruled reports stay so until a moderator restores them, even if the upheld one is withdrawn.
-- An editor can't report the same value twice for one statistic and patch, unless they've withdrawn the first. They can't withdraw an overruled report.
-- An editor who has an overruled report on a statistic and patch may only report a value that's standing there, and any other gets 409 `overruled`. If nothing stands there, they may report any new value. Repeating their own gets `already_reported`. That ends if their report is restored.
+- An editor can't report the same value twice for one statistic and patch, unless they've withdrawn the first, or nothing stands there and the first was never itself given the verdict `overrule`. The first then stays overruled, but upholding that value restores it as usual, and both stand. They can't withdraw an overruled report.
+- An editor who has an overruled report on a statistic and patch may only report a value that's standing there, and any other gets 409 `overruled`. If nothing stands there, they may report any value that isn't a repeat. A repeat gets `already_reported` either way. The restriction ends if their report is restored.
 - Rulings take effect in the order that they're listed, even if they're made at once. One that changes nothing is still listed.
 - Moderators may rule on their own reports. The reason for a ruling or a retirement can't be blank, and nor can a name or a title. Authors' and moderators' names are public.
 - A noted change speaks for its own patch and the later ones, short of the first that has a standing report or a newer change for that statistic. So it speaks for none while its own patch is tested, even if the test refutes it.

@@ -21,7 +21,7 @@ A moderator can remove a patch, with its notes, unless a report stands there, ev
 An item or a statistic that has a report can't be removed, but a moderator can *retire* it, unless a guide cites it (409 `cited`). A statistic is also retired while its item is. What's retired leaves the list of items, the item tables, the patches' notes, the suggestions, the worklists and the contradictions, and doesn't count toward the limits. It keeps its slug, its reports, its rulings and its page, where `retired` gives the `moderator`, `reason` and `retired_at`. A new report, statistic, citation or noted change for it gets 409 `retired`, as does asking for its next test.
 
 ## Running it
-Build it with `stet release`. It needs an empty database on Postgres 14 or later, and any number of copies can share one. HOST and PORT default to 127.0.0.1 and 8080, and HOSTS lists any other names that it answers to. It has no rate limit, so a public wiki needs one in front of it.
+Build it with `stet release`. It needs an empty database on Postgres 14 or later, and any number of copies can share one. To upgrade, stop the old copies first, since an older build may not refuse a repeated report once the database has been migrated. HOST and PORT default to 127.0.0.1 and 8080, and HOSTS lists any other names that it answers to. It has no rate limit, so a public wiki needs one in front of it.
 
     export ADMIN_TOKEN=$(openssl rand -hex 16)
     DATABASE_URL=postgres://wiki@localhost/wiki out/main &
@@ -58,7 +58,7 @@ A value is a number, or `"absent"` if the patch has no such item or statistic. R
 | | `GET /healthz` | 200 if it's up |
 | Editor | `POST /items` | `slug`, `name`, `statistics?` |
 | | `POST /items/:item/statistics` | `slug` |
-| | `POST STAT/reports` | `patch`, `value`, `note?`. An editor who's been overruled there has to agree with a standing report, if there is one |
+| | `POST STAT/reports` | `patch`, `value`, `note?`. An editor who's been overruled there has to agree with a standing report, if there is one. If there's none, they may send their overruled value again, unless that report was itself ever given the verdict `overrule` |
 | | `POST /reports/:id/withdraw` | Only their own |
 | | `GET /next-test`, `GET /items/:item/next-test`, `GET STAT/next-test` | The patch to test, what that would gain (`checks_notes`, `clears_unknown` and `checks_presumed`), and a statistic to start with |
 | | `GET /patches/:version/worklist` | Its `total`, and the first 100 `tests`. `?limit=` takes 1 to 1,000 |
@@ -114,7 +114,7 @@ The sizes of `clears_unknown` and `checks_presumed` are only tested, and so is w
 - No report stands on a removed patch, and a patch that has reports is only removed if its version is kept for them.
 - A guide cites something, and nothing that's retired.
 
-**Only tested:** all of the SQL, joining the proved steps, assembling the item table, filtering guides, entering, replacing and removing notes, what retiring hides and refuses, what an overruled editor may report, the names and counts in the reply for a suggestion or a worklist, cutting a worklist at its limit, and writing the JSON.
+**Only tested:** all of the SQL, joining the proved steps, assembling the item table, filtering guides, entering, replacing and removing notes, what retiring hides and refuses, what counts as a repeated report, what an overruled editor may report, the names and counts in the reply for a suggestion or a worklist, cutting a worklist at its limit, and writing the JSON.
 - The server is compared with a plain model (src/model.tests) as reports, withdrawals, rulings, notes and guides come in, as items and statistics are retired and reinstated, as patches are added out of order, moved, renamed and removed, and as the date changes. That covers periods, item tables, guides' releases and lists, contradictions, reports, rulings, notes, suggestions and worklists. The model has two items, three statistics, three values and up to eight patches, and only reads a list's first page. Apart from the model's rules, those tests check that a guide is flagged wherever every tester found it wrong, that an overruled editor starts no contradiction, and that a worklist agrees with the item table and the suggestion, and has nothing with a standing report.
 - In a wiki that's nearly full, drawn additions, retirements and reinstatements are refused exactly when they would pass a limit.
 - Statistics are read in batches of 50. Other tests give 120 of them different values, and read them through the item table, guides that cite several items, and a suggestion. Another reads a worklist of 1,503.

@@ -218,7 +218,7 @@ pub Migrations is db.Schema {
         """,
     ),
     // Each new report looks for its author's overruled ones. With this, that reads no standing
-    // report, so it doesn't conflict with others that are being added.
+    // report.
     db.step(
       "index_overruled_report",
       """
@@ -274,5 +274,16 @@ pub Migrations is db.Schema {
       "let_reports_outlast_their_patch",
       "lock table patch; alter table report drop constraint report_patch_id_fkey",
     ),
+    // Whether a report is a repeat depends on other rows, so this index can't be unique.
+    db.step(
+      "index_report_by_value",
+      """
+        create index concurrently if not exists report_by_value
+        on report (statistic_id, patch_id, value, author_id) where state <> 'withdrawn'
+        """,
+    ),
+    // An older build has no other check for repeats.
+    db.step("drop_reported_once", "drop index concurrently if exists reported_once")
+      .block_rollback(),
   ]
 }

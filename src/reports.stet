@@ -85,38 +85,50 @@ fn add_report(
     quotas.reports_per_account,
   )
 
-  // An overruled report still conflicts, so its author can't undo the ruling by sending it again.
-  added = tx.execute_one<Added>("""
+  earlier = access.reports().where("statistic_id = {statistic_id} and patch_id = {patch_id}")
+  check_may_report(editor, edit tx, earlier, new.value)
+  Created(row.required(tx.execute_one<Added>("""
     insert into {own} (statistic_id, patch_id, author_id, value, note)
     values ({statistic_id}, {patch_id}, {access.account_id(editor.id)}, {new.value}, {new.note})
-    on conflict do nothing returning id
-    """)
-    else fail error.conflict("you've reported that already", code: "already_reported")
-
-  earlier = access.reports()
-    .where("statistic_id = {statistic_id} and patch_id = {patch_id} and id <> {added.id}")
-  check_respects_rulings(editor, edit tx, earlier, new.value)
-  Created(added)
+    returning id
+    """)))
 }
 
-// An editor who's overruled among these reports has to agree with one that stands, if any does.
-fn check_respects_rulings(editor: Editor, edit tx: Tx, earlier: sql.Rows<Reports>, value: Value) {
-  is_overruled = row.required(tx.one<Bool>("""
-    select exists (
-      select 1 from {earlier} where author_id = {access.account_id(editor.id)} and state = 'overruled')
-    """))
-  if not is_overruled { return }
+// Whether an editor has reported a value before, and whether any report of theirs is overruled.
+data Past is Row { has_value: Bool, is_overruled: Bool }
 
-  standing = earlier.where("state = 'standing'")
-  stands_alone = row.required(tx.one<Bool>("""
-    select exists (select 1 from {standing}) and not exists (select 1 from {standing} where value = {value})
+// `earlier` has the reports for one statistic and patch.
+fn check_may_report(editor: Editor, edit tx: Tx, earlier: sql.Rows<Reports>, value: Value) {
+  own = earlier.where("author_id = {access.account_id(editor.id)}")
+  same = own.where("value = {value} and state <> 'withdrawn'")
+  past = row.required(tx.one<Past>("""
+    select exists (select 1 from {same}) as has_value,
+      exists (select 1 from {own} where state = 'overruled') as is_overruled
     """))
-  if stands_alone {
+  if not past.has_value and not past.is_overruled { return }
+
+  // Nobody can undo a ruling by sending their report again. But if it only lost to another, they
+  // may once nothing stands.
+  standing = earlier.where("state = 'standing'")
+  is_tested = has_any(edit tx, standing)
+  ruled_out = same.where("""
+    exists (select 1 from {access.rulings()} where report_id = report.id and verdict = 'overrule')
+    """)
+  if past.has_value and (is_tested or has_any(edit tx, ruled_out)) {
+    fail error.conflict("you've reported that already", code: "already_reported")
+  }
+
+  // An overruled editor has to agree with a report that stands, if any does.
+  if past.is_overruled and is_tested and not has_any(edit tx, standing.where("value = {value}")) {
     fail error.conflict(
       "a moderator has overruled you there, so you can only report a value that's standing",
       code: "overruled",
     )
   }
+}
+
+fn has_any(edit tx: Tx, reports: sql.Rows<Reports>) -> Bool {
+  row.required(tx.one<Bool>("select exists (select 1 from {reports})"))
 }
 
 fn withdraw(editor: Editor, edit tx: Tx, id: Int) {

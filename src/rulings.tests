@@ -302,3 +302,55 @@ test "a report that was itself given the verdict overrule can't be sent again" {
     expect outcome(report(people.bo, "1.2", "10")) == "201"
   })
 }
+
+// On 1.2, Ann's report 1 was upheld over Bo's 2, which says 11, and Cy's 3, which says 12. Then she
+// withdrew it.
+fn with_upheld_withdrawn(scene: fn(scenes.People)) {
+  with_three_patches(people => {
+    for (editor, value) in [(people.ann, "10"), (people.bo, "11"), (people.cy, "12")] {
+      _ = report(editor, "1.2", value)
+    }
+
+    _ = rule(people.mo, 1, "uphold")
+    _ = people.ann.post("/reports/1/withdraw", "")
+    scene(people)
+  })
+}
+
+test "upholding a report that was sent again restores the first, and either is then a repeat" {
+  withdrawn = each(2, 4)
+  with_upheld_withdrawn(people => {
+    expect rule(people.mo, report(people.bo, "1.2", "11").int_at("id"), "uphold").status() == 201
+    expect states() == ["withdrawn", "standing", "overruled", "standing"]
+    expect people.bo.post("/reports/{withdrawn}/withdraw", "").status() == 204
+    expect outcome(report(people.bo, "1.2", "11")) == "409 already_reported"
+  })
+}
+
+test "the verdict overrule still counts after the report was restored and lost to another" {
+  with_upheld_withdrawn(people => {
+    for (id, verdict) in [(2, "overrule"), (2, "uphold"), (3, "uphold")] {
+      expect rule(people.mo, id, verdict).status() == 201
+    }
+
+    expect people.cy.post("/reports/3/withdraw", "").status() == 204
+    expect outcome(report(people.bo, "1.2", "11")) == "409 already_reported"
+  })
+}
+
+test "of two overruled reports that are sent again at once, only one stands" {
+  is_same = each(false, true)
+  with_upheld_withdrawn(people => {
+    outcomes = simulate(only: [], () => tasks.map_index(2, n => {
+      outcome(
+        if n == 0 or is_same {
+          report(people.bo, "1.2", "11")
+        } else {
+          report(people.cy, "1.2", "12")
+        }
+      )
+    }))
+
+    expect outcomes.sorted() == ["201", "409 already_reported"]
+  })
+}
