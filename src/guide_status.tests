@@ -2,7 +2,7 @@ import keys
 import server/scenarios { anonymous }
 import ./scenes {
   add_sword, admin, cites_10, cites_12, draft, is_flagged, note, release, report, weight,
-  with_eight_patches, with_server, with_small_wiki,
+  with_eight_patches, with_server, with_small_wiki, with_three_patches,
 }
 
 with scenarios
@@ -204,5 +204,24 @@ test "an announced value outranks an earlier dispute, but a change with no value
     // Once a side has its value, it would be unknown without the notes.
     _ = report(people.cy, "1.4", "12")
     expect scenes.periods(cites_12).last() == "1.3-1.8 unknown"
+  })
+}
+
+test "a change with no value keeps the flags of an announced value that nobody has tested since" {
+  with_three_patches(people => {
+    _ = note(people.mo, "1.2", ["damage 12"])
+    _ = note(people.mo, "1.3", ["damage"])
+    expect scenes.periods(cites_10) == ["1.1-1.1 unknown", "1.2-1.3 outdated"]
+    expect scenes.periods(cites_12) == ["1.1-1.2 unknown", "1.3-1.3 outdated"]
+    expect anonymous().get("/patches/1.3/guides?status=outdated").int_at("items.size") == 2
+
+    _ = release("1.4", "2026-04-01")
+    id = report(people.ann, "1.4", "10").int_at("id")
+    expect scenes.periods(cites_10)
+      == ["1.1-1.1 unknown", "1.2-1.2 outdated", "1.3-1.3 unknown", "1.4-1.4 confirmed"]
+
+    _ = people.ann.post("/reports/{id}/withdraw", "")
+    _ = note(people.mo, "1.2", [])
+    for guide in [cites_10, cites_12] { expect scenes.periods(guide) == ["1.1-1.4 unknown"] }
   })
 }
