@@ -116,6 +116,34 @@ pub proof fn tests_outrank_notes(
     == check_of(citation, Timeline(patch_count, tests, []).entries()[patch], taken)
 }
 
+// After the last test, a further change with no value never takes a flag away, on any patch.
+pub proof fn a_change_with_no_value_keeps_flags(
+  patch_count: Size,
+  tests: [Test],
+  changes: [Change],
+  further: Change,
+  with_further: [Change],
+  patch: Size,
+  citation: Citation,
+  taken: Set<Side>,
+) {
+  require patch < patch_count and further.patch < patch_count and further.value is none
+  require tests.all(test => test.patch < further.patch)
+  require changes.all(change => change.patch < patch_count and change.patch != further.patch)
+  require with_further == changes + [further]
+
+  // A patch notes at most one change to a statistic.
+  require every a in changes {
+    every b in changes { a.patch != b.patch or a == b }
+  }
+
+  spec before = Timeline(patch_count, tests, changes).entries()[patch]
+  spec after = Timeline(patch_count, tests, with_further).entries()[patch]
+  claim if check_of(citation, before, taken).is_outdated() {
+    check_of(citation, after, taken).is_outdated()
+  }
+}
+
 // Each cited statistic's entry on every patch.
 type CitedFacts = Map<Id<Statistics>, List<Entry>>
 
