@@ -20,6 +20,7 @@
 14. A worklist's entry never shows a different status, value or `noted` from the item table's.
 15. Nobody is sent by `next-test` to a patch that isn't out, and `latest` is never one.
 16. Removing a patch loses no report or ruling, and no report ever stands on a removed patch, even if the requests come at once.
+17. After a statistic's last test, a further change with no value never takes a guide's flag away.
 
 ## Other rules
 - Patches are ordered by date, and then by `number_in_day`, which is 1 if it's left out. No two share both.
@@ -37,7 +38,7 @@
 - Rulings take effect in the order that they're listed, even if they're made at once. One that changes nothing is still listed.
 - Moderators may rule on their own reports. The reason for a ruling or a retirement can't be blank, and nor can a name or a title. Authors' and moderators' names are public.
 - A noted change speaks for its own patch and the later ones, short of the first that has a standing report or a newer change for that statistic. So it speaks for none while its own patch is tested, even if the test refutes it.
-- Where a change speaks, a citation is unknown if it has the announced value, and otherwise outdated, even after a dispute. If no value is announced, it's outdated unless it would be unknown there without any notes.
+- Where a change speaks, a citation is unknown if it has the announced value, and otherwise outdated, even after a dispute. If no value is announced, it's outdated unless it would be unknown there without any notes. Even then it's outdated if an earlier change announced a value, and no report stands on that one's patch or any later one, whether or not that's out.
 - A change is `untested` or `disputed` if its patch is. It's `refuted` if the confirmed value isn't the announced one, or is also confirmed on the patch just before, and otherwise `tested`. A value that's only presumed on the patch before refutes nothing.
 - Sending a patch's notes replaces them, and the earlier ones leave no record. It has to name the patch, and not `latest`. If several changes are at fault, the first one decides the refusal.
 - Changes to what's retired are left out of a patch's notes, are kept when those are replaced, and return on reinstatement. They still count on the statistic's own page. The limit of 1,000 is on the list that's sent, so reinstating can take a patch's notes past it, and they're still read in one reply.

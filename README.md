@@ -12,7 +12,7 @@ A patch is *out* from the start of its date, in UTC. `latest` and a guide's `is_
 
 A guide cites values. It's `outdated` on a patch where the wiki shows another value for any of them, or where one is disputed and no standing report has the cited value. Such a dispute also makes it outdated on the later patches, if none of those has a standing report. Otherwise it has the weakest status of those that it cites, and it *holds* where that's confirmed or presumed.
 
-A moderator enters the changes that a patch's notes announce. A change *speaks* for its own patch and the later ones, short of the first that's tested or has a newer change to that statistic. There the item table and the list of guides show it as `noted`, and it decides each citation, even after a dispute. If a value is announced, a citation of that one is unknown and any other is outdated. If none is, a citation is outdated unless it would be unknown without any notes. Editors are sent first to the tests that check the most notes: on a change's own patch, and on the one before if that's unknown.
+A moderator enters the changes that a patch's notes announce. A change *speaks* for its own patch and the later ones, short of the first that's tested or has a newer change to that statistic. There the item table and the list of guides show it as `noted`, and it decides each citation, even after a dispute. If a value is announced, a citation of that one is unknown and any other is outdated. If none is, a citation is outdated unless it would be unknown without any notes. Even then it's outdated if an earlier change announced a value, and no report for the statistic stands on that one's patch or any later one. Editors are sent first to the tests that check the most notes: on a change's own patch, and on the one before if that's unknown.
 
 An editor who'd rather stay on the patch that they have installed asks for its *worklist*. That has the statistics that its item table shows as unknown or presumed, with the most useful test first. Those that are disputed on the patch are left out, since they're for a moderator to settle. Each entry has the `item` and `statistic`, the `status` and any `value` and `noted` from the item table, and a suggestion's three counts for that one test. There are no pages, so ask again after reporting.
 
@@ -95,6 +95,7 @@ No proof rules out an error reply. Below, a *test* is a standing report, and a p
 **Proved of guides,** in their periods, `holds_on` and a release's list:
 - A guide is confirmed exactly where every value that it cites is confirmed. It holds exactly where each is confirmed or presumed.
 - It's outdated exactly where one of its citations is. A citation is outdated where the wiki shows another value. Where the wiki shows none, a noted change that speaks for the patch decides, as the top of this page says. If none speaks, it's outdated where a dispute counts and no test in it has the cited value.
+- After a statistic's last test, adding a change with no value, on a patch that had no change to it, leaves every outdated citation outdated.
 - A dispute counts on its own patch, and on the later ones if none of those is tested.
 - On a tested patch, a citation is outdated if no test has its value, and notes never change how it's judged.
 - A guide's `is_outdated` is true exactly when it's outdated on the newest patch that's out.

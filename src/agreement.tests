@@ -688,6 +688,12 @@ data Notes { patch: OpeningPatch, changes: [Amount??; 3] }
 
 type SomeNotes = List<Notes> where it.size <= 5
 
+fn noting(notes: [Notes]) -> List<Step> {
+  notes.map(each => Step.note(each.patch, Stat.all.filter_map(stat => {
+    each.changes[Int(stat)].map(amount => Announced { stat, amount })
+  })))
+}
+
 // Each statistic has a guide for each value, and any of the opening's patches may be tested.
 test "the server agrees with a plain model, whatever the notes say" (
   notes: SomeNotes,
@@ -695,9 +701,20 @@ test "the server agrees with a plain model, whatever the notes say" (
   steps: FewSteps,
 ) {
   set_time_limit(5m)
-  noting = notes.map(each => Step.note(each.patch, Stat.all.filter_map(stat => {
-    each.changes[Int(stat)].map(amount => Announced { stat, amount })
-  })))
+  play([guide_for_each_value() + noting(notes) + reports_in(disputes) + steps])
+}
 
-  play([guide_for_each_value() + noting + reports_in(disputes) + steps])
+// The sword's weight is untested, and its damage was last tested in a dispute on the first patch.
+const nothing_presumed: List<Step> = [
+  :withdraw_all(:sword_weight, :d),
+  :withdraw_all(:sword_damage, :b),
+  :report(Sent { by: :bo, stat: :sword_damage, patch: :d, amount: :high }),
+]
+
+test "guides agree with a plain model, whatever is noted where nothing is presumed" (
+  notes: SomeNotes,
+  steps: FewSteps,
+) {
+  set_time_limit(5m)
+  play([guide_for_each_value() + nothing_presumed + noting(notes) + steps])
 }

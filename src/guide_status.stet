@@ -58,7 +58,7 @@ fn check_of(citation: Citation, entry: Entry, taken: Set<Side>) -> Check {
     none => is_on_no_side
     some(change) => match change.value {
       some(announced) => announced != citation.value
-      none => entry.without_notes is not :unknown or is_on_no_side
+      none => entry.follows_announcement or entry.without_notes is not :unknown or is_on_no_side
     }
   }
 
@@ -72,7 +72,9 @@ spec fn is_wrong(citation: Citation, entry: Entry, taken: Set<Side>) -> Bool {
   change = entry.change else return is_missing_from_dispute(citation, entry, taken)
   if change.value is some(announced) { return announced != citation.value }
 
-  // With no value announced, only a citation that would be unknown anyway is spared.
+  // With no value announced, only a citation that would be unknown anyway is spared, and none is
+  // after an announced value that's still to be tested.
+  if entry.follows_announcement { return true }
   not (entry.without_notes is :unknown and not is_missing_from_dispute(citation, entry, taken))
 }
 
@@ -137,10 +139,30 @@ pub proof fn a_change_with_no_value_keeps_flags(
     every b in changes { a.patch != b.patch or a == b }
   }
 
-  spec before = Timeline(patch_count, tests, changes).entries()[patch]
-  spec after = Timeline(patch_count, tests, with_further).entries()[patch]
-  claim if check_of(citation, before, taken).is_outdated() {
-    check_of(citation, after, taken).is_outdated()
+  spec before = Timeline(patch_count, tests, changes)
+  spec after = Timeline(patch_count, tests, with_further)
+  claim if check_of(citation, before.entries()[patch], taken).is_outdated() {
+    check_of(citation, after.entries()[patch], taken).is_outdated()
+  }
+
+  prove after.findings == before.findings and after.without_notes == before.without_notes
+  prove every at in 0..patch_count {
+    if before.noted[at] is not none { after.noted[at] == before.noted[at] }
+  }
+
+  prove after.speaking[patch] == before.speaking[patch] or after.speaking[patch] == further
+  prove after.entries()[patch].dispute == before.entries()[patch].dispute
+  prove if before.entries()[patch].follows_announcement {
+    after.entries()[patch].follows_announcement
+  }
+
+  prove if before.speaking[patch] is some(change)
+      and change.value is not none
+      and after.speaking[patch] == further {
+    change.patch < patch
+      and after.noted[change.patch] == change
+      and (every later in change.patch..patch_count { after.findings[later] is :untested })
+      and after.entries()[patch].follows_announcement
   }
 }
 
@@ -148,7 +170,14 @@ pub proof fn a_change_with_no_value_keeps_flags(
 type CitedFacts = Map<Id<Statistics>, List<Entry>>
 
 spec fn entry_for(citation: Citation, facts: CitedFacts, patch: Int) -> Entry {
-  blank = Entry { fact: :unknown, without_notes: :unknown, dispute: none, change: none }
+  blank = Entry {
+    fact: :unknown,
+    without_notes: :unknown,
+    dispute: none,
+    change: none,
+    follows_announcement: false,
+  }
+
   found = facts.get(citation.statistic.id) else return blank
   found.get(patch) else blank
 }

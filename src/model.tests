@@ -315,9 +315,25 @@ pub fn Model.disputed_on(self, stat: Stat) -> List<Version> {
   })
 }
 
+// An earlier change announced a value, and no report stands on its patch or any later one.
+fn Model.has_untested_value_before(self, change: Change) -> Bool {
+  var is_earlier = false
+  for version in @versions().reversed() {
+    if not @standing(change.stat, version).is_empty() { return false }
+    if is_earlier and @change_on(change.stat, version) is some(other) and other.amount is not none {
+      return true
+    }
+
+    if version == change.patch { is_earlier = true }
+  }
+
+  false
+}
+
 pub fn Model.is_outdated(self, cite: Cite, patch: Int) -> Bool {
   if @speaking(cite.stat, patch) is some(change) {
     if change.amount is some(announced) { return announced != cite.amount }
+    if @has_untested_value_before(change) { return true }
     return @without_notes().guide_status(Guide { id: 0, by: :ann, cites: [cite] }, patch)
       != "unknown"
   }
