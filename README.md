@@ -119,5 +119,5 @@ The sizes of `clears_unknown` and `checks_presumed` are only tested, and so is w
 - The server is compared with a plain model (src/model.tests) as reports, withdrawals, rulings, notes and guides come in, as items and statistics are retired and reinstated, as patches are added out of order, moved, renamed and removed, and as the date changes. That covers periods, item tables, guides' releases and lists, contradictions, reports, rulings, notes, suggestions and worklists. The model has two items, three statistics, three values and up to eight patches, and only reads a list's first page. Apart from the model's rules, those tests check that a guide is flagged wherever every tester found it wrong, that an overruled editor starts no contradiction, and that a worklist agrees with the item table and the suggestion, and has nothing with a standing report.
 - In a wiki that's nearly full, drawn additions, retirements and reinstatements are refused exactly when they would pass a limit.
 - Statistics are read in batches of 50. Other tests give 120 of them different values, and read them through the item table, guides that cite several items, and a suggestion. Another reads a worklist of 1,503.
-- Tests also cover who may do what, the limits, simultaneous and repeated requests, that rulings made at once agree with their record, that a citation and a retirement at once don't both go through, nor a patch's removal and a report that would stand there, that notes sent at once aren't mixed, that suggestions find a change by halving, and that a token isn't stored, logged or given away by another caller's replies.
+- Tests also cover who may do what, the limits, simultaneous and repeated requests, that rulings made at once agree with their record, that a citation and a retirement at once don't both go through, nor a patch's removal and a report that would stand there, that notes sent at once aren't mixed or refused, that two writes for the same unique key get the same replies at once as in turn, that suggestions find a change by halving, and that a token isn't stored, logged or given away by another caller's replies.
 - With 1,000 patches, 20,000 statistics and 1.2 million reports, the slowest request took about 2 seconds, or 3 with a million noted changes too. A worklist took a little less than `/next-test`. A ruling that overruled 100,000 reports took about 3. A statistic with 2 million different values can still be read.

@@ -105,5 +105,12 @@ fn replace_notes(moderator: Moderator, edit tx: Tx, version: Slug, new: NewNotes
     delete from {changes} where patch_id = {patch_id}
       and statistic_id in (select named.id from {items.active_statistics()} named)
     """)
-  _ = tx.insert_all(changes, rows.values())
+
+  // Only notes that are being sent at the same time can conflict. With this clause, that has the
+  // transaction run again, and not refused. The order keeps the two from deadlocking.
+  _ = tx.insert_all(
+    changes,
+    rows.values().sorted_by(row => row.statistic_id),
+    on_conflict: "(statistic_id, patch_id) do update set value = excluded.value",
+  )
 }

@@ -124,16 +124,19 @@ fn correct_patch(moderator: Moderator, edit tx: Tx, version: Slug, new: NewPatch
     """))
 }
 
-// The table's unique keys would refuse these too, but couldn't say what to do about it.
+// The table's unique keys would refuse these too, but couldn't say what to do about it. Each is
+// looked up by its own key, so that a request that loses a race for it is run again.
 fn check_is_distinct(edit tx: Tx, new: NewPatch, except: Id<Patches>?) {
-  others = history(edit tx).patches.filter(patch => some(patch.id) != except)
-  if others.any(other => other.version == new.version) {
+  same_version = tx.one<Patch>("select * from {access.patches()} where version = {new.version}")
+  if same_version is some(other) and some(other.id) != except {
     fail error.conflict("another patch has that version", code: "version_taken")
   }
 
-  if others.any(
-    other => other.released_on == new.released_on and other.number_in_day == new.number_in_day
-  ) {
+  same_date = tx.one<Patch>("""
+    select * from {access.patches()}
+    where released_on = {new.released_on} and number_in_day = {new.number_in_day}
+    """)
+  if same_date is some(other) and some(other.id) != except {
     fail error.conflict(
       "another patch has that date, so give a different number_in_day",
       code: "date_taken",
