@@ -39,3 +39,6 @@ with serving(CROWD):
     call("POST", f"/reports/{slip['id']}/rulings", {"verdict": "overrule", "reason": "A slip"})
     assert refusal("POST", reports, {"patch": "p0", "value": -2}) == "overruled"
     call("POST", reports, {"patch": "p0", "value": 1999999})
+    assert refusal("POST", reports, {"patch": "p0", "value": -1}) == "already_reported"
+    assert len(read(reports)["items"]) == 100
+    assert refusal("DELETE", "/patches/p0") == "tested"

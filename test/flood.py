@@ -32,3 +32,10 @@ with serving(FLOOD):
         """)
     assert written == "1", f"to overrule one report, it wrote {written}"
     assert read(DAMAGE)["periods"] == [confirmed]
+
+    # Once nothing stands among them all, the 12 can be sent again, or the patch be removed.
+    call("POST", f"/reports/{honest['id']}/withdraw")
+    again = call("POST", f"{DAMAGE}/reports", {"patch": "p0", "value": 12})
+    call("POST", f"/reports/{again['id']}/withdraw")
+    call("DELETE", "/patches/p0")
+    assert [report["patch_removed"] for report in read(f"{DAMAGE}/reports")["items"]] == [True] * 100

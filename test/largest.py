@@ -110,9 +110,22 @@ def check_disputes():
     assert len(call("GET", "/contradictions")["items"]) == 100
 
 
+def check_future_and_removal():
+    call("PUT", "/patches/p999", {"version": "p999", "released_on": "9999-12-31"})
+    assert read("/patches/latest/items")["patch"] == "p998"
+
+    assert refusal("DELETE", "/patches/p0") == "tested"
+    sql("update report set state = 'withdrawn' where patch_id = 1")
+    call("DELETE", "/patches/p0")
+    reports = read("/items/i00021/statistics/s1/reports")["items"]
+    assert len(reports) == 10
+    assert [report["patch"] for report in reports if "patch_removed" in report] == ["p0"]
+
+
 with serving(FILL):
     check_writes()
     check_reads()
     check_worklists()
     check_retiring()
     check_disputes()
+    check_future_and_removal()
