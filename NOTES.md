@@ -1,7 +1,7 @@
 # Notes
 
 ## Open questions
-- Should a worklist have the statistics that are disputed on its patch? The ticket asks for all that the item table shows as unknown, which includes those. But they have standing reports there, so rule 5 forbids it, and another test wouldn't settle them. For now they're left out of `tests` and `total`, so a worklist can be empty while the table still has unknown cells. They're under `/contradictions`.
+None.
 
 ## Rules that must always hold
 1. Each statistic has exactly one status on each patch.
@@ -41,7 +41,7 @@
 - Where a change speaks, a citation is unknown if it has the announced value, and otherwise outdated, even after a dispute. If no value is announced, it's outdated unless it would be unknown there without any notes. Even then it's outdated if an earlier change announced a value, and no report stands on that one's patch or any later one, whether or not that's out.
 - A change is `untested` or `disputed` if its patch is. It's `refuted` if the confirmed value isn't the announced one, or is also confirmed on the patch just before, and otherwise `tested`. A value that's only presumed on the patch before refutes nothing.
 - Sending a patch's notes replaces them, and the earlier ones leave no record. It has to name the patch, and not `latest`. If several changes are at fault, the first one decides the refusal.
-- Changes to what's retired are left out of a patch's notes, are kept when those are replaced, and return on reinstatement. They still count on the statistic's own page. The limit of 1,000 is on the list that's sent, so reinstating can take a patch's notes past it, and they're still read in one reply.
+- Changes to what's retired are left out of a patch's notes, are kept when those are replaced, and return on reinstatement. They still count on the statistic's own page. The limit of 1,000 is on the list that's sent, so reinstating can take a patch's notes past it, and they're still read in one reply. A list that replaces those is held to 1,000 too.
 - A test checks a note if the statistic is untested on that patch, and either has a change noted there, or is unknown there and has one noted on the next patch. It counts as unknown for this even if only an earlier change makes it so.
 - A test is useful first for the notes that it would check, then for the unknown patches that it would clear, and then for the presumed ones that it would check. The last two are counted as if there were no notes. How many people play each release doesn't count.
 - For those two, a test's score is the patches that it would speak for if it agreed with a neighboring test, taking the worse case if there's one on each side. Scores are added up over the statistics, and a tie goes to the newer patch. The statistic to start with is the one that scores most there, or the first by item and slug if several do. A disputed statistic isn't suggested on that patch, but is listed as a contradiction.

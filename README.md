@@ -41,6 +41,8 @@ This adds five patches, a sword, two tests that disagree and a guide. The admin 
     wiki /patches/1.1/items               # damage is confirmed as 10
     wiki /guides/1/releases               # it holds on 1.1, and is outdated now
 
+On a huge wiki, worklists and `/next-test` are slow, since each reads every standing report. With 1,000 patches and 20,000 statistics, on 4 cores, one took up to 3 seconds with a million reports and 19 with 8 million. With 13 million it got 504 after 30 seconds. Many at once hold up other callers: with a million reports, 16 editors who kept asking delayed other requests by up to 9 seconds, and 48 made some fail with 503 or 504.
+
 ## Routes
 A value is a number, or `"absent"` if the patch has no such item or statistic. Replies give it as text. In a read, a version may be `latest`. Below, STAT is `/items/:item/statistics/:statistic`, and `?` marks an optional field.
 
