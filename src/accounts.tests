@@ -92,9 +92,10 @@ test "a token never reaches the database or the log" {
 test "nobody else's replies depend on an author's token" {
   set_time_limit(5m)
   two_worlds.run(with_server, worlds => {
-    scenes.add_sword(patch_count: 1)
+    scenes.add_patches(1)
+    scenes.add_sword()
     (ann, bo, mo) = (add_moderator("ann"), add_editor("bo"), add_moderator("mo"))
-    _ = scenes.rule(ann, scenes.report(ann, "p0", "1").int_at("id"), "uphold")
+    _ = scenes.rule(ann, scenes.report(ann, "1.1", "1").int_at("id"), "uphold")
     _ = ann.post("/guides", scenes.draft([("damage", "1")]))
     _ = worlds.secretly(
       owner: ann,

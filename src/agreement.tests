@@ -515,7 +515,7 @@ const opening: List<Step> = [
 // Takes the opening and then each list of steps, and compares the answers after each list.
 fn play(rounds: [List<Step>]) {
   with_server(() => {
-    scenes.add_sword(patch_count: 0)
+    scenes.add_sword()
     expect admin().post("/items", `{"slug":"axe","name":"Axe","statistics":["damage"]}`).status()
       == 201
     editors = [add_editor("ann"), add_editor("bo")]

@@ -1,8 +1,8 @@
 import keys
 import server/scenarios { anonymous }
 import ./scenes {
-  add_sword, admin, cites_10, cites_12, draft, is_flagged, note, release, report, weight,
-  with_eight_patches, with_server, with_small_wiki, with_three_patches,
+  add_patches, add_sword, admin, cites_10, cites_12, draft, is_flagged, note, release, report,
+  weight, with_eight_patches, with_server, with_small_wiki, with_three_patches,
 }
 
 with scenarios
@@ -14,23 +14,26 @@ fn write_guide(cited: [(Str, Str)]) -> Text {
 
 test "a guide is only confirmed where all that it cites is" {
   with_server(() => {
-    add_sword(patch_count: 6)
-    for (patch, value) in [("p0", "10"), ("p1", "10"), ("p2", "10"), ("p4", "12")] {
+    add_patches(6)
+    add_sword()
+    for (patch, value) in [("1.1", "10"), ("1.2", "10"), ("1.3", "10"), ("1.5", "12")] {
       _ = report(admin(), patch, value)
     }
 
-    _ = report(admin(), "p1", "3", weight)
+    _ = report(admin(), "1.2", "3", weight)
     guide = write_guide([("damage", "10"), ("weight", "3")])
-    expect scenes.periods(guide)
-      == ["p0-p0 unknown", "p1-p1 confirmed", "p2-p2 presumed", "p3-p3 unknown", "p4-p5 outdated"]
-    expect anonymous().get(guide).json_at("holds_on") == `["p1","p2"]`
+    expect scenes.periods(guide) == [
+      "1.1-1.1 unknown", "1.2-1.2 confirmed", "1.3-1.3 presumed", "1.4-1.4 unknown",
+      "1.5-1.6 outdated",
+    ]
+    expect anonymous().get(guide).json_at("holds_on") == `["1.2","1.3"]`
     expect anonymous().get("/guides/9/releases").status() == 404
   })
 }
 
 test "a guide is flagged when a new test finds another value, until that's overruled" {
   with_server(() => {
-    add_sword(patch_count: 0)
+    add_sword()
     guide = write_guide([("damage", "10"), ("weight", "3")])
     expect anonymous().get(guide).body == `{"is_outdated":false,"holds_on":[],"periods":[]}`
 
@@ -48,10 +51,11 @@ test "a guide is flagged when a new test finds another value, until that's overr
 
 test "only the newest patch decides whether a guide is flagged" {
   with_server(() => {
-    add_sword(patch_count: 3)
-    for (patch, value) in [("p0", "10"), ("p2", "12")] { _ = report(admin(), patch, value) }
+    add_patches(3)
+    add_sword()
+    for (patch, value) in [("1.1", "10"), ("1.3", "12")] { _ = report(admin(), patch, value) }
     (for_old, for_today) = (write_guide([("damage", "10")]), write_guide([("damage", "12")]))
-    expect scenes.periods(for_today) == ["p0-p0 outdated", "p1-p1 unknown", "p2-p2 confirmed"]
+    expect scenes.periods(for_today) == ["1.1-1.1 outdated", "1.2-1.2 unknown", "1.3-1.3 confirmed"]
     expect not is_flagged(for_today) and is_flagged(for_old)
 
     // The value is changed back, in a newer patch.
@@ -62,18 +66,19 @@ test "only the newest patch decides whether a guide is flagged" {
     // While it's disputed there neither guide holds, and the one that nobody backs stays flagged.
     _ = report(admin(), "next", "11")
     expect is_flagged(for_today) and not is_flagged(for_old)
-    expect anonymous().get(for_old).json_at("holds_on") == `["p0"]`
-    expect anonymous().get(for_today).json_at("holds_on") == `["p2"]`
+    expect anonymous().get(for_old).json_at("holds_on") == `["1.1"]`
+    expect anonymous().get(for_today).json_at("holds_on") == `["1.3"]`
   })
 }
 
 test "a release's list of guides says which values are outdated" {
   with_server(() => {
-    add_sword(patch_count: 3)
-    for (patch, value) in [("p0", "10"), ("p1", "12")] { _ = report(admin(), patch, value) }
+    add_patches(3)
+    add_sword()
+    for (patch, value) in [("1.1", "10"), ("1.2", "12")] { _ = report(admin(), patch, value) }
     for value in ["12", "10"] { _ = write_guide([("damage", value)]) }
 
-    old_release = anonymous().get("/patches/p0/guides")
+    old_release = anonymous().get("/patches/1.1/guides")
     expect old_release.text_at("items.0.status") == "outdated"
     expect old_release.text_at("items.1.status") == "confirmed"
 

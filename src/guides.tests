@@ -12,7 +12,7 @@ with Keys, keys.KeyChecks = scenes.test_keys()
 
 test "anyone can read a guide and what it cites" {
   with_server(() => {
-    add_sword(patch_count: 0)
+    add_sword()
     expect anonymous().post("/guides", draft([("damage", "10")])).status() == 401
     id = add_editor("ann").post("/guides", draft([("damage", "10.0")])).int_at("id")
     guide = anonymous().get("/guides/{id}")
@@ -54,7 +54,7 @@ test "a guide may reach each of its limits, but not pass one" {
 
 test "a guide cites one or more real statistics, once each" {
   with_server(() => {
-    add_sword(patch_count: 0)
+    add_sword()
     path = "/guides/{admin().post("/guides", draft([("weight", "3")])).int_at("id")}"
     before = anonymous().get(path).body
     refusals = [
@@ -75,7 +75,7 @@ test "a guide cites one or more real statistics, once each" {
 
 test "only its author or a moderator changes a guide" {
   with_server(() => {
-    add_sword(patch_count: 0)
+    add_sword()
     (ann, bo, mo) = (add_editor("ann"), add_editor("bo"), add_moderator("mo"))
     for (changer, value) in [(ann, "2"), (mo, "3")] {
       path = "/guides/{ann.post("/guides", draft([("weight", "1")])).int_at("id")}"
@@ -93,7 +93,7 @@ test "only its author or a moderator changes a guide" {
 
 test "two edits at once don't mix their citations" {
   with_server(() => {
-    add_sword(patch_count: 0)
+    add_sword()
     path = "/guides/{admin().post("/guides", draft([("weight", "1")])).int_at("id")}"
     drafts = [draft([("damage", "2")]), draft([("weight", "3")])]
     expect tasks.map_index(2, n => admin().put(path, drafts[n]).status()) == [204, 204]

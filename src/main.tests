@@ -6,14 +6,17 @@ import server/access_test { Customer }
 import server/request_search
 import server/scenarios
 import server/test_db
-import ./scenes { add_editor, add_sword, admin, damage, draft, report, rule, with_server }
+import ./scenes {
+  add_editor, add_patches, add_sword, admin, damage, draft, report, rule, with_server,
+}
 
 with scenarios
 with Keys, keys.KeyChecks = scenes.test_keys()
 
 fn with_wiki(scene: fn()) {
   with_server(() => {
-    add_sword(patch_count: 3)
+    add_patches(3)
+    add_sword()
     scene()
   })
 }
@@ -22,16 +25,16 @@ fn set_up_people(name: Str) -> Customer {
   (editor, moderator) = (add_editor(name), scenes.add_moderator("{name} the moderator"))
   _ = editor.post("/items", json.object().text("slug", name).text("name", name).finish())
   _ = editor.post("/items/{name}/statistics", `{"slug":"reach"}`)
-  _ = editor.post("/reports/{report(editor, "p0", "1").int_at("id")}/withdraw", "")
-  _ = rule(moderator, report(editor, "p0", "2").int_at("id"), "uphold")
-  for value in ["1", "2"] { _ = report(editor, "p1", value) }
+  _ = editor.post("/reports/{report(editor, "1.1", "1").int_at("id")}/withdraw", "")
+  _ = rule(moderator, report(editor, "1.1", "2").int_at("id"), "uphold")
+  for value in ["1", "2"] { _ = report(editor, "1.2", value) }
   for author in [editor, moderator] {
     guide = draft([("damage", "2")])
     _ = author.put("/guides/{author.post("/guides", guide).int_at("id")}", guide)
   }
 
-  _ = scenes.note(moderator, "p2", ["damage 3", "weight"])
-  for path in [damage, "{damage}/rulings", "{damage}/next-test", "/patches/p2/notes"] {
+  _ = scenes.note(moderator, "1.3", ["damage 3", "weight"])
+  for path in [damage, "{damage}/rulings", "{damage}/next-test", "/patches/1.3/notes"] {
     _ = editor.get(path)
   }
 

@@ -217,17 +217,18 @@ test "a removed patch's reports never count for a new one with its version" {
 
 test "a patch isn't removed while a report stands there for something retired" {
   with_server(() => {
-    scenes.add_sword(patch_count: 1)
-    _ = report(admin(), "p0", "10")
+    scenes.add_patches(1)
+    scenes.add_sword()
+    _ = report(admin(), "1.1", "10")
     expect scenes.retire(admin(), "/items/sword").status() == 204
-    expect outcome(admin().delete("/patches/p0")) == "409 tested"
+    expect outcome(admin().delete("/patches/1.1")) == "409 tested"
   })
 }
 
 test "a removed patch leaves no place in the limit, no notes and no reply to repeat" {
   is_reported = each(false, true)
   with_rows([all_patches_but_one], () => {
-    scenes.add_sword(patch_count: 0)
+    scenes.add_sword()
     retrying = admin().with_header("idempotency-key", "k")
     typo = `{"version":"typo","released_on":"2026-01-01"}`
     expect retrying.post("/patches", typo).status() == 201

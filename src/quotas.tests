@@ -10,7 +10,7 @@ with Keys, keys.KeyChecks = scenes.test_keys()
 
 // This leaves room for 3 items and 101 statistics.
 const nearly_full: Sql = """
-  insert into patch (version, released_on, number_in_day) values ('p0', '2020-01-01', 1);
+  insert into patch (version, released_on, number_in_day) values ('1.1', '2020-01-01', 1);
   insert into item (slug, name) select n, n from generate_series(1, 9997) n;
   insert into statistic (item_id, slug) select 1 + n / 50, n from generate_series(1, 19899) n
   """
@@ -111,7 +111,7 @@ fn play(steps: [Step]) -> List<Step> {
       wiki = wanted
 
       // With a report, it can never be removed.
-      if step is :add_item(name, _) { _ = scenes.report(admin(), "p0", "1", path(name, :s1)) }
+      if step is :add_item(name, _) { _ = scenes.report(admin(), "1.1", "1", path(name, :s1)) }
     }
   })
 

@@ -1,8 +1,8 @@
 import keys
 import server/scenarios { anonymous }
 import ./scenes {
-  add_editor, add_sword, admin, damage, note, release, report, weight, with_eight_patches,
-  with_server,
+  add_editor, add_patches, add_sword, admin, damage, note, release, report, weight,
+  with_eight_patches, with_server,
 }
 
 with scenarios
@@ -10,72 +10,77 @@ with Keys, keys.KeyChecks = scenes.test_keys()
 
 test "the patches between two tests that disagree are unknown" {
   with_server(() => {
-    add_sword(patch_count: 8)
-    for (patch, value) in [("p6", "12"), ("p1", "10"), ("p3", "10.0")] {
+    add_patches(8)
+    add_sword()
+    for (patch, value) in [("1.7", "12"), ("1.2", "10"), ("1.4", "10.0")] {
       _ = report(admin(), patch, value)
     }
 
     expect scenes.periods(damage) == [
-      "p0-p0 unknown",
-      "p1-p1 confirmed 10",
-      "p2-p2 presumed 10",
-      "p3-p3 confirmed 10",
-      "p4-p5 unknown",
-      "p6-p6 confirmed 12",
-      "p7-p7 presumed 12",
+      "1.1-1.1 unknown",
+      "1.2-1.2 confirmed 10",
+      "1.3-1.3 presumed 10",
+      "1.4-1.4 confirmed 10",
+      "1.5-1.6 unknown",
+      "1.7-1.7 confirmed 12",
+      "1.8-1.8 presumed 12",
     ]
     expect anonymous().get(weight).body
-      == `{"periods":[{"first":"p0","last":"p7","status":"unknown"}],"disputed_on":[],"noted_on":[]}`
+      == `{"periods":[{"first":"1.1","last":"1.8","status":"unknown"}],"disputed_on":[],"noted_on":[]}`
   })
 }
 
 test "a patch that's entered late takes its place by its date" {
   with_server(() => {
-    add_sword(patch_count: 2)
-    for (patch, value) in [("p0", "1"), ("p1", "2")] { _ = report(admin(), patch, value) }
+    add_patches(2)
+    add_sword()
+    for (patch, value) in [("1.1", "1"), ("1.2", "2")] { _ = report(admin(), patch, value) }
     _ = release("late", "2026-01-03")
-    expect scenes.periods(damage) == ["p0-p0 confirmed 1", "late-late unknown", "p1-p1 confirmed 2"]
+    expect scenes.periods(damage)
+      == ["1.1-1.1 confirmed 1", "late-late unknown", "1.2-1.2 confirmed 2"]
 
-    _ = admin().put("/patches/late", `{"version":"late","released_on":"2026-02-01"}`)
+    _ = admin().put("/patches/late", `{"version":"late","released_on":"2026-03-01"}`)
     expect scenes.periods(damage)[2] == "late-late presumed 2"
   })
 }
 
 test "a contradiction is unknown until one side withdraws" {
   with_server(() => {
-    add_sword(patch_count: 2)
+    add_patches(2)
+    add_sword()
     (ann, bo) = (add_editor("ann"), add_editor("bo"))
-    _ = report(ann, "p0", "1")
-    id = report(bo, "p0", "2").int_at("id")
-    expect scenes.periods(damage) == ["p0-p1 unknown"]
-    expect anonymous().get(damage).json_at("disputed_on") == `["p0"]`
+    _ = report(ann, "1.1", "1")
+    id = report(bo, "1.1", "2").int_at("id")
+    expect scenes.periods(damage) == ["1.1-1.2 unknown"]
+    expect anonymous().get(damage).json_at("disputed_on") == `["1.1"]`
 
     _ = bo.post("/reports/{id}/withdraw", "")
-    expect scenes.periods(damage) == ["p0-p0 confirmed 1", "p1-p1 presumed 1"]
+    expect scenes.periods(damage) == ["1.1-1.1 confirmed 1", "1.2-1.2 presumed 1"]
   })
 }
 
 test "a reader gets the item table for their release, a page at a time" {
   with_server(() => {
-    add_sword(patch_count: 3)
+    add_patches(3)
+    add_sword()
     _ = admin().post("/items", `{"slug":"axe","name":"Axe"}`)
-    for (patch, value) in [("p0", "absent"), ("p1", "7.5")] { _ = report(admin(), patch, value) }
+    for (patch, value) in [("1.1", "absent"), ("1.2", "7.5")] { _ = report(admin(), patch, value) }
 
-    expect anonymous().get("/patches/p0/items").json_at("items.1.statistics")
+    expect anonymous().get("/patches/1.1/items").json_at("items.1.statistics")
       == `{"damage":{"status":"confirmed","value":"absent"},"weight":{"status":"unknown"}}`
 
     first = anonymous().get("/patches/latest/items?limit=1")
-    expect first.text_at("patch") == "p2"
+    expect first.text_at("patch") == "1.3"
     expect first.json_at("items") == `[{"slug":"axe","name":"Axe","statistics":{}}]`
     second = anonymous().get("/patches/latest/items?after={first.text_at("next")}")
     expect second.json_at("items.0.statistics.damage") == `{"status":"presumed","value":"7.5"}`
-    expect anonymous().get("/patches/p9/items").status() == 404
+    expect anonymous().get("/patches/1.9/items").status() == 404
   })
 }
 
 test "a wiki with no patches has no periods and no table" {
   with_server(() => {
-    add_sword(patch_count: 0)
+    add_sword()
     expect scenes.periods(damage).is_empty()
     expect anonymous().get("/patches/latest/items").status() == 404
   })

@@ -5,8 +5,8 @@ import tasks
 import server/scenarios { anonymous }
 import server/test_db
 import ./scenes {
-  add_editor, add_moderator, add_sword, admin, broken_rule, damage, report, states, with_rows,
-  with_server,
+  add_editor, add_moderator, add_patches, add_sword, admin, broken_rule, damage, report, states,
+  with_rows, with_server,
 }
 
 with scenarios
@@ -14,13 +14,15 @@ with Keys, keys.KeyChecks = scenes.test_keys()
 
 test "anyone can read who reported what" {
   with_server(() => {
-    add_sword(patch_count: 2)
+    add_patches(2)
+    add_sword()
     ann = add_editor("ann")
-    expect ann.post("{damage}/reports", `{"patch":"p1","value":12.50,"note":"on a dummy"}`).status()
+    expect ann.post("{damage}/reports", `{"patch":"1.2","value":12.50,"note":"on a dummy"}`)
+        .status()
       == 201
-    expect report(ann, "p0", "absent").status() == 201
+    expect report(ann, "1.1", "absent").status() == 201
 
-    listed = anonymous().get("{damage}/reports?patch=p1")
+    listed = anonymous().get("{damage}/reports?patch=1.2")
     expect listed.int_at("items.size") == 1
     expect listed.text_at("items.0.value") == "12.5" and listed.text_at("items.0.author") == "ann"
     expect listed.text_at("items.0.note") == "on a dummy"
@@ -30,48 +32,52 @@ test "anyone can read who reported what" {
 
 test "a reader can ask for the reports on the latest patch" {
   with_server(() => {
-    add_sword(patch_count: 2)
-    for patch in ["p1", "p0"] { _ = report(admin(), patch, "1") }
+    add_patches(2)
+    add_sword()
+    for patch in ["1.2", "1.1"] { _ = report(admin(), patch, "1") }
     listed = anonymous().get("{damage}/reports?patch=latest")
     expect listed.status() == 200
-    expect listed.int_at("items.size") == 1 and listed.text_at("items.0.patch") == "p1"
+    expect listed.int_at("items.size") == 1 and listed.text_at("items.0.patch") == "1.2"
   })
 }
 
 test "a report needs an editor, a patch, a statistic and a new value" {
   with_server(() => {
-    add_sword(patch_count: 1)
+    add_patches(1)
+    add_sword()
     ann = add_editor("ann")
-    expect report(anonymous(), "p0", "1").status() == 401
-    expect report(ann, "p9", "1").status() == 404
+    expect report(anonymous(), "1.1", "1").status() == 401
+    expect report(ann, "1.9", "1").status() == 404
     expect report(ann, "latest", "1").status() == 404
-    expect report(ann, "p0", "1", "/items/sword/statistics/luck").status() == 404
-    expect report(ann, "p0", "lots").status() == 400
-    expect report(ann, "p0", "1").status() == 201
-    expect report(ann, "p0", "1.0").text_at("code") == "already_reported"
+    expect report(ann, "1.1", "1", "/items/sword/statistics/luck").status() == 404
+    expect report(ann, "1.1", "lots").status() == 400
+    expect report(ann, "1.1", "1").status() == 201
+    expect report(ann, "1.1", "1.0").text_at("code") == "already_reported"
   })
 }
 
 test "only its author withdraws a report, and it stays on the record" {
   with_server(() => {
-    add_sword(patch_count: 1)
+    add_patches(1)
+    add_sword()
     ann = add_editor("ann")
-    path = "/reports/{report(ann, "p0", "1").int_at("id")}/withdraw"
+    path = "/reports/{report(ann, "1.1", "1").int_at("id")}/withdraw"
     for other in [add_editor("bo"), add_moderator("mo")] {
       expect other.post(path, "").status() == 404
     }
 
     expect states() == ["standing"]
     expect ann.post(path, "").status() == 204 and ann.post(path, "").status() == 204
-    expect report(ann, "p0", "1").status() == 201
+    expect report(ann, "1.1", "1").status() == 201
     expect states() == ["withdrawn", "standing"]
   })
 }
 
 test "no item or statistic that has a report can be removed" {
   with_server(() => {
-    add_sword(patch_count: 1)
-    id = report(admin(), "p0", "1").int_at("id")
+    add_patches(1)
+    add_sword()
+    id = report(admin(), "1.1", "1").int_at("id")
     state = each("standing", "withdrawn", "overruled")
     if state == "withdrawn" { _ = admin().post("/reports/{id}/withdraw", "") }
     if state == "overruled" { _ = scenes.rule(admin(), id, "overrule") }
@@ -82,11 +88,12 @@ test "no item or statistic that has a report can be removed" {
 }
 
 test "a report isn't lost if what it's about is removed at the same moment" {
-  path = each("/patches/p0", "/items/sword", damage)
+  path = each("/patches/1.1", "/items/sword", damage)
   with_server(() => {
-    add_sword(patch_count: 1)
+    add_patches(1)
+    add_sword()
     statuses = simulate(only: [], () => tasks.map_index(2, n => {
-      if n == 0 { report(admin(), "p0", "1").status() } else { admin().delete(path).status() }
+      if n == 0 { report(admin(), "1.1", "1").status() } else { admin().delete(path).status() }
     }))
 
     is_saved = not test_db.rows("select id from report").is_empty()
@@ -96,10 +103,11 @@ test "a report isn't lost if what it's about is removed at the same moment" {
 
 test "the extremes of a value and a note are kept exactly" {
   with_server(() => {
-    add_sword(patch_count: 1)
+    add_patches(1)
+    add_sword()
     values = ["1000000000000", "-1000000000000", "999999999999.999999", "-0.000001"]
     for at, value in values {
-      body = json.object().text("patch", "p0").text("value", value)
+      body = json.object().text("patch", "1.1").text("value", value)
       expect admin()
           .post("{damage}/reports", (copy body).text("note", "é".repeat(2001)).finish())
           .status()
@@ -115,8 +123,9 @@ test "the extremes of a value and a note are kept exactly" {
 
 test "the database refuses to rewrite, revive or delete a report" {
   with_server(() => {
-    add_sword(patch_count: 2)
-    _ = report(admin(), "p0", "1")
+    add_patches(2)
+    add_sword()
+    _ = report(admin(), "1.1", "1")
     expect broken_rule("update report set value = '2'") == "report_is_never_rewritten"
     expect broken_rule("update report set patch_id = 2") == "report_is_never_rewritten"
     expect broken_rule("delete from report") == "report_is_never_deleted"
@@ -135,23 +144,25 @@ test "the database refuses to rewrite, revive or delete a report" {
 
 test "a retry doesn't report twice, even if a reply is lost" {
   with_server(() => {
-    add_sword(patch_count: 1)
+    add_patches(1)
+    add_sword()
     ann = add_editor("ann").with_header("idempotency-key", "k")
-    _ = simulate(only: [:lost_reply], () => report(ann, "p0", "1"))
-    expect report(ann, "p0", "1").status() == 201
+    _ = simulate(only: [:lost_reply], () => report(ann, "1.1", "1"))
+    expect report(ann, "1.1", "1").status() == 201
     expect states() == ["standing"]
   })
 }
 
 test "a report that's sent twice at once is saved once" {
   with_server(() => {
-    add_sword(patch_count: 1)
-    expect tasks.map_index(2, _ => report(admin(), "p0", "1").status()).sorted() == [201, 409]
+    add_patches(1)
+    add_sword()
+    expect tasks.map_index(2, _ => report(admin(), "1.1", "1").status()).sorted() == [201, 409]
   })
 }
 
 const reports_up_to_quota: Sql = """
-  insert into patch (version, released_on, number_in_day) values ('p0', '2020-01-01', 1);
+  insert into patch (version, released_on, number_in_day) values ('1.1', '2020-01-01', 1);
   insert into item (slug, name) values ('sword', 'Sword');
   insert into statistic (item_id, slug) values (1, 'damage');
   insert into report (statistic_id, patch_id, author_id, value, note)
@@ -160,7 +171,7 @@ const reports_up_to_quota: Sql = """
 
 test "one account's full quota doesn't stop another's reports" {
   with_rows([reports_up_to_quota], () => {
-    expect report(admin(), "p0", "0").text_at("code") == "quota_reached"
-    expect report(add_editor("ann"), "p0", "0").status() == 201
+    expect report(admin(), "1.1", "0").text_at("code") == "quota_reached"
+    expect report(add_editor("ann"), "1.1", "0").status() == 201
   })
 }

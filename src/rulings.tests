@@ -3,8 +3,8 @@ import keys
 import tasks
 import server/scenarios { TestClient, anonymous, wait }
 import ./scenes {
-  add_editor, add_moderator, add_sword, admin, broken_rule, damage, outcome, periods, release,
-  report, rule, states, weight, with_server, with_small_wiki, with_three_patches,
+  add_editor, add_moderator, add_patches, add_sword, admin, broken_rule, damage, outcome, periods,
+  release, report, rule, states, weight, with_server, with_small_wiki, with_three_patches,
 }
 
 with scenarios
@@ -13,9 +13,10 @@ with Keys, keys.KeyChecks = scenes.test_keys()
 // On the only patch, Ann's report 1 says 10, and Bo's report 2 says 12.
 fn with_contradiction(scene: fn(TestClient, TestClient)) {
   with_server(() => {
-    add_sword(patch_count: 1)
+    add_patches(1)
+    add_sword()
     (ann, bo) = (add_editor("ann"), add_editor("bo"))
-    expect report(ann, "p0", "10").int_at("id") == 1 and report(bo, "p0", "12").int_at("id") == 2
+    expect report(ann, "1.1", "10").int_at("id") == 1 and report(bo, "1.1", "12").int_at("id") == 2
     scene(ann, bo)
   })
 }
@@ -23,11 +24,11 @@ fn with_contradiction(scene: fn(TestClient, TestClient)) {
 test "a moderator settles a contradiction, on the record" {
   with_contradiction((ann, _) => {
     expect ann.get("/contradictions").json_at("items")
-      == `[{"item":"sword","statistic":"damage","patch":"p0","report_count":2,"first_report_id":1}]`
+      == `[{"item":"sword","statistic":"damage","patch":"1.1","report_count":2,"first_report_id":1}]`
     expect rule(ann, 1, "uphold").status() == 403
     expect rule(add_moderator("mo"), 2, "uphold").status() == 201
 
-    expect periods(damage) == ["p0-p0 confirmed 12"]
+    expect periods(damage) == ["1.1-1.1 confirmed 12"]
     expect states() == ["overruled", "standing"]
     expect ann.get("/contradictions").int_at("items.size") == 0
     expect anonymous().get("{damage}/rulings").text_at("items.0.moderator") == "mo"
@@ -84,7 +85,7 @@ test "the database refuses to overrule or restore a report with no new ruling" {
     // This ruling would have overruled the later report, if that had come first.
     _ = rule(admin(), 2, "uphold")
     wait(1s)
-    later = report(admin(), "p0", "10").int_at("id")
+    later = report(admin(), "1.1", "10").int_at("id")
     expect broken_rule("update report set state = 'overruled' where id = {later}") == unruled
     expect broken_rule("update report set state = 'standing' where id = 1") == unruled
     expect states() == ["overruled", "standing", "standing"]
@@ -102,9 +103,9 @@ fn save_ruling(verdict: Str, overruled: [Int]) -> Text? {
 test "the database refuses a ruling that does more or less than it says" {
   with_contradiction((_, _) => {
     // Reports 3 and 4 are about another statistic and another patch.
-    _ = release("p1", "2026-02-01")
-    _ = report(admin(), "p0", "10", weight)
-    _ = report(admin(), "p1", "10")
+    _ = release("1.2", "2026-02-01")
+    _ = report(admin(), "1.1", "10", weight)
+    _ = report(admin(), "1.2", "10")
 
     for verdict in ["uphold", "overrule"] {
       expect save_ruling(verdict, overruled: []) == "ruling_is_carried_out"
@@ -123,23 +124,23 @@ test "an overruled editor can't withdraw or repeat the report, but a new test re
   with_contradiction((ann, _) => {
     _ = rule(admin(), 2, "uphold")
     expect ann.post("/reports/1/withdraw", "").text_at("code") == "overruled"
-    expect report(ann, "p0", "10").text_at("code") == "already_reported"
+    expect report(ann, "1.1", "10").text_at("code") == "already_reported"
     expect broken_rule("update report set state = 'withdrawn' where id = 1")
       == "overruled_report_is_never_withdrawn"
-    expect periods(damage) == ["p0-p0 confirmed 12"]
+    expect periods(damage) == ["1.1-1.1 confirmed 12"]
 
-    _ = report(add_editor("cy"), "p0", "10")
-    expect periods(damage) == ["p0-p0 unknown"]
+    _ = report(add_editor("cy"), "1.1", "10")
+    expect periods(damage) == ["1.1-1.1 unknown"]
   })
 }
 
 test "a ruling can be reversed" {
   with_contradiction((_, _) => {
-    _ = report(admin(), "p0", "10")
+    _ = report(admin(), "1.1", "10")
     _ = rule(admin(), 2, "uphold")
     _ = rule(admin(), 1, "uphold")
     expect states() == ["standing", "overruled", "standing"]
-    expect periods(damage) == ["p0-p0 confirmed 10"]
+    expect periods(damage) == ["1.1-1.1 confirmed 10"]
   })
 }
 
@@ -156,9 +157,9 @@ test "a ruling that changes no report still goes on the record" {
 test "overruling every report leaves the patch untested" {
   with_contradiction((_, _) => {
     _ = rule(admin(), 1, "overrule")
-    expect periods(damage) == ["p0-p0 confirmed 12"]
+    expect periods(damage) == ["1.1-1.1 confirmed 12"]
     _ = rule(admin(), 2, "overrule")
-    expect periods(damage) == ["p0-p0 unknown"]
+    expect periods(damage) == ["1.1-1.1 unknown"]
     expect anonymous().get(damage).json_at("disputed_on") == "[]"
   })
 }
@@ -200,12 +201,12 @@ test "a report that arrives during a ruling is either overruled or reopens it" {
   with_contradiction((_, _) => {
     cy = add_editor("cy")
     statuses = simulate(only: [], () => tasks.map_index(2, n => {
-      if n == 0 { rule(admin(), 2, "uphold").status() } else { report(cy, "p0", "10").status() }
+      if n == 0 { rule(admin(), 2, "uphold").status() } else { report(cy, "1.1", "10").status() }
     }))
 
     expect statuses == [201, 201] and states()[..2] == ["overruled", "standing"]
     is_reopened = states()[2] == "standing"
-    expect periods(damage) == [if is_reopened { "p0-p0 unknown" } else { "p0-p0 confirmed 12" }]
+    expect periods(damage) == [if is_reopened { "1.1-1.1 unknown" } else { "1.1-1.1 confirmed 12" }]
   })
 }
 
@@ -223,7 +224,7 @@ test "a late retry of a ruling doesn't overrule a report that came since" {
   with_contradiction((_, _) => {
     mo = add_moderator("mo").with_header("idempotency-key", "k")
     _ = rule(mo, 2, "uphold")
-    _ = report(admin(), "p0", "10")
+    _ = report(admin(), "1.1", "10")
     expect rule(mo, 2, "uphold").status() == 201
     expect states() == ["overruled", "standing", "standing"] and record().size == 1
   })
@@ -259,7 +260,7 @@ test "an overruled editor can put a slip right, if nothing stands there" {
 test "an overruled editor can't start a contradiction with two reports at once" {
   with_contradiction((_, bo) => {
     for id in [1, 2] { _ = rule(admin(), id, "overrule") }
-    outcomes = simulate(only: [], () => tasks.map_index(2, n => outcome(report(bo, "p0", "{n}"))))
+    outcomes = simulate(only: [], () => tasks.map_index(2, n => outcome(report(bo, "1.1", "{n}"))))
     expect outcomes.sorted() == ["201", "409 overruled"]
     expect anonymous().get(damage).json_at("disputed_on") == "[]"
   })
@@ -268,12 +269,12 @@ test "an overruled editor can't start a contradiction with two reports at once" 
 test "an editor's report during the ruling against them is overruled or refused" {
   with_contradiction((_, bo) => {
     outcomes = simulate(only: [], () => tasks.map_index(2, n => {
-      outcome(if n == 0 { rule(admin(), 1, "uphold") } else { report(bo, "p0", "12.000001") })
+      outcome(if n == 0 { rule(admin(), 1, "uphold") } else { report(bo, "1.1", "12.000001") })
     }))
 
     is_saved = states().size == 3
     expect outcomes == ["201", if is_saved { "201" } else { "409 overruled" }]
-    expect periods(damage) == ["p0-p0 confirmed 10"]
+    expect periods(damage) == ["1.1-1.1 confirmed 10"]
   })
 }
 

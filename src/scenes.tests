@@ -51,17 +51,19 @@ pub fn release(version: Str, released_on: Str) -> Reply {
   admin().post("/patches", body)
 }
 
+// Adds patches 1.1, 1.2 and so on, on the first of each month from January 2026.
+pub fn add_patches(count: Int) {
+  for n in 1..=count {
+    expect release("1.{n}", "2026-{n.zero_pad(2)}-01").status() == 201
+  }
+}
+
 pub const damage: Str = "/items/sword/statistics/damage"
 pub const weight: Str = "/items/sword/statistics/weight"
 
-// Adds a sword with those two statistics, and patches named p0, p1 and so on, two days apart.
-pub fn add_sword(patch_count: Int) {
-  for n in 0..patch_count {
-    expect release("p{n}", "2026-01-{(2 * n + 2).zero_pad(2)}").status() == 201
-  }
-
-  sword = `{"slug":"sword","name":"Sword","statistics":["damage","weight"]}`
-  expect admin().post("/items", sword).status() == 201
+pub fn add_sword(statistics: [Str] = ["damage", "weight"]) {
+  sword = json.object().text("slug", "sword").text("name", "Sword").put("statistics", statistics)
+  expect admin().post("/items", sword.finish()).status() == 201
 }
 
 pub fn report(editor: TestClient, patch: Str, value: Str, statistic: Str = damage) -> Reply {
@@ -115,7 +117,7 @@ pub fn broken_rule(statement: Sql) -> Text? {
 
 data Period is json.Json { first: Text, last: Text, status: Text, value: Text? }
 
-// The periods of a statistic or a guide, each like "p0-p2 confirmed 10".
+// The periods of a statistic or a guide, each like "1.1-1.3 confirmed 10".
 pub fn periods(path: Str) -> List<Text> {
   json.decode<List<Period>>(anonymous().get(path).json_at("periods")).map(period => {
     "{period.first}-{period.last} {period.status}" + (period.value.map(value => " {value}") else "")
@@ -163,8 +165,8 @@ pub data People { ann: TestClient, bo: TestClient, cy: TestClient, mo: TestClien
 // cites that.
 pub fn with_small_wiki(scene: fn(People)) {
   with_server(() => {
-    for n in 1..=5 { expect release("1.{n}", "2026-0{n}-01").status() == 201 }
-    add_sword(patch_count: 0)
+    add_patches(5)
+    add_sword()
     ann = add_editor("Ann")
     expect report(ann, "1.1", "10").status() == 201
     expect ann.post("/guides", draft([("damage", "10")])).int_at("id") == 1
@@ -176,8 +178,8 @@ pub fn with_small_wiki(scene: fn(People)) {
 // on 1.2. Guide 1 cites damage 10, and guide 2 cites damage 12.
 pub fn with_eight_patches(scene: fn(People)) {
   with_server(() => {
-    for n in 1..=8 { expect release("1.{n}", "2026-0{n}-01").status() == 201 }
-    add_sword(patch_count: 0)
+    add_patches(8)
+    add_sword()
     ann = add_editor("Ann")
     expect report(ann, "1.2", "10").status() == 201
     expect report(ann, "1.2", "3", weight).status() == 201
@@ -193,10 +195,9 @@ pub fn with_eight_patches(scene: fn(People)) {
 // cites damage 10, and guide 2 cites damage 12.
 pub fn with_three_patches(scene: fn(People)) {
   with_server(() => {
-    for n in 1..=3 { expect release("1.{n}", "2026-0{n}-01").status() == 201 }
+    add_patches(3)
+    add_sword(["damage"])
     ann = add_editor("Ann")
-    sword = `{"slug":"sword","name":"Sword","statistics":["damage"]}`
-    expect ann.post("/items", sword).status() == 201
     for value in ["10", "12"] {
       expect ann.post("/guides", draft([("damage", value)])).status() == 201
     }

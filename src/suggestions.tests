@@ -2,7 +2,8 @@ import json
 import keys
 import server/scenarios { anonymous }
 import ./scenes {
-  People, add_sword, admin, advice, damage, note, report, weight, with_eight_patches, with_server,
+  People, add_patches, add_sword, admin, advice, damage, note, report, weight, with_eight_patches,
+  with_server,
 }
 
 with scenarios
@@ -12,17 +13,18 @@ fn suggested(path: Str) -> Text { admin().get("{path}/next-test").text_at("sugge
 
 test "an editor is told what to test for a statistic, an item or the wiki" {
   with_server(() => {
-    add_sword(patch_count: 7)
-    for (patch, value) in [("p0", "1"), ("p6", "2")] { _ = report(admin(), patch, value) }
-    _ = report(admin(), "p0", "5", weight)
-    expect suggested(damage) == "p3" and suggested(weight) == "p6"
+    add_patches(7)
+    add_sword()
+    for (patch, value) in [("1.1", "1"), ("1.7", "2")] { _ = report(admin(), patch, value) }
+    _ = report(admin(), "1.1", "5", weight)
+    expect suggested(damage) == "1.4" and suggested(weight) == "1.7"
     expect admin().get("/items/sword/next-test").json_at("suggestion")
-      == `{"patch":"p3","checks_notes":0,"clears_unknown":3,"checks_presumed":3,"start_with":{"item":"sword","statistic":"damage"}}`
+      == `{"patch":"1.4","checks_notes":0,"clears_unknown":3,"checks_presumed":3,"start_with":{"item":"sword","statistic":"damage"}}`
 
     _ = admin().post("/items", `{"slug":"axe","name":"Axe","statistics":["damage"]}`)
-    expect suggested("/items/sword") == "p3" and suggested("") == "p3"
-    _ = report(admin(), "p3", "2")
-    expect suggested("") == "p1" and suggested("/items/axe") == "p0"
+    expect suggested("/items/sword") == "1.4" and suggested("") == "1.4"
+    _ = report(admin(), "1.4", "2")
+    expect suggested("") == "1.2" and suggested("/items/axe") == "1.1"
     expect anonymous().get("/next-test").status() == 401
   })
 }
@@ -30,8 +32,9 @@ test "an editor is told what to test for a statistic, an item or the wiki" {
 test "nothing is suggested once every patch has been tested" {
   with_server(() => {
     expect admin().get("/next-test").body == `{"suggestion":null}`
-    add_sword(patch_count: 1)
-    _ = report(admin(), "p0", "1")
+    add_patches(1)
+    add_sword()
+    _ = report(admin(), "1.1", "1")
     expect admin().get("{damage}/next-test").body == `{"suggestion":null}`
     expect admin().get("/next-test").text_at("suggestion.start_with.statistic") == "weight"
   })

@@ -16,33 +16,34 @@ const statistics_per_item = 40
 expect item_count * statistics_per_item > 2 * batch_size
 
 // Items 1 to 3 each have statistics 10 to 49, whose ids aren't in that order. Each has its own
-// value, such as 217 for item 2's statistic 17. They're all tested on p0, and the even ones on p1.
+// value, such as 217 for item 2's statistic 17. They're all tested on 1.1, and the even ones on
+// 1.2.
 const many_statistics: Sql = """
   insert into patch (version, released_on, number_in_day)
-  values ('p1', '2026-01-02', 1), ('p0', '2026-01-01', 1);
+  values ('1.2', '2026-01-02', 1), ('1.1', '2026-01-01', 1);
   insert into item (slug, name) select n, n from generate_series(1, 3) n;
   insert into statistic (item_id, slug)
   select item, n from generate_series(1, 3) item, generate_series(10, 49) n order by n desc, item;
   insert into report (statistic_id, patch_id, author_id, value, note)
   select statistic.id, patch.id, 1, item_id || slug, '' from statistic, patch
-  where version = 'p0' or slug::int % 2 = 0
+  where version = '1.1' or slug::int % 2 = 0
   """
 
 data Cell is Json { status: Text, value: Text }
 
-fn cell_on_p1(item: Str, statistic: Str) -> Cell {
+fn cell_on_latest(item: Str, statistic: Str) -> Cell {
   is_even = statistic.to_int() is some(number) and number % 2 == 0
   Cell { status: if is_even { "confirmed" } else { "presumed" }, value: "{item}{statistic}" }
 }
 
 test "every statistic in a long item table has its own value" {
   with_rows([many_statistics], () => {
-    listed = anonymous().get("/patches/p1/items")
+    listed = anonymous().get("/patches/1.2/items")
     for item in 1..=item_count {
       cells = json.decode<Map<Text, Cell>>(listed.json_at("items.{item - 1}.statistics"))
       expect cells.size == statistics_per_item
       for statistic in 10..50 {
-        expect cells.get("{statistic}") == cell_on_p1("{item}", "{statistic}")
+        expect cells.get("{statistic}") == cell_on_latest("{item}", "{statistic}")
       }
     }
   })
@@ -66,20 +67,22 @@ test "guides that cite several items are each judged by their own citations" {
       expect admin().post("/guides", scenes.draft_of(citations)).status() == 201
     }
 
-    listed = anonymous().get("/patches/p1/guides")
+    listed = anonymous().get("/patches/1.2/guides")
     for guide, status in ["presumed", "presumed", "outdated"] {
       expect listed.text_at("items.{guide}.status") == status
       expect scenes.periods("/guides/{guide + 1}/releases")
         == if status == "outdated" {
-          ["p0-p1 outdated"]
+          ["1.1-1.2 outdated"]
         } else {
-          ["p0-p0 confirmed", "p1-p1 presumed"]
+          ["1.1-1.1 confirmed", "1.2-1.2 presumed"]
         }
 
       for at in 0..statistics_per_item {
         citation = "items.{guide}.citations.{at}"
-        expect json.decode<Cell>(listed.json_at(citation))
-          == cell_on_p1(listed.text_at("{citation}.item"), listed.text_at("{citation}.statistic"))
+        expect json.decode<Cell>(listed.json_at(citation)) == cell_on_latest(
+          listed.text_at("{citation}.item"),
+          listed.text_at("{citation}.statistic"),
+        )
       }
     }
   })
@@ -88,12 +91,12 @@ test "guides that cite several items are each judged by their own citations" {
 test "a suggestion adds up every batch, and can start with a statistic from any of them" {
   item = each(1..=item_count)
   with_rows([many_statistics], () => {
-    // This one is disputed on p0, so it's the only one that's unknown on p1.
+    // This one is disputed on 1.1, so it's the only one that's unknown on 1.2.
     _ = admin().post("/items/{item}/statistics", `{"slug":"new"}`)
-    _ = scenes.report(admin(), "p0", "1", "/items/{item}/statistics/new")
-    _ = scenes.report(admin(), "p0", "2", "/items/{item}/statistics/new")
+    _ = scenes.report(admin(), "1.1", "1", "/items/{item}/statistics/new")
+    _ = scenes.report(admin(), "1.1", "2", "/items/{item}/statistics/new")
     advice = admin().get("/next-test")
-    expect advice.text_at("suggestion.patch") == "p1"
+    expect advice.text_at("suggestion.patch") == "1.2"
     expect advice.int_at("suggestion.clears_unknown") == 1
     expect advice.int_at("suggestion.checks_presumed") == item_count * statistics_per_item / 2
     expect advice.text_at("suggestion.start_with.item") == "{item}"
