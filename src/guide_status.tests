@@ -1,16 +1,12 @@
 import keys
 import server/scenarios { anonymous }
 import ./scenes {
-  add_patches, add_sword, admin, cites_10, cites_12, draft, is_flagged, note, release, report,
-  weight, with_eight_patches, with_server, with_small_wiki, with_three_patches,
+  add_guide, add_patches, add_report, add_sword, admin, is_flagged, note, release, report, weight,
+  with_server, with_wiki,
 }
 
 with scenarios
 with Keys, keys.KeyChecks = scenes.test_keys()
-
-fn write_guide(cited: [(Str, Str)]) -> Text {
-  "/guides/{admin().post("/guides", draft(cited)).int_at("id")}/releases"
-}
 
 test "a guide is only confirmed where all that it cites is" {
   with_server(() => {
@@ -21,7 +17,7 @@ test "a guide is only confirmed where all that it cites is" {
     }
 
     _ = report(admin(), "1.2", "3", weight)
-    guide = write_guide([("damage", "10"), ("weight", "3")])
+    guide = add_guide(admin(), [("damage", "10"), ("weight", "3")])
     expect scenes.periods(guide) == [
       "1.1-1.1 unknown", "1.2-1.2 confirmed", "1.3-1.3 presumed", "1.4-1.4 unknown",
       "1.5-1.6 outdated",
@@ -34,7 +30,7 @@ test "a guide is only confirmed where all that it cites is" {
 test "a guide is flagged when a new test finds another value, until that's overruled" {
   with_server(() => {
     add_sword()
-    guide = write_guide([("damage", "10"), ("weight", "3")])
+    guide = add_guide(admin(), [("damage", "10"), ("weight", "3")])
     expect anonymous().get(guide).body == `{"is_outdated":false,"holds_on":[],"periods":[]}`
 
     for (version, day) in [("old", "2026-01-01"), ("new", "2026-02-01")] {
@@ -54,7 +50,8 @@ test "only the newest patch decides whether a guide is flagged" {
     add_patches(3)
     add_sword()
     for (patch, value) in [("1.1", "10"), ("1.3", "12")] { _ = report(admin(), patch, value) }
-    (for_old, for_today) = (write_guide([("damage", "10")]), write_guide([("damage", "12")]))
+    (for_old, for_today) =
+      (add_guide(admin(), [("damage", "10")]), add_guide(admin(), [("damage", "12")]))
     expect scenes.periods(for_today) == ["1.1-1.1 outdated", "1.2-1.2 unknown", "1.3-1.3 confirmed"]
     expect not is_flagged(for_today) and is_flagged(for_old)
 
@@ -76,7 +73,7 @@ test "a release's list of guides says which values are outdated" {
     add_patches(3)
     add_sword()
     for (patch, value) in [("1.1", "10"), ("1.2", "12")] { _ = report(admin(), patch, value) }
-    for value in ["12", "10"] { _ = write_guide([("damage", value)]) }
+    for value in ["12", "10"] { _ = add_guide(admin(), [("damage", value)]) }
 
     old_release = anonymous().get("/patches/1.1/guides")
     expect old_release.text_at("items.0.status") == "outdated"
@@ -95,7 +92,9 @@ test "a release's list of guides says which values are outdated" {
 }
 
 test "a guide keeps its flag when two tests disagree, and neither finds its value" {
-  with_small_wiki(people => {
+  with_wiki(patch_count: 5, people => {
+    add_report(people.ann, "1.1", "10")
+    cites_10 = add_guide(people.ann, [("damage", "10")])
     _ = report(people.ann, "1.4", "12")
     _ = report(people.bo, "1.4", "13")
     expect is_flagged(cites_10)
@@ -111,7 +110,9 @@ test "a guide keeps its flag when two tests disagree, and neither finds its valu
 }
 
 test "a guide is unknown while any side of a dispute has its value" {
-  with_small_wiki(people => {
+  with_wiki(patch_count: 5, people => {
+    add_report(people.ann, "1.1", "10")
+    cites_10 = add_guide(people.ann, [("damage", "10")])
     _ = report(people.ann, "1.4", "9")
     id = report(people.bo, "1.4", "10").int_at("id")
     _ = report(people.cy, "1.4", "11")
@@ -130,7 +131,9 @@ test "a guide is unknown while any side of a dispute has its value" {
 }
 
 test "a dispute says nothing of the patches between it and a later test" {
-  with_small_wiki(people => {
+  with_wiki(patch_count: 5, people => {
+    add_report(people.ann, "1.1", "10")
+    cites_10 = add_guide(people.ann, [("damage", "10")])
     _ = report(people.ann, "1.3", "12")
     _ = report(people.bo, "1.3", "13")
     _ = report(people.cy, "1.5", "10")
@@ -145,18 +148,21 @@ test "a dispute says nothing of the patches between it and a later test" {
   })
 }
 
-// Both guides' periods from 1.3 on, or from 1.2 if that has the same status.
-fn later_periods() -> List<List<Text>> {
-  [cites_10, cites_12].map(guide => {
+// Each guide's periods from 1.3 on, or from 1.2 if that has the same status.
+fn later_periods(guides: [Text]) -> List<List<Text>> {
+  guides.map(guide => {
     scenes.periods(guide)
       .filter(period => not period.contains("-1.1") and not period.contains("-1.2"))
   })
 }
 
 test "an announced value flags the guides that cite another, and leaves its own unknown" {
-  with_eight_patches(people => {
+  with_wiki(patch_count: 8, people => {
+    add_report(people.ann, "1.2", "10")
+    cites_10 = add_guide(people.ann, [("damage", "10")])
+    cites_12 = add_guide(people.ann, [("damage", "12")])
     _ = note(people.mo, "1.6", ["damage 12"])
-    expect later_periods()
+    expect later_periods([cites_10, cites_12])
       == [["1.3-1.5 presumed", "1.6-1.8 outdated"], ["1.2-1.5 outdated", "1.6-1.8 unknown"]]
     expect anonymous().get(cites_10).json_at("holds_on") == `["1.2","1.3","1.4","1.5"]`
     expect is_flagged(cites_10) and not is_flagged(cites_12)
@@ -169,24 +175,31 @@ test "an announced value flags the guides that cite another, and leaves its own 
 }
 
 test "a change with no value flags every guide that wouldn't be unknown anyway" {
-  with_eight_patches(people => {
+  with_wiki(patch_count: 8, people => {
+    add_report(people.ann, "1.2", "10")
+    cites_10 = add_guide(people.ann, [("damage", "10")])
+    cites_12 = add_guide(people.ann, [("damage", "12")])
     _ = note(people.mo, "1.6", ["damage"])
-    expect later_periods() == [["1.3-1.5 presumed", "1.6-1.8 outdated"], ["1.2-1.8 outdated"]]
+    expect later_periods([cites_10, cites_12])
+      == [["1.3-1.5 presumed", "1.6-1.8 outdated"], ["1.2-1.8 outdated"]]
 
     _ = report(people.ann, "1.8", "12")
-    expect later_periods()
+    expect later_periods([cites_10, cites_12])
       == [["1.3-1.7 unknown", "1.8-1.8 outdated"], ["1.3-1.7 unknown", "1.8-1.8 confirmed"]]
   })
 }
 
 test "a guide follows each of two changes in turn" {
-  with_eight_patches(people => {
+  with_wiki(patch_count: 8, people => {
+    add_report(people.ann, "1.2", "10")
+    cites_10 = add_guide(people.ann, [("damage", "10")])
+    cites_12 = add_guide(people.ann, [("damage", "12")])
     for (patch, change) in [("1.4", "damage 12"), ("1.6", "damage 10")] {
       _ = note(people.mo, patch, [change])
     }
 
     _ = report(people.ann, "1.8", "10")
-    expect later_periods() == [
+    expect later_periods([cites_10, cites_12]) == [
       ["1.3-1.3 presumed", "1.4-1.5 outdated", "1.6-1.7 unknown", "1.8-1.8 confirmed"],
       ["1.2-1.3 outdated", "1.4-1.5 unknown", "1.6-1.8 outdated"],
     ]
@@ -194,11 +207,14 @@ test "a guide follows each of two changes in turn" {
 }
 
 test "an announced value outranks an earlier dispute, but a change with no value doesn't" {
-  with_eight_patches(people => {
+  with_wiki(patch_count: 8, people => {
+    add_report(people.ann, "1.2", "10")
+    cites_10 = add_guide(people.ann, [("damage", "10")])
+    cites_12 = add_guide(people.ann, [("damage", "12")])
     _ = report(people.ann, "1.4", "13")
     _ = report(people.bo, "1.4", "14")
     _ = note(people.mo, "1.7", ["damage 12"])
-    expect later_periods() == [
+    expect later_periods([cites_10, cites_12]) == [
       ["1.3-1.3 unknown", "1.4-1.8 outdated"],
       ["1.3-1.3 unknown", "1.4-1.6 outdated", "1.7-1.8 unknown"],
     ]
@@ -213,7 +229,9 @@ test "an announced value outranks an earlier dispute, but a change with no value
 }
 
 test "a change with no value keeps the flags of an announced value that nobody has tested since" {
-  with_three_patches(people => {
+  with_wiki(patch_count: 3, statistics: ["damage"], people => {
+    cites_10 = add_guide(people.ann, [("damage", "10")])
+    cites_12 = add_guide(people.ann, [("damage", "12")])
     _ = note(people.mo, "1.2", ["damage 12"])
     _ = note(people.mo, "1.3", ["damage"])
     expect scenes.periods(cites_10) == ["1.1-1.1 unknown", "1.2-1.3 outdated"]

@@ -13,7 +13,7 @@ import ./scenes {
 with scenarios
 with Keys, keys.KeyChecks = scenes.test_keys()
 
-fn with_wiki(scene: fn()) {
+fn with_sword(scene: fn()) {
   with_server(() => {
     add_patches(3)
     add_sword()
@@ -82,7 +82,7 @@ test "no route lets a role change what it mustn't" {
   set_time_limit(5m)
 
   // Everyone works on one wiki, and guests may read it.
-  access_test.run(with_wiki, set_up_people, read_rows: test_db.rows, [
+  access_test.run(with_sword, set_up_people, read_rows: test_db.rows, [
     :shared("/*"),
     :shared_reply("GET /items/*"),
     :shared_reply("GET /guides/*"),
@@ -92,5 +92,5 @@ test "no route lets a role change what it mustn't" {
 
 test "no request breaks a rule or gets a 500" (seed: request_search.Seed) {
   set_time_limit(5m)
-  request_search.run(with_wiki, seed, set_up_people, requests: 150)
+  request_search.run(with_sword, seed, set_up_people, requests: 150)
 }

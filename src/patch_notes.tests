@@ -5,7 +5,8 @@ import tasks
 import server/scenarios { anonymous }
 import server/test_db
 import ./scenes {
-  Noted, broken_rule, note, notes, outcome, reinstate, report, retire, weight, with_eight_patches,
+  Noted, add_guide, add_report, broken_rule, note, notes, outcome, reinstate, report, retire,
+  weight, with_wiki,
 }
 import ./sketches
 
@@ -13,7 +14,7 @@ with scenarios
 with Keys, keys.KeyChecks = scenes.test_keys()
 
 test "a moderator replaces a patch's notes, and anyone can read them" {
-  with_eight_patches(people => {
+  with_wiki(patch_count: 8, people => {
     expect anonymous().get("/patches/1.6/notes").body == `{"patch":"1.6","changes":[]}`
     sent = `{"changes":[{"item":"sword","statistic":"weight"},{"item":"sword","statistic":"damage","value":12.50}]}`
     expect people.mo.put("/patches/1.6/notes", sent).status() == 204
@@ -32,7 +33,7 @@ fn outcome_on(patch: Str) -> Text {
   anonymous().get("/patches/{patch}/notes").text_at("changes.0.outcome")
 }
 
-// All that readers are told of the sword's damage on 1.6 and after.
+// All that readers are told of the sword's damage on 1.6 and after, in a wiki with two guides.
 fn pages() -> List<Text> {
   [
     "/patches/1.6/notes",
@@ -45,7 +46,11 @@ fn pages() -> List<Text> {
 }
 
 test "a change's outcome follows the reports on its patch" {
-  with_eight_patches(people => {
+  with_wiki(patch_count: 8, people => {
+    add_report(people.ann, "1.2", "10")
+    add_report(people.ann, "1.2", "3", weight)
+    _ = add_guide(people.ann, [("damage", "10")])
+    _ = add_guide(people.ann, [("damage", "12")])
     _ = note(people.mo, "1.6", ["damage 12"])
     expect outcome_on("1.6") == "untested"
     before = pages()
@@ -85,7 +90,11 @@ expect last_outcome("!1", ".?") == :tested
 expect last_outcome("1", "?") == :tested
 
 test "refused notes change nothing" {
-  with_eight_patches(people => {
+  with_wiki(patch_count: 8, people => {
+    add_report(people.ann, "1.2", "10")
+    add_report(people.ann, "1.2", "3", weight)
+    _ = add_guide(people.ann, [("damage", "10")])
+    _ = add_guide(people.ann, [("damage", "12")])
     _ = note(people.mo, "1.6", ["damage 12"])
     expect notes("1.6") == ["damage 12"]
     before = pages()
@@ -127,7 +136,7 @@ const longest_slugs: Sql = """
 
 test "notes for 1,000 statistics with the longest slugs are read back in one reply" {
   set_time_limit(2m)
-  with_eight_patches(people => {
+  with_wiki(patch_count: 8, people => {
     expect broken_rule(longest_slugs) is none
     changes = List.filled_by(1000, n => Noted {
       item: (n / 50).zero_pad(64),
@@ -142,7 +151,7 @@ test "notes for 1,000 statistics with the longest slugs are read back in one rep
 }
 
 test "a change to what's retired is hidden, kept, and comes back" {
-  with_eight_patches(people => {
+  with_wiki(patch_count: 8, people => {
     _ = note(people.mo, "1.6", ["weight 4"])
     expect retire(people.mo, weight).status() == 204
     expect notes("1.6").is_empty()
@@ -153,7 +162,6 @@ test "a change to what's retired is hidden, kept, and comes back" {
     expect notes("1.6") == ["damage 12", "weight 4"]
 
     // The same goes for a whole item.
-    for guide in [1, 2] { _ = people.ann.delete("/guides/{guide}") }
     expect retire(people.mo, "/items/sword").status() == 204
     expect notes("1.6").is_empty()
     expect outcome(note(people.mo, "1.6", ["damage 12"])) == "409 retired"
@@ -166,7 +174,7 @@ test "a change to what's retired is hidden, kept, and comes back" {
 test "notes follow a renamed patch, and are removed with a patch, an item or a statistic" {
   (removed, left) =
     each(("/patches/new", 0), ("/items/axe", 1), ("/items/axe/statistics/damage", 2))
-  with_eight_patches(people => {
+  with_wiki(patch_count: 8, people => {
     _ = people.ann.post("/items", `{"slug":"axe","name":"Axe","statistics":["damage","weight"]}`)
     _ = scenes.put_notes(people.mo, "1.6", [
       Noted { item: "axe", statistic: "damage", value: "1" },
@@ -182,7 +190,7 @@ test "notes follow a renamed patch, and are removed with a patch, an item or a s
 }
 
 test "notes that are sent at once aren't mixed" {
-  with_eight_patches(people => {
+  with_wiki(patch_count: 8, people => {
     sent: [Str] = ["damage 12", "weight 4", "damage 13"]
     statuses = simulate(only: [], () => {
       tasks.map_index(sent.size, n => note(people.mo, "1.6", [sent[n]]).status())

@@ -4,9 +4,8 @@ import sql { Sql }
 import tasks
 import server/scenarios { Reply, anonymous, move_clock, wait }
 import ./scenes {
-  People, add_editor, add_moderator, admin, advice, broken_rule, cites_10, cites_12, damage,
-  is_flagged, note, outcome, periods, release, report, rule, with_rows, with_server,
-  with_three_patches,
+  People, add_editor, add_guide, add_moderator, admin, advice, broken_rule, damage, is_flagged,
+  note, outcome, periods, release, report, rule, with_rows, with_server, with_wiki,
 }
 
 with scenarios
@@ -103,7 +102,9 @@ fn redate(version: Str, released_on: Str, number_in_day: Int = 1) -> Reply {
 fn latest_version() -> Text { anonymous().get("/patches/latest/items").text_at("patch") }
 
 test "a patch's notes flag no guide and send nobody to test it until it's out" {
-  with_three_patches(people => {
+  with_wiki(patch_count: 3, statistics: ["damage"], people => {
+    cites_10 = add_guide(people.ann, [("damage", "10")])
+    cites_12 = add_guide(people.ann, [("damage", "12")])
     _ = report(people.ann, "1.3", "10")
     _ = release("2.0", tomorrow)
     _ = note(people.mo, "2.0", ["damage 12"])
@@ -122,7 +123,9 @@ test "a patch's notes flag no guide and send nobody to test it until it's out" {
 }
 
 test "a patch takes reports before it's out, and there's no latest if none is out" {
-  with_three_patches(people => {
+  with_wiki(patch_count: 3, statistics: ["damage"], people => {
+    cites_10 = add_guide(people.ann, [("damage", "10")])
+    cites_12 = add_guide(people.ann, [("damage", "12")])
     for n in 1..=3 { _ = report(people.ann, "1.{n}", "10") }
     _ = release("2.0", tomorrow)
     expect people.ann.get("/next-test").body == `{"suggestion":null}`
@@ -141,7 +144,7 @@ test "a patch takes reports before it's out, and there's no latest if none is ou
 }
 
 test "a patch comes out at midnight in UTC, with no further request" {
-  with_three_patches(_ => {
+  with_wiki(patch_count: 3, statistics: ["damage"], _ => {
     _ = release("2.0", tomorrow)
     midnight = (Date.parse(tomorrow) else panic("it's a date")).start_of_day()
     move_clock(midnight - Clock.now() - 1s)
@@ -155,7 +158,7 @@ test "a patch comes out at midnight in UTC, with no further request" {
 
 // Ann's report 1 is on 1.1. On 1.33, her report 2 is withdrawn, and Bo's report 3 is overruled.
 fn with_mistake_removed(scene: fn(People)) {
-  with_three_patches(people => {
+  with_wiki(patch_count: 3, statistics: ["damage"], people => {
     _ = report(people.ann, "1.1", "10")
     _ = release("1.33", "2026-04-01")
     _ = report(people.ann, "1.33", "12")
@@ -246,7 +249,7 @@ test "a removed patch leaves no place in the limit, no notes and no reply to rep
 
 test "no report comes to stand on a patch that's removed at the same moment" {
   is_restored = each(false, true)
-  with_three_patches(people => {
+  with_wiki(patch_count: 3, statistics: ["damage"], people => {
     _ = rule(people.mo, report(people.bo, "1.3", "11").int_at("id"), "overrule")
     outcomes = simulate(only: [], () => tasks.map_index(2, n => {
       if n == 0 { return outcome(admin().delete("/patches/1.3")) }

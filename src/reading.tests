@@ -1,8 +1,8 @@
 import keys
 import server/scenarios { anonymous }
 import ./scenes {
-  add_editor, add_patches, add_sword, admin, damage, note, release, report, weight,
-  with_eight_patches, with_server,
+  add_editor, add_guide, add_patches, add_report, add_sword, admin, damage, is_flagged, note,
+  release, report, weight, with_server, with_wiki,
 }
 
 with scenarios
@@ -91,7 +91,9 @@ fn cell(patch: Str, statistic: Str = "damage") -> Text {
 }
 
 test "a noted change makes the statistic unknown from its patch on, until it's taken back" {
-  with_eight_patches(people => {
+  with_wiki(patch_count: 8, people => {
+    add_report(people.ann, "1.2", "10")
+    add_report(people.ann, "1.2", "3", weight)
     _ = note(people.mo, "1.6", ["damage 12"])
     expect scenes.periods(damage)
       == ["1.1-1.1 unknown", "1.2-1.2 confirmed 10", "1.3-1.5 presumed 10", "1.6-1.8 unknown"]
@@ -106,7 +108,8 @@ test "a noted change makes the statistic unknown from its patch on, until it's t
 }
 
 test "a change stops short of the next test" {
-  with_eight_patches(people => {
+  with_wiki(patch_count: 8, people => {
+    add_report(people.ann, "1.2", "10")
     _ = note(people.mo, "1.6", ["damage"])
     _ = report(people.ann, "1.8", "12")
     expect scenes.periods(damage)[2..] == ["1.3-1.7 unknown", "1.8-1.8 confirmed 12"]
@@ -117,7 +120,8 @@ test "a change stops short of the next test" {
 }
 
 test "a change stops short of a newer one" {
-  with_eight_patches(people => {
+  with_wiki(patch_count: 8, people => {
+    add_report(people.ann, "1.2", "10")
     for (patch, change) in [("1.6", "damage 10"), ("1.4", "damage 12")] {
       _ = note(people.mo, patch, [change])
     }
@@ -132,7 +136,10 @@ test "a change stops short of a newer one" {
 }
 
 test "a change counts on a retired statistic's page, and moves and goes with its patch" {
-  with_eight_patches(people => {
+  with_wiki(patch_count: 8, people => {
+    add_report(people.ann, "1.2", "10")
+    add_report(people.ann, "1.2", "3", weight)
+    cites_10 = add_guide(people.ann, [("damage", "10")])
     _ = note(people.mo, "1.6", ["weight 4"])
     _ = scenes.retire(people.mo, weight)
     expect scenes.periods(weight)[2..] == ["1.3-1.5 presumed 3", "1.6-1.8 unknown"]
@@ -144,6 +151,6 @@ test "a change counts on a retired statistic's page, and moves and goes with its
 
     expect people.mo.delete("/patches/1.6").status() == 204
     expect anonymous().get(damage).json_at("noted_on") == "[]"
-    expect anonymous().get("/guides/1/releases").json_at("is_outdated") == "false"
+    expect not is_flagged(cites_10)
   })
 }

@@ -4,8 +4,8 @@ import tasks
 import server/scenarios { anonymous, wait }
 import server/test_db
 import ./scenes {
-  Cited, People, admin, broken_rule, damage, outcome, reinstate, report, retire, weight,
-  with_small_wiki,
+  Cited, People, add_guide, add_report, admin, broken_rule, damage, outcome, reinstate, report,
+  retire, weight, with_wiki,
 }
 
 with scenarios
@@ -25,7 +25,7 @@ const junk: Sql = """
   """
 
 test "a moderator makes room in a wiki that one editor has filled" {
-  with_small_wiki(people => {
+  with_wiki(patch_count: 5, people => {
     expect broken_rule(junk) is none
     speed = `{"slug":"speed"}`
     expect outcome(people.ann.post("/items/sword/statistics", speed)) == "409 quota_reached"
@@ -41,7 +41,7 @@ test "a moderator makes room in a wiki that one editor has filled" {
 const typo: Str = "/items/swrod"
 const typo_damage: Str = "/items/swrod/statistics/damage"
 
-// Adds a mistyped item, whose damage is disputed on 1.2 by reports 2 and 3.
+// Adds a mistyped item, whose damage is disputed on 1.2 by reports 2 and 3. Report 1 comes first.
 fn add_typo(people: People) {
   item = `{"slug":"swrod","name":"Sword","statistics":["damage"]}`
   expect people.ann.post("/items", item).status() == 201
@@ -56,7 +56,9 @@ fn lists() -> List<Text> {
 }
 
 test "a mistyped item leaves the lists, but keeps its record and its slug" {
-  with_small_wiki(people => {
+  with_wiki(patch_count: 5, people => {
+    add_report(people.ann, "1.1", "10")
+    _ = add_guide(people.ann, [("damage", "10")])
     before = lists()
     add_typo(people)
     with_typo = lists()
@@ -87,7 +89,9 @@ test "a mistyped item leaves the lists, but keeps its record and its slug" {
 }
 
 test "what's cited can't be retired, and an item comes back without what was retired singly" {
-  with_small_wiki(people => {
+  with_wiki(patch_count: 5, people => {
+    add_report(people.ann, "1.1", "10")
+    _ = add_guide(people.ann, [("damage", "10")])
     for path in ["/items/sword", damage] {
       refusal = retire(people.mo, path)
       expect outcome(refusal) == "409 cited" and refusal.text_at("error") == "guide 1 cites it"
@@ -111,8 +115,7 @@ test "what's cited can't be retired, and an item comes back without what was ret
 
 test "a repeat changes nothing, and a retirement needs a reason and something to retire" {
   path = each("/items/sword", weight)
-  with_small_wiki(people => {
-    _ = people.mo.delete("/guides/1")
+  with_wiki(patch_count: 5, people => {
     active = anonymous().get(path).body
     for reason in ["", " \n", "\u{200b}", "é".repeat(2001)] {
       expect retire(people.mo, path, reason).status() == 400
@@ -133,7 +136,8 @@ test "a repeat changes nothing, and a retirement needs a reason and something to
 }
 
 test "what's retired can still be ruled on, and its reports withdrawn" {
-  with_small_wiki(people => {
+  with_wiki(patch_count: 5, people => {
+    add_report(people.ann, "1.1", "10")
     add_typo(people)
     _ = retire(people.mo, typo)
     expect scenes.rule(people.mo, 3, "uphold").status() == 201
@@ -147,7 +151,9 @@ test "what's retired can still be ruled on, and its reports withdrawn" {
 }
 
 test "the database refuses to retire what's cited, or to cite what's retired" {
-  with_small_wiki(people => {
+  with_wiki(patch_count: 5, people => {
+    add_report(people.ann, "1.1", "10")
+    _ = add_guide(people.ann, [("damage", "10")])
     mark: Sql = "retired_by = 1, retired_because = 'why', retired_at = now()"
     expect broken_rule("update item set {mark}") == "nothing_cited_is_retired"
     expect broken_rule("update statistic set {mark}") == "nothing_cited_is_retired"
@@ -164,7 +170,9 @@ test "the database refuses to retire what's cited, or to cite what's retired" {
 
 test "citing and retiring at once don't both go through" {
   (path, is_edit) = (each(typo, typo_damage), each(false, true))
-  with_small_wiki(people => {
+  with_wiki(patch_count: 5, people => {
+    add_report(people.ann, "1.1", "10")
+    _ = add_guide(people.ann, [("damage", "10")])
     add_typo(people)
     guide = scenes.draft_of([Cited { item: "swrod", statistic: "damage", value: "5" }])
     outcomes = simulate(only: [], () => tasks.map_index(2, n => {
@@ -187,7 +195,7 @@ test "citing and retiring at once don't both go through" {
 }
 
 test "a reinstatement and an addition at once don't both take the last room" {
-  with_small_wiki(people => {
+  with_wiki(patch_count: 5, people => {
     expect broken_rule(junk) is none
     _ = retire(people.mo, weight)
     outcomes = simulate(only: [], () => tasks.map_index(2, n => {

@@ -3,8 +3,8 @@ import keys
 import tasks
 import server/scenarios { TestClient, anonymous, wait }
 import ./scenes {
-  add_editor, add_moderator, add_patches, add_sword, admin, broken_rule, damage, outcome, periods,
-  release, report, rule, states, weight, with_server, with_small_wiki, with_three_patches,
+  add_editor, add_moderator, add_patches, add_report, add_sword, admin, broken_rule, damage,
+  outcome, periods, release, report, rule, states, weight, with_server, with_wiki,
 }
 
 with scenarios
@@ -231,7 +231,8 @@ test "a late retry of a ruling doesn't overrule a report that came since" {
 }
 
 test "an overruled editor can't undo the ruling with another value" {
-  with_small_wiki(people => {
+  with_wiki(patch_count: 5, people => {
+    add_report(people.ann, "1.1", "10")
     upheld = report(people.ann, "1.4", "12").int_at("id")
     _ = report(people.bo, "1.4", "13")
     _ = rule(people.mo, upheld, "uphold")
@@ -247,7 +248,7 @@ test "an overruled editor can't undo the ruling with another value" {
 }
 
 test "an overruled editor can put a slip right, if nothing stands there" {
-  with_small_wiki(people => {
+  with_wiki(patch_count: 5, people => {
     _ = rule(people.mo, report(people.bo, "1.2", "100", weight).int_at("id"), "overrule")
     expect outcome(report(people.bo, "1.2", "10", weight)) == "201"
     expect periods(weight).has("1.2-1.2 confirmed 10")
@@ -279,7 +280,7 @@ test "an editor's report during the ruling against them is overruled or refused"
 }
 
 test "an editor who was overruled in favor of a withdrawn report can send theirs again" {
-  with_three_patches(people => {
+  with_wiki(patch_count: 3, statistics: ["damage"], people => {
     for patch in ["1.1", "1.3"] { _ = report(people.cy, patch, "12") }
     upheld = report(people.ann, "1.2", "10").int_at("id")
     _ = report(people.bo, "1.2", "11")
@@ -297,7 +298,7 @@ test "an editor who was overruled in favor of a withdrawn report can send theirs
 }
 
 test "a report that was itself given the verdict overrule can't be sent again" {
-  with_three_patches(people => {
+  with_wiki(patch_count: 3, statistics: ["damage"], people => {
     _ = rule(people.mo, report(people.bo, "1.2", "11").int_at("id"), "overrule")
     expect outcome(report(people.bo, "1.2", "11")) == "409 already_reported"
     expect outcome(report(people.bo, "1.2", "10")) == "201"
@@ -307,7 +308,7 @@ test "a report that was itself given the verdict overrule can't be sent again" {
 // On 1.2, Ann's report 1 was upheld over Bo's 2, which says 11, and Cy's 3, which says 12. Then she
 // withdrew it.
 fn with_upheld_withdrawn(scene: fn(scenes.People)) {
-  with_three_patches(people => {
+  with_wiki(patch_count: 3, statistics: ["damage"], people => {
     for (editor, value) in [(people.ann, "10"), (people.bo, "11"), (people.cy, "12")] {
       _ = report(editor, "1.2", value)
     }

@@ -71,6 +71,11 @@ pub fn report(editor: TestClient, patch: Str, value: Str, statistic: Str = damag
   editor.post("{statistic}/reports", body)
 }
 
+// Sends a report that has to be accepted.
+pub fn add_report(editor: TestClient, patch: Str, value: Str, statistic: Str = damage) {
+  expect report(editor, patch, value, statistic).status() == 201
+}
+
 pub fn rule(
   moderator: TestClient,
   report_id: Int,
@@ -100,6 +105,11 @@ pub fn draft_of(citations: [Cited]) -> Text {
     .text("text", "Swing twice.")
     .put("citations", citations)
     .finish()
+}
+
+// Adds a guide that cites these values of the sword's statistics, and returns its releases' path.
+pub fn add_guide(author: TestClient, cited: [(Str, Str)]) -> Text {
+  "/guides/{author.post("/guides", draft(cited)).int_at("id")}/releases"
 }
 
 // Sends a statement straight to the database, as a faulty route might, and returns the rule that it
@@ -161,54 +171,15 @@ pub fn notes(patch: Str) -> List<Text> {
 // Three editors and a moderator.
 pub data People { ann: TestClient, bo: TestClient, cy: TestClient, mo: TestClient }
 
-// There are patches 1.1 to 1.5 and a sword. Ann has reported its damage as 10 on 1.1, and guide 1
-// cites that.
-pub fn with_small_wiki(scene: fn(People)) {
+// The wiki has those people, the patches from `add_patches` and a sword, but no reports or guides.
+pub fn with_wiki(patch_count: Int, statistics: [Str] = ["damage", "weight"], scene: fn(People)) {
   with_server(() => {
-    add_patches(5)
-    add_sword()
-    ann = add_editor("Ann")
-    expect report(ann, "1.1", "10").status() == 201
-    expect ann.post("/guides", draft([("damage", "10")])).int_at("id") == 1
-    scene(People { ann, bo: add_editor("Bo"), cy: add_editor("Cy"), mo: add_moderator("Mo") })
+    add_patches(patch_count)
+    add_sword(statistics)
+    (ann, bo, cy) = (add_editor("Ann"), add_editor("Bo"), add_editor("Cy"))
+    scene(People { ann, bo, cy, mo: add_moderator("Mo") })
   })
 }
-
-// There are patches 1.1 to 1.8 and a sword. Ann has reported its damage as 10 and its weight as 3
-// on 1.2. Guide 1 cites damage 10, and guide 2 cites damage 12.
-pub fn with_eight_patches(scene: fn(People)) {
-  with_server(() => {
-    add_patches(8)
-    add_sword()
-    ann = add_editor("Ann")
-    expect report(ann, "1.2", "10").status() == 201
-    expect report(ann, "1.2", "3", weight).status() == 201
-    for value in ["10", "12"] {
-      expect ann.post("/guides", draft([("damage", value)])).status() == 201
-    }
-
-    scene(People { ann, bo: add_editor("Bo"), cy: add_editor("Cy"), mo: add_moderator("Mo") })
-  })
-}
-
-// There are patches 1.1 to 1.3, and a sword that only has damage, which nobody has tested. Guide 1
-// cites damage 10, and guide 2 cites damage 12.
-pub fn with_three_patches(scene: fn(People)) {
-  with_server(() => {
-    add_patches(3)
-    add_sword(["damage"])
-    ann = add_editor("Ann")
-    for value in ["10", "12"] {
-      expect ann.post("/guides", draft([("damage", value)])).status() == 201
-    }
-
-    scene(People { ann, bo: add_editor("Bo"), cy: add_editor("Cy"), mo: add_moderator("Mo") })
-  })
-}
-
-// The releases of those wikis' guides.
-pub const cites_10: Str = "/guides/1/releases"
-pub const cites_12: Str = "/guides/2/releases"
 
 pub fn is_flagged(releases: Str) -> Bool {
   anonymous().get(releases).json_at("is_outdated") == "true"

@@ -2,8 +2,8 @@ import json
 import keys
 import server/scenarios { anonymous }
 import ./scenes {
-  People, add_patches, add_sword, admin, advice, damage, note, report, weight, with_eight_patches,
-  with_server,
+  People, add_patches, add_report, add_sword, admin, advice, damage, note, report, weight,
+  with_server, with_wiki,
 }
 
 with scenarios
@@ -41,7 +41,9 @@ test "nothing is suggested once every patch has been tested" {
 }
 
 test "a noted change is placed by testing its patch, and then the one before" {
-  with_eight_patches(people => {
+  with_wiki(patch_count: 8, people => {
+    add_report(people.ann, "1.2", "10")
+    add_report(people.ann, "1.2", "3", weight)
     _ = note(people.mo, "1.6", ["damage 12"])
     expect advice() == "1.6 1 0 8 damage"
 
@@ -58,7 +60,9 @@ test "a noted change is placed by testing its patch, and then the one before" {
 }
 
 test "an editor starts with the statistic that's noted, though another would clear more" {
-  with_eight_patches(people => {
+  with_wiki(patch_count: 8, people => {
+    add_report(people.ann, "1.2", "10")
+    add_report(people.ann, "1.2", "3", weight)
     _ = report(people.ann, "1.8", "12")
     _ = note(people.mo, "1.5", ["weight"])
     expect advice() == "1.5 1 3 3 weight"
@@ -72,7 +76,9 @@ const range: Str = "/items/bow/statistics/range"
 // There are patches 1.1 to 1.8, a sword, and a bow whose range nobody has tested. Ann has reported
 // damage 10 and weight 3 on 1.2, and damage 12 on 1.8.
 fn with_sword_and_bow(scene: fn(People)) {
-  with_eight_patches(people => {
+  with_wiki(patch_count: 8, people => {
+    add_report(people.ann, "1.2", "10")
+    add_report(people.ann, "1.2", "3", weight)
     bow = `{"slug":"bow","name":"Bow","statistics":["range"]}`
     expect people.ann.post("/items", bow).status() == 201
     expect report(people.ann, "1.8", "12").status() == 201
