@@ -5,8 +5,8 @@ import tasks
 import server/scenarios { anonymous }
 import server/test_db
 import ./scenes {
-  Noted, add_guide, add_report, broken_rule, note, notes, outcome, reinstate, report, retire,
-  weight, with_wiki,
+  Noted, add_guide, add_report, load_rows, note, notes, outcome, reinstate, report, retire, weight,
+  with_wiki,
 }
 import ./sketches
 
@@ -137,7 +137,7 @@ const longest_slugs: Sql = """
 test "notes for 1,000 statistics with the longest slugs are read back in one reply" {
   set_time_limit(2m)
   with_wiki(patch_count: 8, people => {
-    expect broken_rule(longest_slugs) is none
+    load_rows(longest_slugs)
     changes = List.filled_by(1000, n => Noted {
       item: (n / 50).zero_pad(64),
       statistic: (n % 50).zero_pad(64),

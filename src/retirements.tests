@@ -4,8 +4,8 @@ import tasks
 import server/scenarios { anonymous, wait }
 import server/test_db
 import ./scenes {
-  Cited, People, add_guide, add_report, admin, broken_rule, damage, outcome, reinstate, report,
-  retire, weight, with_wiki,
+  Cited, People, add_guide, add_report, admin, broken_rule, damage, load_rows, outcome, reinstate,
+  report, retire, weight, with_wiki,
 }
 
 with scenarios
@@ -26,7 +26,7 @@ const junk: Sql = """
 
 test "a moderator makes room in a wiki that one editor has filled" {
   with_wiki(patch_count: 5, people => {
-    expect broken_rule(junk) is none
+    load_rows(junk)
     speed = `{"slug":"speed"}`
     expect outcome(people.ann.post("/items/sword/statistics", speed)) == "409 quota_reached"
     expect people.mo.delete("/items/junk1").status() == 409
@@ -196,7 +196,7 @@ test "citing and retiring at once don't both go through" {
 
 test "a reinstatement and an addition at once don't both take the last room" {
   with_wiki(patch_count: 5, people => {
-    expect broken_rule(junk) is none
+    load_rows(junk)
     _ = retire(people.mo, weight)
     outcomes = simulate(only: [], () => tasks.map_index(2, n => {
       if n == 0 { return outcome(reinstate(people.mo, weight)) }

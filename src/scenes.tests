@@ -112,14 +112,19 @@ pub fn add_guide(author: TestClient, cited: [(Str, Str)]) -> Text {
   "/guides/{author.post("/guides", draft(cited)).int_at("id")}/releases"
 }
 
-// Sends a statement straight to the database, as a faulty route might, and returns the rule that it
-// broke. Any other failure, such as a typo in the statement, fails the test.
-pub fn broken_rule(statement: Sql) -> Text? {
+// Sends a statement straight to the database, for rows that would take too many requests to add.
+pub fn load_rows(statement: Sql) {
   with db.Pool = db.new_pool(), db.Db = test_db.of_scene() {
-    _ = db.execute(db.unchecked(statement)) catch e {
-      expect e.cause is :rejected
-      return "{e.log_tag()}"
-    }
+    _ = db.execute(db.unchecked(statement))
+  }
+}
+
+// Sends a statement in the same way, as a faulty route might, and returns the rule that it broke.
+// Any other failure, such as a typo in the statement, fails the test.
+pub fn broken_rule(statement: Sql) -> Text? {
+  load_rows(statement) catch e {
+    expect e.cause is :rejected
+    return "{e.log_tag()}"
   }
 
   none

@@ -124,7 +124,6 @@ fn Crowd.insert(self) -> Sql {
   """
     insert into report (statistic_id, patch_id, author_id, value, note)
     select {@statistic}, {@patch}, 1, n, '' from unnest({@values()}::bigint[]) n
-    on conflict do nothing
     """
 }
 
