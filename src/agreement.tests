@@ -7,7 +7,7 @@ import ./model {
   Amount, Announced, Announcements, Cite, Cites, Day, Guide, Item, Model, Person, Release, Ruling,
   Sent, Stat, Target, Today, Verdict, Version,
 }
-import ./scenes { add_editor, admin, with_server }
+import ./scenes { add_editor, admin, outcome, with_server }
 
 with scenarios
 with Keys, keys.KeyChecks = scenes.test_keys()
@@ -87,56 +87,56 @@ fn take_step(edit model: Model, editors: [TestClient], step: Step) {
         expect anonymous().get(path(sent.stat)).json_at("disputed_on") == disputes
       }
 
-      expect scenes.outcome(reply) == model.add_report(new_id(reply), sent)
+      expect outcome(reply) == model.add_report(new_id(reply), sent)
     }
     :withdraw(by, pick) => {
       id = picked(report_ids, pick)
-      expect editors[Int(by)].post("/reports/{id}/withdraw", "").status() == model.withdraw(by, id)
+      expect outcome(editors[Int(by)].post("/reports/{id}/withdraw", "")) == model.withdraw(by, id)
     }
     :withdraw_all(stat, patch) => for report in model.standing(stat, patch) {
       reply = editors[Int(report.sent.by)].post("/reports/{report.id}/withdraw", "")
-      expect reply.status() == model.withdraw(report.sent.by, report.id)
+      expect outcome(reply) == model.withdraw(report.sent.by, report.id)
     }
     :rule(verdict, pick) => {
       (report_id, reason) = (picked(report_ids, pick), "reason {model.rulings.size}")
       reply = scenes.rule(admin(), report_id, verdict.name, reason)
-      expect scenes.outcome(reply) == model.rule(Ruling { report_id, verdict, reason })
+      expect outcome(reply) == model.rule(Ruling { report_id, verdict, reason })
     }
     :add_patch(new) => {
-      expect admin().post("/patches", patch_body(new)).status() == model.add_patch(new)
+      expect outcome(admin().post("/patches", patch_body(new))) == model.add_patch(new)
     }
     :correct_patch(version, new) => {
       reply = admin().put("/patches/{version.name}", patch_body(new))
-      expect reply.status() == model.correct_patch(version, new)
+      expect outcome(reply) == model.correct_patch(version, new)
     }
     :remove_patch(version) => {
       reply = admin().delete("/patches/{version.name}")
-      expect scenes.outcome(reply) == model.remove_patch(version)
+      expect outcome(reply) == model.remove_patch(version)
     }
     :add_guide(by, cites) => {
       reply = editors[Int(by)].post("/guides", guide_body(cites))
-      expect reply.status() == model.add_guide(Guide { id: new_id(reply), by, cites })
+      expect outcome(reply) == model.add_guide(Guide { id: new_id(reply), by, cites })
     }
     :replace_guide(by, pick, cites) => {
       id = picked(guide_ids, pick)
       reply = editors[Int(by)].put("/guides/{id}", guide_body(cites))
-      expect reply.status() == model.replace_guide(Guide { id, by, cites })
+      expect outcome(reply) == model.replace_guide(Guide { id, by, cites })
     }
     :remove_guide(by, pick) => {
       id = picked(guide_ids, pick)
-      expect editors[Int(by)].delete("/guides/{id}").status() == model.remove_guide(by, id)
+      expect outcome(editors[Int(by)].delete("/guides/{id}")) == model.remove_guide(by, id)
     }
     :note(version, listed) => {
       changes = listed.map(each => as_sent(each.stat, each.amount))
-      expect scenes.put_notes(admin(), version.name, changes).status()
+      expect outcome(scenes.put_notes(admin(), version.name, changes))
         == model.note(version, listed)
     }
     :retire(target, reason) => {
       reply = scenes.retire(admin(), target_path(target), "{reason}")
-      expect reply.status() == model.retire(target, "{reason}")
+      expect outcome(reply) == model.retire(target, "{reason}")
     }
     :reinstate(target) => {
-      expect scenes.reinstate(admin(), target_path(target)).status() == model.reinstate(target)
+      expect outcome(scenes.reinstate(admin(), target_path(target))) == model.reinstate(target)
     }
     :set_clock(today) => {
       move_clock(24h * (today - model.today))
@@ -400,7 +400,7 @@ fn compare_suggestion(model: Model, target: Target?) {
   }
 
   if is_retired {
-    expect scenes.outcome(reply) == "409 retired"
+    expect outcome(reply) == "409 retired"
     return
   }
 

@@ -1,5 +1,5 @@
-// A plain model of the wiki, written from NOTES.md. It shares no code with the server, and each of
-// its changes returns the status that the server should send.
+// A plain model of the wiki, written from README.md and NOTES.md. It shares no code with the
+// server.
 
 // With few choices of each kind, generated steps often overlap.
 pub type Person = ann | bo
@@ -71,19 +71,28 @@ pub fn Model.is_retired(self, stat: Stat) -> Bool {
 
 // ## Changes
 
-fn clash(a: Release, b: Release) -> Bool {
-  a.version == b.version or (a.day == b.day and a.number == b.number)
+// What the server should reply to a change: its status and any code, as in "204" or "409 tested".
+pub type Outcome = Text
+
+fn clash(others: [Release], new: Release) -> Outcome? {
+  if others.any(other => other.version == new.version) { return "409 version_taken" }
+  if others.any(other => (other.day, other.number) == (new.day, new.number)) {
+    return "409 date_taken"
+  }
+
+  none
 }
 
-pub fn Model.add_patch(edit self, new: Release) -> Int {
-  if @releases.any(other => clash(other, new)) { return 409 }
+pub fn Model.add_patch(edit self, new: Release) -> Outcome {
+  if clash(@releases, new) is some(refusal) { return refusal }
   @releases.push(new)
-  201
+  "201"
 }
 
-pub fn Model.correct_patch(edit self, version: Version, new: Release) -> Int {
-  at = @releases.find_where(release => release.version == version) else return 404
-  if @releases.any(other => other.version != version and clash(other, new)) { return 409 }
+pub fn Model.correct_patch(edit self, version: Version, new: Release) -> Outcome {
+  at = @releases.find_where(release => release.version == version) else return "404"
+  others = @releases.filter(other => other.version != version)
+  if clash(others, new) is some(refusal) { return refusal }
   @releases[at] = new
   for edit report in @reports {
     if report.is_on(version) { report.sent.patch = new.version }
@@ -93,10 +102,10 @@ pub fn Model.correct_patch(edit self, version: Version, new: Release) -> Int {
     if change.patch == version { change.patch = new.version }
   }
 
-  200
+  "200"
 }
 
-pub fn Model.remove_patch(edit self, version: Version) -> Text {
+pub fn Model.remove_patch(edit self, version: Version) -> Outcome {
   if not @versions().has(version) { return "404" }
   if Stat.all.any(stat => not @standing(stat, version).is_empty()) { return "409 tested" }
   @releases.retain(release => release.version != version)
@@ -127,8 +136,7 @@ fn Model.is_repeat(self, sent: Sent) -> Bool {
   )
 }
 
-// A report can conflict in several ways, so this gives the code too.
-pub fn Model.add_report(edit self, id: Int, sent: Sent) -> Text {
+pub fn Model.add_report(edit self, id: Int, sent: Sent) -> Outcome {
   if @is_retired(sent.stat) { return "409 retired" }
   if not @versions().has(sent.patch) { return "404" }
   if @is_repeat(sent) { return "409 already_reported" }
@@ -141,14 +149,14 @@ pub fn Model.add_report(edit self, id: Int, sent: Sent) -> Text {
   "201"
 }
 
-pub fn Model.withdraw(edit self, by: Person, id: Int) -> Int {
-  edit report = @reports.first_where(each => each.id == id and each.sent.by == by) else return 404
-  if report.state is :overruled { return 409 }
+pub fn Model.withdraw(edit self, by: Person, id: Int) -> Outcome {
+  edit report = @reports.first_where(each => each.id == id and each.sent.by == by) else return "404"
+  if report.state is :overruled { return "409 overruled" }
   report.state = :withdrawn
-  204
+  "204"
 }
 
-pub fn Model.rule(edit self, ruling: Ruling) -> Text {
+pub fn Model.rule(edit self, ruling: Ruling) -> Outcome {
   (id, verdict) = (ruling.report_id, ruling.verdict)
   subject = @reports.first_where(report => report.id == id) else return "404"
   if subject.patch_removed { return "409 patch_removed" }
@@ -167,58 +175,58 @@ pub fn Model.rule(edit self, ruling: Ruling) -> Text {
   "201"
 }
 
-// The status for the first of these that can't be cited.
-fn Model.refusal(self, cites: [Cite]) -> Int? {
-  if cites.is_empty() { return 400 }
+// The refusal for the first of these that can't be cited.
+fn Model.refusal(self, cites: [Cite]) -> Outcome? {
+  if cites.is_empty() { return "400" }
   for at, cite in cites {
-    if @is_retired(cite.stat) { return 409 }
-    if cites[..at].any(earlier => earlier.stat == cite.stat) { return 400 }
+    if @is_retired(cite.stat) { return "409 retired" }
+    if cites[..at].any(earlier => earlier.stat == cite.stat) { return "400 cited_twice" }
   }
 
   none
 }
 
-pub fn Model.add_guide(edit self, new: Guide) -> Int {
-  if @refusal(new.cites) is some(status) { return status }
+pub fn Model.add_guide(edit self, new: Guide) -> Outcome {
+  if @refusal(new.cites) is some(refusal) { return refusal }
   @guides.push(new)
-  201
+  "201"
 }
 
-pub fn Model.replace_guide(edit self, new: Guide) -> Int {
-  if new.cites.is_empty() { return 400 }
-  at = @guides.find_where(guide => guide.id == new.id and guide.by == new.by) else return 404
-  if @refusal(new.cites) is some(status) { return status }
+pub fn Model.replace_guide(edit self, new: Guide) -> Outcome {
+  if new.cites.is_empty() { return "400" }
+  at = @guides.find_where(guide => guide.id == new.id and guide.by == new.by) else return "404"
+  if @refusal(new.cites) is some(refusal) { return refusal }
   @guides[at] = new
-  204
+  "204"
 }
 
-pub fn Model.remove_guide(edit self, by: Person, id: Int) -> Int {
-  at = @guides.find_where(guide => guide.id == id and guide.by == by) else return 404
+pub fn Model.remove_guide(edit self, by: Person, id: Int) -> Outcome {
+  at = @guides.find_where(guide => guide.id == id and guide.by == by) else return "404"
   @guides.remove(at)
-  204
+  "204"
 }
 
-pub fn Model.note(edit self, patch: Version, listed: [Announced]) -> Int {
-  if not @versions().has(patch) { return 404 }
+pub fn Model.note(edit self, patch: Version, listed: [Announced]) -> Outcome {
+  if not @versions().has(patch) { return "404" }
   for at, each in listed {
-    if @is_retired(each.stat) { return 409 }
-    if listed[..at].any(earlier => earlier.stat == each.stat) { return 400 }
+    if @is_retired(each.stat) { return "409 retired" }
+    if listed[..at].any(earlier => earlier.stat == each.stat) { return "400 noted_twice" }
   }
 
   @changes = @changes.filter(change => change.patch != patch or @is_retired(change.stat))
     + listed.map(each => Change { patch, stat: each.stat, amount: each.amount })
-  204
+  "204"
 }
 
-pub fn Model.retire(edit self, target: Target, reason: Str) -> Int {
-  if @guides.any(guide => guide.cites.any(cite => target.covers(cite.stat))) { return 409 }
+pub fn Model.retire(edit self, target: Target, reason: Str) -> Outcome {
+  if @guides.any(guide => guide.cites.any(cite => target.covers(cite.stat))) { return "409 cited" }
   if not @retired.has(target) { @retired[target] = reason }
-  204
+  "204"
 }
 
-pub fn Model.reinstate(edit self, target: Target) -> Int {
+pub fn Model.reinstate(edit self, target: Target) -> Outcome {
   @retired.retain((other, _) => other != target)
-  204
+  "204"
 }
 
 // ## What readers are told

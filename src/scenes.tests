@@ -139,9 +139,13 @@ pub fn periods(path: Str) -> List<Text> {
   })
 }
 
-// A reply's status, with its code if it's a conflict, as in "409 retired".
+data Refusal is json.Json { code: Text? }
+
+// A reply's status, with its code if it's a refusal that has one, as in "409 retired".
 pub fn outcome(reply: Reply) -> Text {
-  if reply.status() == 409 { "409 {reply.text_at("code")}" } else { "{reply.status()}" }
+  if reply.status() < 400 { return "{reply.status()}" }
+  code = json.decode<Refusal>(reply.body).code else return "{reply.status()}"
+  "{reply.status()} {code}"
 }
 
 // Retires the item or the statistic at `path`.
