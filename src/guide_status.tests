@@ -248,3 +248,18 @@ test "a change with no value keeps the flags of an announced value that nobody h
     for guide in [cites_10, cites_12] { expect scenes.periods(guide) == ["1.1-1.4 unknown"] }
   })
 }
+
+test "after a dispute, a change with no value only flags a guide once a value is announced" {
+  with_wiki(patch_count: 3, people => {
+    guide = add_guide(people.ann, [("damage", "10")])
+    add_report(people.ann, "1.1", "10")
+    add_report(people.bo, "1.1", "11")
+    _ = note(people.mo, "1.3", ["damage"])
+    expect anonymous().get("/patches/1.3/guides").json_at("items.0.citations")
+      == `[{"item":"sword","statistic":"damage","cited":"10","status":"unknown","noted":{"patch":"1.3"},"is_outdated":false}]`
+    expect scenes.worklist("1.3") == ["damage unknown 1 1 0", "weight unknown 0 1 0"]
+
+    _ = note(people.mo, "1.2", ["damage 10"])
+    expect scenes.periods(guide) == ["1.1-1.2 unknown", "1.3-1.3 outdated"]
+  })
+}

@@ -2,7 +2,10 @@ import json
 import keys
 import sql { Sql }
 import server/scenarios { anonymous }
-import ./scenes { add_editor, add_moderator, admin, with_rows, with_server }
+import ./scenes {
+  Noted, add_editor, add_guide, add_moderator, admin, draft, outcome, with_rows, with_server,
+  with_wiki,
+}
 
 with scenarios
 with Keys, keys.KeyChecks = scenes.test_keys()
@@ -59,6 +62,29 @@ test "only moderators rename and remove" {
       == `{"slug":"sword","name":"Blade","statistics":["damage"]}`
     expect mo.delete("/items/sword").status() == 204
     expect anonymous().get("/items/sword").status() == 404
+  })
+}
+
+test "the first fault in a list of statistics decides the refusal, for notes and guides alike" {
+  with_wiki(patch_count: 3, people => {
+    _ = add_guide(people.ann, [("damage", "10")])
+    expect scenes.retire(people.mo, scenes.weight).status() == 204
+    faulty: List<(List<Str>, Str, Str)> = [
+      (["weight", "luck"], "409 retired", "409 retired"),
+      (["luck", "weight"], "404", "404"),
+      (["damage", "weight", "damage"], "409 retired", "409 retired"),
+      (["damage", "damage", "weight"], "400 noted_twice", "400 cited_twice"),
+    ]
+
+    for (slugs, for_notes, for_guide) in faulty {
+      changes = slugs.map(statistic => Noted { item: "sword", statistic, value: "1" })
+      expect outcome(scenes.put_notes(people.mo, "1.2", changes)) == for_notes
+      expect outcome(people.mo.put("/guides/1", draft(slugs.map(slug => (slug, "1"))))) == for_guide
+    }
+
+    expect scenes.notes("1.2").is_empty()
+    expect anonymous().get("/guides/1").json_at("citations")
+      == `[{"item":"sword","statistic":"damage","value":"10"}]`
   })
 }
 

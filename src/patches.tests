@@ -4,8 +4,9 @@ import sql { Sql }
 import tasks
 import server/scenarios { Reply, anonymous, move_clock, wait }
 import ./scenes {
-  People, add_editor, add_guide, add_moderator, admin, advice, broken_rule, damage, is_flagged,
-  note, outcome, periods, release, report, rule, with_rows, with_server, with_wiki,
+  People, add_editor, add_guide, add_moderator, add_report, admin, advice, broken_rule, damage,
+  is_flagged, note, outcome, periods, release, report, rule, weight, with_rows, with_server,
+  with_wiki,
 }
 
 with scenarios
@@ -64,6 +65,22 @@ test "no two patches share a version or a place in the order" {
     hotfix = `{"version":"1.1","released_on":"2026-01-01","number_in_day":2}`
     expect admin().post("/patches", hotfix).status() == 201
     expect admin().put("/patches/1.0", hotfix).status() == 409
+  })
+}
+
+test "a correction is refused for its version before its date, and has to name its patch" {
+  with_wiki(patch_count: 3, people => {
+    for (patch, version, released_on, refusal) in [
+      ("1.2", "1.1", "2026-03-01", "409 version_taken"),
+      ("1.2", "1.2", "2026-03-01", "409 date_taken"),
+      ("latest", "1.4", "2026-04-01", "404"),
+    ] {
+      body = json.object().text("version", version).text("released_on", released_on).finish()
+      expect outcome(people.mo.put("/patches/{patch}", body)) == refusal
+    }
+
+    expect outcome(people.mo.delete("/patches/latest")) == "404"
+    expect versions() == ["1.1", "1.2", "1.3"]
   })
 }
 
@@ -143,6 +160,19 @@ test "a patch takes reports before it's out, and there's no latest if none is ou
   })
 }
 
+test "a test on a patch that isn't out still leaves those before it in doubt" {
+  with_wiki(patch_count: 3, people => {
+    guide = add_guide(people.ann, [("damage", "10")])
+    add_report(people.ann, "1.1", "10")
+    _ = release("2.0", tomorrow)
+    add_report(people.bo, "2.0", "12")
+    expect periods(damage) == ["1.1-1.1 confirmed 10", "1.2-1.3 unknown", "2.0-2.0 confirmed 12"]
+    expect periods(guide) == ["1.1-1.1 confirmed", "1.2-1.3 unknown", "2.0-2.0 outdated"]
+    expect anonymous().get(guide).json_at("holds_on") == `["1.1"]` and not is_flagged(guide)
+    expect advice(damage) == "1.3 0 1 0 damage"
+  })
+}
+
 test "a patch comes out at midnight in UTC, with no further request" {
   with_wiki(patch_count: 3, statistics: ["damage"], _ => {
     _ = release("2.0", tomorrow)
@@ -215,6 +245,24 @@ test "a removed patch's reports never count for a new one with its version" {
       Listed { patch: "1.33", state: "overruled" },
       Listed { patch: "1.33", state: "standing" },
     ]
+  })
+}
+
+test "a report on a removed patch still keeps its statistic from being removed" {
+  with_wiki(patch_count: 3, people => {
+    _ = add_guide(people.ann, [("damage", "10")])
+    _ = people.ann.post(
+      "/reports/{report(people.ann, "1.3", "3", weight).int_at("id")}/withdraw",
+      "",
+    )
+    expect outcome(people.mo.delete("/patches/1.3")) == "204"
+    expect outcome(people.mo.delete(weight)) == "409"
+    expect outcome(scenes.retire(people.mo, weight)) == "204"
+
+    listed = anonymous().get("{weight}/reports")
+    expect listed.text_at("items.0.author") == "Ann"
+    expect json.decode<List<Listed>>(listed.json_at("items"))
+      == [Listed { patch: "1.3", state: "withdrawn", patch_removed: true }]
   })
 }
 

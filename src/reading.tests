@@ -78,6 +78,21 @@ test "a reader gets the item table for their release, a page at a time" {
   })
 }
 
+test "a page has up to 20 rows of the item table or guides, and up to 100 items or reports" {
+  with_wiki(patch_count: 3, people => {
+    _ = add_guide(people.ann, [("damage", "10")])
+    for (path, most) in [
+      ("/patches/1.1/items", 20),
+      ("/patches/1.1/guides", 20),
+      ("/items", 100),
+      ("{damage}/reports", 100),
+    ] {
+      expect anonymous().get("{path}?limit={most}").status() == 200
+      expect anonymous().get("{path}?limit={most + 1}").status() == 400
+    }
+  })
+}
+
 test "a wiki with no patches has no periods and no table" {
   with_server(() => {
     add_sword()

@@ -201,3 +201,14 @@ pub fn advice(path: Str = "") -> Text {
     .map(field => reply.json_at("suggestion.{field}").replace(`"`, ""))
     .join(" ")
 }
+
+// A patch's whole worklist, with each entry like "range unknown 0 4 0".
+pub fn worklist(patch: Str) -> List<Text> {
+  reply = admin().get("/patches/{patch}/worklist")
+  expect reply.int_at("total") == reply.int_at("tests.size")
+  List.filled_by(reply.int_at("total"), at => {
+    ["statistic", "status", "checks_notes", "clears_unknown", "checks_presumed"]
+      .map(field => reply.json_at("tests.{at}.{field}").replace(`"`, ""))
+      .join(" ")
+  })
+}

@@ -3,7 +3,7 @@ import keys
 import server/scenarios { anonymous }
 import ./scenes {
   People, add_patches, add_report, add_sword, admin, advice, damage, note, report, weight,
-  with_server, with_wiki,
+  with_server, with_wiki, worklist,
 }
 
 with scenarios
@@ -83,17 +83,6 @@ fn with_sword_and_bow(scene: fn(People)) {
     expect people.ann.post("/items", bow).status() == 201
     expect report(people.ann, "1.8", "12").status() == 201
     scene(people)
-  })
-}
-
-// A patch's whole worklist, with each entry like "range unknown 0 4 0".
-fn worklist(patch: Str) -> List<Text> {
-  reply = admin().get("/patches/{patch}/worklist")
-  expect reply.int_at("total") == reply.int_at("tests.size")
-  List.filled_by(reply.int_at("total"), at => {
-    ["statistic", "status", "checks_notes", "clears_unknown", "checks_presumed"]
-      .map(field => reply.json_at("tests.{at}.{field}").replace(`"`, ""))
-      .join(" ")
   })
 }
 
