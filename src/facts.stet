@@ -161,69 +161,6 @@ pub proof fn notes_only_cast_doubt(
     or (fact == :unknown and not is_tested(tests, patch))
 }
 
-// What a citation is judged by on one patch. `dispute` is the disputed patch that speaks for it,
-// and `change` is the noted change that does. It `follows_announcement` if an earlier patch's notes
-// announced a value, and nobody has tested that patch or any later one.
-pub data Entry {
-  fact: Fact,
-  without_notes: Fact,
-  dispute: Size?,
-  change: Change?,
-  follows_announcement: Bool,
-}
-
-// A dispute speaks for its own patch, and for the later ones if none of those is tested.
-spec fn speaks_for(findings: [Finding], disputed: Int, patch: Int) -> Bool {
-  0 <= disputed <= patch < findings.size
-    and findings[disputed] is :disputed
-    and (disputed == patch
-      or every later in disputed + 1..findings.size { findings[later] is :untested })
-}
-
-pub fn Timeline.entries(self) -> List<Entry> {
-  claim result.size == @facts.size
-  claim every patch, entry in result {
-    entry.without_notes == @without_notes[patch] and entry.change == @speaking[patch]
-  }
-
-  claim every patch, entry in result {
-    entry.fact == @facts[patch] and match entry.dispute {
-      some(disputed) => speaks_for(@findings, disputed, patch)
-      none => every disputed in 0..@findings.size { not speaks_for(@findings, disputed, patch) }
-    }
-  }
-
-  claim every patch, entry in result {
-    entry.follows_announcement == any earlier in 0..patch {
-      @noted[earlier] is some(change)
-        and change.value is not none
-        and every later in earlier..@findings.size { @findings[later] is :untested }
-    }
-  }
-
-  last_tested = @findings.find_last_where(finding => finding is not :untested)
-  announced = first_announced(@noted, from: if last_tested is some(last) { last + 1 } else { 0 })
-  List.filled_by(@facts.size, patch => {
-    nearest = if last_tested is some(last) and last < patch { last } else { patch }
-    Entry {
-      fact: @facts[patch],
-      without_notes: @without_notes[patch],
-      dispute: if @findings[nearest] is :disputed { nearest } else { none },
-      change: @speaking[patch],
-      follows_announcement: announced is some(first) and first < patch,
-    }
-  })
-}
-
-// The first patch whose notes announce a value, starting at `from`.
-fn first_announced(noted: [Change?], from: Size) -> Size? {
-  for patch in from..noted.size {
-    if noted[patch] is some(change) and change.value is not none { return patch }
-  }
-
-  none
-}
-
 fn findings_of(patch_count: Size, tests: [Test]) -> List<Finding> {
   require tests.all(test => test.patch < patch_count)
   claim result.size == patch_count

@@ -1,14 +1,9 @@
 // Finds out whether a value is one of those in a dispute. A timeline can't say, since it only reads
 // two of them.
-import sql { Row }
 import server/db { Tx }
-import server/row_ids { Id }
-import ./access { Statistics }
+import ./access
+import ./judging { Side }
 import ./patches { History }
-import ./values { Value }
-
-// A value for a statistic, on the patch at that position.
-pub data Side is Row { statistic_id: Id<Statistics>, patch: Size, value: Value }
 
 // Those of `asked` that a standing report has. `history` has to come from the same transaction.
 pub fn taken(edit tx: Tx, history: History, asked: Set<Side>) -> Set<Side> {
