@@ -31,7 +31,7 @@ pub spec fn shows(sent: FactView, fact: Fact) -> Bool {
     or (sent.status is :presumed and fact == :presumed(value))
 }
 
-pub fn view(fact: Fact) -> FactView {
+fn view(fact: Fact) -> FactView {
   claim shows(result, fact)
 
   match fact {
@@ -52,7 +52,7 @@ pub spec fn shows_change(sent: ChangeView?, change: Change?, history: History) -
     and shown.value == noted.value
 }
 
-pub fn change_view(change: Change?, history: History) -> ChangeView? {
+fn change_view(change: Change?, history: History) -> ChangeView? {
   claim shows_change(result, change, history)
 
   noted = try change
