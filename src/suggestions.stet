@@ -10,7 +10,7 @@ import ./items { Statistic }
 import ./patches
 import ./reading { Cell }
 import ./timelines
-import ./usefulness { Tally, Worklist }
+import ./usefulness { Gain, Tally, Worklist }
 import ./words { Slug }
 
 pub fn add_routes(edit router: http.Router<Text>) {
@@ -21,14 +21,7 @@ pub fn add_routes(edit router: http.Router<Text>) {
 }
 
 data StartWith { item: Text, statistic: Text }
-
-data Suggestion {
-  patch: Text,
-  checks_notes: Int,
-  clears_unknown: Int,
-  checks_presumed: Int,
-  start_with: StartWith,
-}
+data Suggestion { patch: Text, gain: Flat<Gain>, start_with: StartWith }
 
 // There's no suggestion once every patch that's out has been tested.
 data Advice { suggestion: Suggestion? }
@@ -60,9 +53,7 @@ fn advise(edit tx: Tx, statistics: [Statistic]) -> Advice {
   Advice {
     suggestion: Suggestion {
       patch: history.version(best.patch),
-      checks_notes: best.total.notes,
-      clears_unknown: best.total.clears,
-      checks_presumed: best.total.checks,
+      gain: Flat(best.total),
       start_with: StartWith { item: lead.item, statistic: lead.slug },
     },
   }
@@ -71,17 +62,10 @@ fn advise(edit tx: Tx, statistics: [Statistic]) -> Advice {
 type Limit = Int where 1 <= it <= 1000
 data Wanted is http.Query { limit: Limit = 100 }
 
-data Entry {
-  item: Text,
-  statistic: Text,
-  cell: Flat<Cell>,
-  checks_notes: Int,
-  clears_unknown: Int,
-  checks_presumed: Int,
-}
+data TaskView { item: Text, statistic: Text, cell: Flat<Cell>, gain: Flat<Gain> }
 
 // `total` counts the whole list, and `tests` is how it begins.
-data WorklistView is Json { patch: Text, total: Int, tests: List<Entry> }
+data WorklistView is Json { patch: Text, total: Int, tests: List<TaskView> }
 
 fn show_worklist(_: Editor, edit tx: Tx, version: Slug, wanted: Wanted) -> WorklistView {
   history = patches.history(edit tx)
@@ -94,13 +78,11 @@ fn show_worklist(_: Editor, edit tx: Tx, version: Slug, wanted: Wanted) -> Workl
   WorklistView {
     patch: history.version(patch),
     total: tasks.size,
-    tests: tasks.first_items(wanted.limit).map(task => Entry {
+    tests: tasks.first_items(wanted.limit).map(task => TaskView {
       item: statistics[task.statistic].item,
       statistic: statistics[task.statistic].slug,
       cell: Flat(reading.cell_of(task.fact, task.change, history)),
-      checks_notes: task.gain.notes,
-      clears_unknown: task.gain.clears,
-      checks_presumed: task.gain.checks,
+      gain: Flat(task.gain),
     }),
   }
 }

@@ -212,7 +212,7 @@ test "a long worklist is cut at the limit, with ties in the order of item and sl
       expect entries.map(entry => (entry.item, entry.statistic)) == names[..size]
       for entry in entries {
         expect entry.cell.value.fact.value.status is :unknown
-        expect (entry.checks_notes, entry.clears_unknown, entry.checks_presumed) == (0, 4, 0)
+        expect entry.gain.value == Gain { clears_unknown: 4 }
       }
     }
   })

@@ -1,15 +1,21 @@
 // How much a test of each patch would teach.
+import json { Json }
 import ./facts { Change, Fact, Finding, Timeline }
 import ./periods { Period }
 
 // The notes that a test would check, the unknown patches that it would clear, and the presumed ones
 // that it would check. Gains are compared in that order. The last two take no account of notes.
-pub data Gain { notes: Size = 0, clears: Size = 0, checks: Size = 0 }
+pub data Gain is Json {
+  checks_notes: Size = 0,
+  clears_unknown: Size = 0,
+  checks_presumed: Size = 0,
+}
 
-fn Gain.is_zero(self) -> Bool { @notes == 0 and @clears == 0 and @checks == 0 }
+fn Gain.is_zero(self) -> Bool { self == Gain {} }
 
 fn Gain.is_at_least(self, other: Gain) -> Bool {
-  (@notes, @clears, @checks) >= (other.notes, other.clears, other.checks)
+  (@checks_notes, @clears_unknown, @checks_presumed)
+    >= (other.checks_notes, other.clears_unknown, other.checks_presumed)
 }
 
 // Every untested patch has something to teach, and no other does.
@@ -18,9 +24,9 @@ spec fn suits(gain: Gain, timeline: Timeline, patch: Int) -> Bool {
   is_unknown = timeline.without_notes[patch] is :unknown
   is_beside_change = timeline.noted[patch] is not none
     or (timeline.facts[patch] is :unknown and timeline.noted.get(patch + 1) is some(some(_)))
-  gain.notes == (if is_untested and is_beside_change { 1 } else { 0 })
-    and (gain.clears > 0) == (is_untested and is_unknown)
-    and (gain.checks > 0) == (is_untested and not is_unknown)
+  gain.checks_notes == (if is_untested and is_beside_change { 1 } else { 0 })
+    and (gain.clears_unknown > 0) == (is_untested and is_unknown)
+    and (gain.checks_presumed > 0) == (is_untested and not is_unknown)
 }
 
 // The gain from testing one statistic on each patch.
@@ -37,12 +43,12 @@ fn gains(timeline: Timeline) -> List<Gain> {
       invariant every done, gain in found { suits(gain, timeline, done) }
 
       count = if run.status is :untested { reach(timeline.findings, run, patch) } else { 0 }
-      notes = if checks_note(timeline, patch) { 1 } else { 0 }
+      checks_notes = if checks_note(timeline, patch) { 1 } else { 0 }
       found.push(
         if timeline.without_notes[patch] is :unknown {
-          Gain { notes, clears: count }
+          Gain { checks_notes, clears_unknown: count }
         } else {
-          Gain { notes, checks: count }
+          Gain { checks_notes, checks_presumed: count }
         }
       )
     }
@@ -96,26 +102,29 @@ spec fn is_untested(added: Added, patch: Int) -> Bool {
 }
 
 spec fn total_notes(added: [Added], patch: Int) -> Int {
-  added.sum(each => gain_on(each, patch).notes)
+  added.sum(each => gain_on(each, patch).checks_notes)
 }
 
 spec fn total_clears(added: [Added], patch: Int) -> Int {
-  added.sum(each => gain_on(each, patch).clears)
+  added.sum(each => gain_on(each, patch).clears_unknown)
 }
 
 spec fn total_checks(added: [Added], patch: Int) -> Int {
-  added.sum(each => gain_on(each, patch).checks)
+  added.sum(each => gain_on(each, patch).checks_presumed)
 }
 
 spec fn adds_up(total: Gain, added: [Added], patch: Int) -> Bool {
-  total.notes == total_notes(added, patch)
-    and total.clears == total_clears(added, patch)
-    and total.checks == total_checks(added, patch)
+  total.checks_notes == total_notes(added, patch)
+    and total.clears_unknown == total_clears(added, patch)
+    and total.checks_presumed == total_checks(added, patch)
 }
 
-spec fn is_more(gain: Gain, other: Gain) -> Bool {
-  (gain.notes, gain.clears, gain.checks) > (other.notes, other.clears, other.checks)
+// The order that the claims go by. It checks `is_at_least` and `ranked`, so they don't share it.
+spec fn rank(gain: Gain) -> (Size, Size, Size) {
+  (gain.checks_notes, gain.clears_unknown, gain.checks_presumed)
 }
+
+spec fn is_more(gain: Gain, other: Gain) -> Bool { rank(gain) > rank(other) }
 
 // The lead is untested on the patch, no statistic gains more there, and no earlier one as much.
 spec fn leads(lead: Lead?, added: [Added], patch: Int) -> Bool {
@@ -126,11 +135,7 @@ spec fn leads(lead: Lead?, added: [Added], patch: Int) -> Bool {
   chosen.statistic < added.size
     and is_untested(added[chosen.statistic], patch)
     and chosen.gain == gain_on(added[chosen.statistic], patch)
-    and every each in added {
-      gain = gain_on(each, patch)
-      (chosen.gain.notes, chosen.gain.clears, chosen.gain.checks)
-        >= (gain.notes, gain.clears, gain.checks)
-    }
+    and every each in added { rank(chosen.gain) >= rank(gain_on(each, patch)) }
     and every earlier in 0..chosen.statistic {
       is_more(chosen.gain, gain_on(added[earlier], patch))
     }
@@ -168,9 +173,9 @@ fn Prospect.plus(self, statistic: Size, gain: Gain) -> Prospect {
   keeps_lead = @lead is some(lead) and lead.gain.is_at_least(gain)
   Prospect {
     total: Gain {
-      notes: @total.notes + gain.notes,
-      clears: @total.clears + gain.clears,
-      checks: @total.checks + gain.checks,
+      checks_notes: @total.checks_notes + gain.checks_notes,
+      clears_unknown: @total.clears_unknown + gain.clears_unknown,
+      checks_presumed: @total.checks_presumed + gain.checks_presumed,
     },
     lead: if keeps_lead { @lead } else { Lead { statistic, gain } },
   }
@@ -212,9 +217,7 @@ spec fn is_best(best: Choice?, prospects: [Prospect]) -> Bool {
   choice.patch < prospects.size
     and prospects[choice.patch] == Prospect { total: choice.total, lead: choice.lead }
     and every patch, other in prospects {
-      other.lead is none
-        or (other.total.notes, other.total.clears, other.total.checks, patch)
-          <= (choice.total.notes, choice.total.clears, choice.total.checks, choice.patch)
+      other.lead is none or (rank(other.total), patch) <= (rank(choice.total), choice.patch)
     }
 }
 
@@ -244,9 +247,9 @@ spec fn is_complete(tasks: [Task], added: [Added], patch: Int) -> Bool {
 }
 
 spec fn have_totals(tasks: [Task], added: [Added], patch: Int) -> Bool {
-  tasks.sum(task => task.gain.notes) == total_notes(added, patch)
-    and tasks.sum(task => task.gain.clears) == total_clears(added, patch)
-    and tasks.sum(task => task.gain.checks) == total_checks(added, patch)
+  tasks.sum(task => task.gain.checks_notes) == total_notes(added, patch)
+    and tasks.sum(task => task.gain.clears_unknown) == total_clears(added, patch)
+    and tasks.sum(task => task.gain.checks_presumed) == total_checks(added, patch)
 }
 
 // Gathers what's left to test on one patch.
@@ -304,7 +307,9 @@ pub fn Worklist.ranked(self) -> List<Task> {
     every at in 0..later { comes_before(result[at], result[later]) }
   }
 
-  @tasks.sorted_by(task => (-task.gain.notes, -task.gain.clears, -task.gain.checks))
+  @tasks.sorted_by(
+    task => (-task.gain.checks_notes, -task.gain.clears_unknown, -task.gain.checks_presumed)
+  )
 }
 
 // Given the same statistics, a suggestion starts with the first task on its patch, and its counts
@@ -321,7 +326,7 @@ pub proof fn a_suggestion_sums_up_its_worklist(
 
   spec tasks = worklist.ranked()
   claim tasks.first() is some(first) and first.statistic == choice.lead.statistic
-  claim choice.total.notes == tasks.sum(task => task.gain.notes)
-  claim choice.total.clears == tasks.sum(task => task.gain.clears)
-  claim choice.total.checks == tasks.sum(task => task.gain.checks)
+  claim choice.total.checks_notes == tasks.sum(task => task.gain.checks_notes)
+  claim choice.total.clears_unknown == tasks.sum(task => task.gain.clears_unknown)
+  claim choice.total.checks_presumed == tasks.sum(task => task.gain.checks_presumed)
 }

@@ -29,14 +29,14 @@ expect next_patch("") is none
 test "the patch that helps several statistics wins, and leads with the one that it helps most" {
   expect choose(["1.2222", "111.22", "11...2"]) == Choice {
     patch: 3,
-    total: Gain { clears: 3 },
-    lead: Lead { statistic: 2, gain: Gain { clears: 2 } },
+    total: Gain { clears_unknown: 3 },
+    lead: Lead { statistic: 2, gain: Gain { clears_unknown: 2 } },
   }
 }
 
 // How many notes a test of each patch would check.
 fn notes_checked(sketch: Str, notes: Str) -> Text {
-  gains(sketches.timeline(sketch, notes)).map(gain => "{gain.notes}").join("")
+  gains(sketches.timeline(sketch, notes)).map(gain => "{gain.checks_notes}").join("")
 }
 
 // The patch before a change only counts if it's unknown, and a tested patch never does.
@@ -74,7 +74,7 @@ test "a test clears as many unknown patches as it promised" {
   for _ in 0..5 { sketch.add(each(".", "1", "2", "!")) }
 
   for patch, gain in gains(sketches.timeline(sketch)) {
-    if gain.clears == 0 { continue }
+    if gain.clears_unknown == 0 { continue }
     ends = [
       sketch[..patch].trim_chars(".").last_bytes(1),
       sketch[patch..].trim_chars(".").first_bytes(1),
@@ -83,7 +83,7 @@ test "a test clears as many unknown patches as it promised" {
     outcomes: List<Str> = if neighbors.is_empty() { ["3"] } else { neighbors }
     cleared =
       outcomes.map(digit => unknown_count(sketch) - unknown_count(with_test(sketch, patch, digit)))
-    expect cleared.min() == gain.clears
+    expect cleared.min() == gain.clears_unknown
   }
 }
 
