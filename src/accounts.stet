@@ -8,6 +8,7 @@ import server/owned
 import server/row
 import server/verbs { Verbs }
 import ./access { Admin, Role }
+import ./replies { Added }
 import ./words { Name }
 
 pub fn add_routes(edit router: http.Router<Text>) {
@@ -27,7 +28,6 @@ fn list_accounts(admin: Admin, paging: owned.Wanted<100>) -> Page<Account> {
 }
 
 data NewAccount is Json { name: Name, role: Role }
-data Added is Json, Row { id: Int }
 
 fn add_account(admin: Admin, edit tx: Tx, new: NewAccount) -> Created<Added> {
   Created(row.required(tx.execute_one<Added>("""

@@ -11,6 +11,7 @@ import server/verbs { Verbs }
 import ./access { Editor, Statistics }
 import ./items { Statistic }
 import ./quotas
+import ./replies { Added }
 import ./values { Value }
 import ./words { Name, Slug }
 
@@ -71,7 +72,6 @@ type GuideText = Text where it.char_count() <= 50_000, "must have at most 50,000
 type Citations = List<Cited> where 1 <= it.size <= quotas.citations_per_guide
 
 data Draft is Json { title: Name, text: GuideText, citations: Citations }
-data Added is Json, Row { id: Int }
 
 fn add_guide(editor: Editor, edit tx: Tx, draft: Draft) -> Created<Added> {
   own = access.own_guides(editor)

@@ -11,6 +11,7 @@ import ./access { Editor, Reports }
 import ./items
 import ./patches
 import ./quotas
+import ./replies { Added }
 import ./values { Value }
 import ./words { Note, Slug }
 
@@ -68,7 +69,6 @@ fn list_reports(
 }
 
 data NewReport is Json { patch: Slug, value: Value, note: Note = "" }
-data Added is Json, Row { id: Int }
 
 fn add_report(
   editor: Editor,

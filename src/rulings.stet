@@ -11,6 +11,7 @@ import server/verbs { Verbs }
 import ./access { Editor, Moderator }
 import ./items
 import ./patches
+import ./replies { Added }
 import ./reports { State }
 import ./values { Value }
 import ./words { Reason, Slug }
@@ -57,7 +58,6 @@ Verdict is Row
 
 data NewRuling is Json { verdict: Verdict, reason: Reason }
 data Subject is Row { id: Int, statistic_id: Int, patch_id: Int, value: Value, state: State }
-data Added is Json, Row { id: Int }
 
 fn add_ruling(moderator: Moderator, edit tx: Tx, id: Int, new: NewRuling) -> Created<Added> {
   open = access.reports_to_rule_on(moderator)

@@ -92,28 +92,28 @@ pub data Lead { statistic: Size, gain: Gain }
 // What there is to gain on one patch. It has no lead if every statistic has been tested there.
 data Prospect { total: Gain = Gain {}, lead: Lead? = none }
 
-// A statistic that's in a tally or a worklist. Only proofs keep these.
-data Added { timeline: Timeline, gains: List<Gain> }
+// A statistic that's in a tally or a worklist, with its gain on each patch. Only proofs keep these.
+data Scored { timeline: Timeline, gains: List<Gain> }
 
-spec fn gain_on(added: Added, patch: Int) -> Gain { added.gains.get(patch) else Gain {} }
+spec fn gain_on(scored: Scored, patch: Int) -> Gain { scored.gains.get(patch) else Gain {} }
 
-spec fn is_untested(added: Added, patch: Int) -> Bool {
-  added.timeline.findings.get(patch) is some(:untested)
+spec fn is_untested(scored: Scored, patch: Int) -> Bool {
+  scored.timeline.findings.get(patch) is some(:untested)
 }
 
-spec fn total_notes(added: [Added], patch: Int) -> Int {
+spec fn total_notes(added: [Scored], patch: Int) -> Int {
   added.sum(each => gain_on(each, patch).checks_notes)
 }
 
-spec fn total_clears(added: [Added], patch: Int) -> Int {
+spec fn total_clears(added: [Scored], patch: Int) -> Int {
   added.sum(each => gain_on(each, patch).clears_unknown)
 }
 
-spec fn total_checks(added: [Added], patch: Int) -> Int {
+spec fn total_checks(added: [Scored], patch: Int) -> Int {
   added.sum(each => gain_on(each, patch).checks_presumed)
 }
 
-spec fn adds_up(total: Gain, added: [Added], patch: Int) -> Bool {
+spec fn adds_up(total: Gain, added: [Scored], patch: Int) -> Bool {
   total.checks_notes == total_notes(added, patch)
     and total.clears_unknown == total_clears(added, patch)
     and total.checks_presumed == total_checks(added, patch)
@@ -127,7 +127,7 @@ spec fn rank(gain: Gain) -> (Size, Size, Size) {
 spec fn is_more(gain: Gain, other: Gain) -> Bool { rank(gain) > rank(other) }
 
 // The lead is untested on the patch, no statistic gains more there, and no earlier one as much.
-spec fn leads(lead: Lead?, added: [Added], patch: Int) -> Bool {
+spec fn leads(lead: Lead?, added: [Scored], patch: Int) -> Bool {
   chosen = lead else return every each in added {
     not is_untested(each, patch) and gain_on(each, patch) == Gain {}
   }
@@ -145,7 +145,7 @@ spec fn leads(lead: Lead?, added: [Added], patch: Int) -> Bool {
 pub type Tally {
   prospects: List<Prospect>,
   count: Size = 0,
-  added: ProofOnly<List<Added>> = proof_only([]),
+  added: ProofOnly<List<Scored>> = proof_only([]),
 }
   claim @count == @added.size
   claim every patch, prospect in @prospects { adds_up(prospect.total, @added, patch) }
@@ -160,12 +160,12 @@ pub fn Tally.new(patch_count: Size) -> Tally {
 pub fn Tally.add(edit self, timeline: Timeline) {
   require timeline.facts.size == @prospects.size
   claim @prospects.size == (old @prospects).size
-  claim @added == old @added + [Added { timeline, gains: gains(timeline) }]
+  claim @added == old @added + [Scored { timeline, gains: gains(timeline) }]
 
   found = gains(timeline)
   for patch, gain in found { @prospects[patch] = @prospects[patch].plus(@count, gain) }
   @count += 1
-  @added = proof_only(@added + [Added { timeline, gains: found }])
+  @added = proof_only(@added + [Scored { timeline, gains: found }])
 }
 
 fn Prospect.plus(self, statistic: Size, gain: Gain) -> Prospect {
@@ -226,7 +226,7 @@ spec fn is_best(best: Choice?, prospects: [Prospect]) -> Bool {
 pub data Task { statistic: Size, gain: Gain, fact: Fact, change: Change? }
 
 // The task's statistic is untested on the patch, and it has that statistic's own gain and status.
-spec fn is_true_to(task: Task, added: [Added], patch: Int) -> Bool {
+spec fn is_true_to(task: Task, added: [Scored], patch: Int) -> Bool {
   each = added.get(task.statistic) else return false
   is_untested(each, patch)
     and task.gain == gain_on(each, patch)
@@ -236,7 +236,7 @@ spec fn is_true_to(task: Task, added: [Added], patch: Int) -> Bool {
 }
 
 // A statistic is only left out if it's been tested on the patch, and so has nothing to gain.
-spec fn is_complete(tasks: [Task], added: [Added], patch: Int) -> Bool {
+spec fn is_complete(tasks: [Task], added: [Scored], patch: Int) -> Bool {
   every statistic, each in added {
     if is_untested(each, patch) {
       any task in tasks { task.statistic == statistic }
@@ -246,7 +246,7 @@ spec fn is_complete(tasks: [Task], added: [Added], patch: Int) -> Bool {
   }
 }
 
-spec fn have_totals(tasks: [Task], added: [Added], patch: Int) -> Bool {
+spec fn have_totals(tasks: [Task], added: [Scored], patch: Int) -> Bool {
   tasks.sum(task => task.gain.checks_notes) == total_notes(added, patch)
     and tasks.sum(task => task.gain.clears_unknown) == total_clears(added, patch)
     and tasks.sum(task => task.gain.checks_presumed) == total_checks(added, patch)
@@ -257,7 +257,7 @@ pub type Worklist {
   patch: Size,
   tasks: List<Task> = [],
   count: Size = 0,
-  added: ProofOnly<List<Added>> = proof_only([]),
+  added: ProofOnly<List<Scored>> = proof_only([]),
 }
   claim @count == @added.size
   claim every task in @tasks { is_true_to(task, @added, @patch) }
@@ -276,7 +276,7 @@ pub fn Worklist.new(patch: Size) -> Worklist {
 pub fn Worklist.add(edit self, timeline: Timeline) {
   require @patch < timeline.facts.size
   claim @patch == old @patch
-  claim @added == old @added + [Added { timeline, gains: gains(timeline) }]
+  claim @added == old @added + [Scored { timeline, gains: gains(timeline) }]
 
   // A disputed statistic is unknown too, but that's for a moderator to settle.
   if timeline.findings[@patch] is :untested {
@@ -289,7 +289,7 @@ pub fn Worklist.add(edit self, timeline: Timeline) {
   }
 
   @count += 1
-  @added = proof_only(@added + [Added { timeline, gains: gains(timeline) }])
+  @added = proof_only(@added + [Scored { timeline, gains: gains(timeline) }])
 }
 
 spec fn comes_before(task: Task, other: Task) -> Bool {
