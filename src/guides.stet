@@ -98,15 +98,18 @@ fn replace_guide(editor: Editor, edit tx: Tx, id: Int, draft: Draft) {
 data NewCitation is Row { guide_id: Int, statistic_id: Id<Statistics>, value: Value }
 
 fn cite(editor: Editor, edit tx: Tx, guide_id: Int, citations: [Cited]) {
-  var rows = List<NewCitation>()
-  for cited in citations {
-    statistic_id = items.find_active_statistic(edit tx, cited.item, cited.statistic).id
-    if rows.any(earlier => earlier.statistic_id == statistic_id) {
-      fail error.bad_request("a guide can only cite each statistic once", code: "cited_twice")
-    }
+  ids = items.find_each_once(
+    edit tx,
+    citations.map(cited => (cited.item[..], cited.statistic[..])),
+    if_repeated: error.bad_request(
+      "a guide can only cite each statistic once",
+      code: "cited_twice",
+    ),
+  )
 
-    rows.push(NewCitation { guide_id, statistic_id, value: cited.value })
-  }
+  rows = List.filled_by(ids.size, at => {
+    NewCitation { guide_id, statistic_id: ids[at], value: citations[at].value }
+  })
 
   _ = tx.insert_all(access.citations_to_edit(editor), rows)
 }

@@ -70,6 +70,23 @@ pub fn find_active_statistic(edit tx: Tx, item: Str, slug: Str) -> Statistic {
   }
 }
 
+// The ids of the active statistics with these items and slugs, in order. The first that's missing,
+// retired or repeated decides the refusal.
+pub fn find_each_once(
+  edit tx: Tx,
+  names: [(Str, Str)],
+  if_repeated: error.Error,
+) -> List<Id<Statistics>> {
+  var ids = Set<Id<Statistics>>()
+  for (item, slug) in names {
+    id = find_active_statistic(edit tx, item, slug).id
+    if ids.has(id) { fail if_repeated }
+    ids.add(id)
+  }
+
+  ids.keys()
+}
+
 // This leaves out those that were retired singly, whether or not their item is retired.
 pub fn statistics_of(edit tx: Tx, items: [Item]) -> List<Statistic> {
   ids = items.map(item => item.id)

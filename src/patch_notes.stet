@@ -86,18 +86,18 @@ data NewChange is Row { statistic_id: Id<Statistics>, patch_id: Id<Patches>, val
 
 fn replace_notes(moderator: Moderator, edit tx: Tx, version: Slug, new: NewNotes) {
   patch_id = patches.find(edit tx, version).id
-  var rows = Map<Id<Statistics>, NewChange>()
-  for change in new.changes {
-    statistic_id = items.find_active_statistic(edit tx, change.item, change.statistic).id
-    if rows.has(statistic_id) {
-      fail error.bad_request(
-        "a patch's notes can only list each statistic once",
-        code: "noted_twice",
-      )
-    }
+  ids = items.find_each_once(
+    edit tx,
+    new.changes.map(change => (change.item[..], change.statistic[..])),
+    if_repeated: error.bad_request(
+      "a patch's notes can only list each statistic once",
+      code: "noted_twice",
+    ),
+  )
 
-    rows[statistic_id] = NewChange { statistic_id, patch_id, value: change.value }
-  }
+  rows = List.filled_by(ids.size, at => {
+    NewChange { statistic_id: ids[at], patch_id, value: new.changes[at].value }
+  })
 
   // Changes to what's retired are kept, since the moderator could neither see nor list them.
   changes = access.changes_to_manage(moderator)
@@ -110,7 +110,7 @@ fn replace_notes(moderator: Moderator, edit tx: Tx, version: Slug, new: NewNotes
   // transaction run again, and not refused. The order keeps the two from deadlocking.
   _ = tx.insert_all(
     changes,
-    rows.values().sorted_by(row => row.statistic_id),
+    rows.sorted_by(row => row.statistic_id),
     on_conflict: "(statistic_id, patch_id) do update set value = excluded.value",
   )
 }
