@@ -26,23 +26,23 @@ pub fn add_routes(edit router: http.Router<Text>) {
 pub data Item is Json, Row { id: Id<Items>, slug: Text, name: Text }
 pub data Statistic is Row { id: Id<Statistics>, item: Slug, slug: Slug }
 
-pub fn statistics() -> sql.Rows<Statistic> {
+fn join_items(statistics: sql.Rows<Statistics>, items: sql.Rows<Items>) -> sql.Rows<Statistic> {
   """
     select statistic.id, item.slug as item, statistic.slug
-    from {access.statistics()} join {access.items()} on item.id = statistic.item_id
+    from {statistics} join {items} on item.id = statistic.item_id
     """
 }
+
+pub fn statistics() -> sql.Rows<Statistic> { join_items(access.statistics(), access.items()) }
 
 // "Active" means not retired. A statistic is only active while its item is too.
 pub fn active_items() -> sql.Rows<Items> { access.items().where("retired_at is null") }
 
 pub fn active_statistics() -> sql.Rows<Statistic> {
-  """
-    select statistic.id, item.slug as item, statistic.slug
-    from {access.statistics()} join {active_items()} on item.id = statistic.item_id
-    where statistic.retired_at is null
-    """
+  join_items(not_retired_singly(), active_items())
 }
+
+fn not_retired_singly() -> sql.Rows<Statistics> { access.statistics().where("retired_at is null") }
 
 pub fn find_item(edit tx: Tx, slug: Str) -> Item {
   tx.one<Item>("select * from {access.items()} where slug = {slug}")
@@ -87,18 +87,18 @@ pub fn find_each_once(
   ids.keys()
 }
 
-// This leaves out those that were retired singly, whether or not their item is retired.
-pub fn statistics_of(edit tx: Tx, items: [Item]) -> List<Statistic> {
-  ids = items.map(item => item.id)
-  tx.all<Statistic>("""
-    select statistic.id, item.slug as item, statistic.slug
-    from {access.statistics()} join {access.items()} on item.id = statistic.item_id
-    where item.id = any({ids}) and statistic.retired_at is null order by item.slug, statistic.slug
-    """)
+// These items' statistics that are active, or would be if their item were reinstated.
+pub fn statistics_not_retired_singly(edit tx: Tx, items: [Item]) -> List<Statistic> {
+  chosen = access.items().where("id = any({items.map(item => item.id)})")
+  in_order(edit tx, join_items(not_retired_singly(), chosen))
 }
 
 pub fn all_active_statistics(edit tx: Tx) -> List<Statistic> {
-  tx.all<Statistic>("select * from {active_statistics()} named order by item, slug")
+  in_order(edit tx, active_statistics())
+}
+
+fn in_order(edit tx: Tx, statistics: sql.Rows<Statistic>) -> List<Statistic> {
+  tx.all<Statistic>("select * from {statistics} named order by item, slug")
 }
 
 pub fn count_active_items(edit tx: Tx) -> Int {
@@ -127,7 +127,7 @@ data ItemPage is Json { slug: Text, name: Text, statistics: List<Text>, retired:
 
 fn show_item(_: Anyone, edit tx: Tx, item: Slug) -> ItemPage {
   found = find_item(edit tx, item)
-  statistics = statistics_of(edit tx, [found]).map(statistic => statistic.slug)
+  statistics = statistics_not_retired_singly(edit tx, [found]).map(statistic => statistic.slug)
   ItemPage {
     slug: found.slug,
     name: found.name,

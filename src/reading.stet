@@ -121,7 +121,7 @@ fn show_item_table(_: Anyone, edit tx: Tx, version: Slug, paging: owned.Wanted<2
   history = patches.history(edit tx)
   patch = history.position(version)
   page = tx.page<Item>(items.active_items(), "slug", paging.page())
-  statistics = items.statistics_of(edit tx, page.items)
+  statistics = items.statistics_not_retired_singly(edit tx, page.items)
 
   var rows = Map.of(page.items, item => {
     (item.slug, TableRow { slug: item.slug, name: item.name, statistics: Map() })

@@ -43,7 +43,7 @@ data NewRetirement is Json { reason: Reason }
 
 fn retire_item(moderator: Moderator, edit tx: Tx, item: Slug, new: NewRetirement) {
   found = items.find_item(edit tx, item)
-  check_is_uncited(edit tx, items.statistics_of(edit tx, [found]))
+  check_is_uncited(edit tx, items.statistics_not_retired_singly(edit tx, [found]))
   tx.execute("""
     update {access.items_to_manage(moderator)}
     set retired_by = {access.account_id(moderator.id)}, retired_because = {new.reason},
@@ -81,7 +81,7 @@ fn reinstate_item(moderator: Moderator, edit tx: Tx, item: Slug) {
   found = items.find_item(edit tx, item)
   if of_item(edit tx, item) is none { return }
 
-  returning = items.statistics_of(edit tx, [found]).size
+  returning = items.statistics_not_retired_singly(edit tx, [found]).size
   quotas.check_room(items.count_active_items(edit tx), quotas.items)
   items.count_active_statistics(edit tx, item).check_room(adding: returning)
   tx.must_change("""

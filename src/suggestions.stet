@@ -34,7 +34,7 @@ fn for_statistic(_: Editor, edit tx: Tx, item: Slug, statistic: Slug) -> Advice 
 
 fn for_item(_: Editor, edit tx: Tx, item: Slug) -> Advice {
   found = items.find_active_item(edit tx, item)
-  statistics = items.statistics_of(edit tx, [found])
+  statistics = items.statistics_not_retired_singly(edit tx, [found])
   advise(edit tx, statistics)
 }
 
