@@ -48,7 +48,7 @@ pub fn account_id(caller_id: Str) -> Int {
 }
 
 // The wiki is shared, so no table's rows have a single owner.
-type Writable<T> = sql.Writable<T, sql.Everyone>
+pub type Writable<T> = sql.Writable<T, sql.Everyone>
 
 // ## Accounts
 

@@ -10,7 +10,6 @@ import server/row_ids { Id }
 import server/verbs { Verbs }
 import ./access { Editor, Items, Moderator, Statistics }
 import ./quotas
-import ./retirements { Retirement }
 import ./words { Name, Slug }
 
 pub fn add_routes(edit router: http.Router<Text>) {
@@ -101,6 +100,26 @@ fn in_order(edit tx: Tx, statistics: sql.Rows<Statistic>) -> List<Statistic> {
   tx.all<Statistic>("select * from {statistics} named order by item, slug")
 }
 
+pub data Retirement is Json, Row { moderator: Text, reason: Text, retired_at: Moment }
+
+pub fn retirement_of_item(edit tx: Tx, slug: Str) -> Retirement? {
+  retirement_in(edit tx, access.items().where("slug = {slug}"))
+}
+
+// Its own if it was retired singly, and otherwise its item's.
+pub fn retirement_of_statistic(edit tx: Tx, statistic: Statistic) -> Retirement? {
+  own = retirement_in(edit tx, access.statistics().where("id = {statistic.id}"))
+  own else retirement_of_item(edit tx, statistic.item)
+}
+
+// Items and statistics keep a retirement in the same columns.
+fn retirement_in<T: sql.Named>(edit tx: Tx, rows: sql.Rows<T>) -> Retirement? {
+  tx.one<Retirement>("""
+    select moderator.name as moderator, retired_because as reason, retired_at
+    from {rows} join {access.account_names()} moderator on moderator.id = retired_by
+    """)
+}
+
 pub fn count_active_items(edit tx: Tx) -> Int {
   row.required(tx.one<Int>("select count(*) from {active_items()}"))
 }
@@ -132,7 +151,7 @@ fn show_item(_: Anyone, edit tx: Tx, item: Slug) -> ItemPage {
     slug: found.slug,
     name: found.name,
     statistics,
-    retired: retirements.of_item(edit tx, item),
+    retired: retirement_of_item(edit tx, item),
   }
 }
 

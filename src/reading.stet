@@ -6,10 +6,9 @@ import server/http { Anyone }
 import server/owned
 import server/verbs { Verbs }
 import ./facts { Change, Fact, Timeline }
-import ./items { Item }
+import ./items { Item, Retirement }
 import ./patches { History }
 import ./periods
-import ./retirements { Retirement }
 import ./timelines
 import ./values { Value }
 import ./words { Slug }
@@ -68,7 +67,7 @@ fn show_statistic(_: Anyone, edit tx: Tx, item: Slug, statistic: Slug) -> Statis
   history = patches.history(edit tx)
   StatisticPage {
     periods: Flat(periods_of(history, timelines.of(edit tx, history, found))),
-    retired: retirements.of_statistic(edit tx, found),
+    retired: items.retirement_of_statistic(edit tx, found),
   }
 }
 
