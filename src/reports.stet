@@ -85,50 +85,13 @@ fn add_report(
     quotas.reports_per_account,
   )
 
-  earlier = access.reports().where("statistic_id = {statistic_id} and patch_id = {patch_id}")
-  check_may_report(editor, edit tx, earlier, new.value)
+  here = access.reports().where("statistic_id = {statistic_id} and patch_id = {patch_id}")
+  check_may_report(editor, edit tx, here, new.value)
   Created(row.required(tx.execute_one<Added>("""
     insert into {own} (statistic_id, patch_id, author_id, value, note)
     values ({statistic_id}, {patch_id}, {access.account_id(editor.id)}, {new.value}, {new.note})
     returning id
     """)))
-}
-
-// Whether an editor has reported a value before, and whether any report of theirs is overruled.
-data Past is Row { has_value: Bool, is_overruled: Bool }
-
-// `earlier` has the reports for one statistic and patch.
-fn check_may_report(editor: Editor, edit tx: Tx, earlier: sql.Rows<Reports>, value: Value) {
-  own = earlier.where("author_id = {access.account_id(editor.id)}")
-  same = own.where("value = {value} and state <> 'withdrawn'")
-  past = row.required(tx.one<Past>("""
-    select exists (select 1 from {same}) as has_value,
-      exists (select 1 from {own} where state = 'overruled') as is_overruled
-    """))
-  if not past.has_value and not past.is_overruled { return }
-
-  // Nobody can undo a ruling by sending their report again. But if it only lost to another, they
-  // may once nothing stands.
-  standing = earlier.where("state = 'standing'")
-  is_tested = has_any(edit tx, standing)
-  ruled_out = same.where("""
-    exists (select 1 from {access.rulings()} where report_id = report.id and verdict = 'overrule')
-    """)
-  if past.has_value and (is_tested or has_any(edit tx, ruled_out)) {
-    fail error.conflict("you've reported that already", code: "already_reported")
-  }
-
-  // An overruled editor has to agree with a report that stands, if any does.
-  if past.is_overruled and is_tested and not has_any(edit tx, standing.where("value = {value}")) {
-    fail error.conflict(
-      "a moderator has overruled you there, so you can only report a value that's standing",
-      code: "overruled",
-    )
-  }
-}
-
-fn has_any(edit tx: Tx, reports: sql.Rows<Reports>) -> Bool {
-  row.required(tx.one<Bool>("select exists (select 1 from {reports})"))
 }
 
 fn withdraw(editor: Editor, edit tx: Tx, id: Int) {
@@ -140,4 +103,61 @@ fn withdraw(editor: Editor, edit tx: Tx, id: Int) {
     :withdrawn => {}
     :overruled => fail error.conflict("a moderator has overruled it", code: "overruled")
   }
+}
+
+// ## Repeats, and editors who were overruled
+//
+// Only this code refuses a repeat, since no index could. `here` has all the reports for the new
+// one's statistic and patch.
+
+// What an editor has reported here before, apart from what they've withdrawn. The first that
+// applies counts.
+type Before = same_value | overruled | neither
+Before is Row
+
+fn check_may_report(editor: Editor, edit tx: Tx, here: sql.Rows<Reports>, value: Value) {
+  own = here.where("author_id = {access.account_id(editor.id)}")
+  same = own.where("value = {value} and state <> 'withdrawn'")
+
+  // This looks for no other editor's report, so the usual one is quick however many there are.
+  before = row.required(tx.one<Before>("""
+    select case
+      when exists (select 1 from {same}) then 'same_value'
+      when exists (select 1 from {own} where state = 'overruled') then 'overruled'
+      else 'neither' end
+    """))
+
+  match before {
+    :same_value => if not may_send_again(edit tx, here, same) {
+      fail error.conflict("you've reported that already", code: "already_reported")
+    }
+    :overruled => if would_contradict(edit tx, here, value) {
+      fail error.conflict(
+        "a moderator has overruled you there, so you can only report a value that's standing",
+        code: "overruled",
+      )
+    }
+    :neither => {}
+  }
+}
+
+// Nobody can undo a ruling by sending their report again. But if it only lost to another, they may
+// once nothing stands, and then there's nothing for it to contradict.
+fn may_send_again(edit tx: Tx, here: sql.Rows<Reports>, same: sql.Rows<Reports>) -> Bool {
+  ruled_out = same.where("""
+    exists (select 1 from {access.rulings()} where report_id = report.id and verdict = 'overrule')
+    """)
+  row.required(tx.one<Bool>("""
+    select not exists (select 1 from {here} where state = 'standing')
+      and not exists (select 1 from {ruled_out})
+    """))
+}
+
+// Some report stands, and none that does has this value.
+fn would_contradict(edit tx: Tx, here: sql.Rows<Reports>, value: Value) -> Bool {
+  standing = here.where("state = 'standing'")
+  row.required(tx.one<Bool>("""
+    select exists (select 1 from {standing})
+      and not exists (select 1 from {standing} where value = {value})
+    """))
 }
