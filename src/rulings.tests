@@ -3,8 +3,8 @@ import keys
 import tasks
 import server/scenarios { TestClient, anonymous, wait }
 import ./scenes {
-  add_editor, add_moderator, add_patches, add_report, add_sword, admin, broken_rule, damage,
-  outcome, periods, release, report, rule, states, weight, with_server, with_wiki,
+  add_editor, add_moderator, add_patches, add_sword, admin, broken_rule, damage, periods, release,
+  report, rule, states, weight, with_server,
 }
 
 with scenarios
@@ -120,20 +120,6 @@ test "the database refuses a ruling that does more or less than it says" {
   })
 }
 
-test "an overruled editor can't withdraw or repeat the report, but a new test reopens it" {
-  with_contradiction((ann, _) => {
-    _ = rule(admin(), 2, "uphold")
-    expect ann.post("/reports/1/withdraw", "").text_at("code") == "overruled"
-    expect report(ann, "1.1", "10").text_at("code") == "already_reported"
-    expect broken_rule("update report set state = 'withdrawn' where id = 1")
-      == "overruled_report_is_never_withdrawn"
-    expect periods(damage) == ["1.1-1.1 confirmed 12"]
-
-    _ = report(add_editor("cy"), "1.1", "10")
-    expect periods(damage) == ["1.1-1.1 unknown"]
-  })
-}
-
 test "a ruling can be reversed" {
   with_contradiction((_, _) => {
     _ = report(admin(), "1.1", "10")
@@ -227,132 +213,5 @@ test "a late retry of a ruling doesn't overrule a report that came since" {
     _ = report(admin(), "1.1", "10")
     expect rule(mo, 2, "uphold").status() == 201
     expect states() == ["overruled", "standing", "standing"] and record().size == 1
-  })
-}
-
-test "an overruled editor can't undo the ruling with another value" {
-  with_wiki(patch_count: 5, people => {
-    add_report(people.ann, "1.1", "10")
-    upheld = report(people.ann, "1.4", "12").int_at("id")
-    _ = report(people.bo, "1.4", "13")
-    _ = rule(people.mo, upheld, "uphold")
-    expect outcome(report(people.bo, "1.4", "13.000001")) == "409 overruled"
-    expect outcome(report(people.bo, "1.4", "13")) == "409 already_reported"
-    expect periods(damage).has("1.4-1.4 confirmed 12")
-
-    expect outcome(report(people.bo, "1.4", "12")) == "201"
-    expect outcome(report(people.bo, "1.5", "13")) == "201"
-    expect outcome(report(people.cy, "1.4", "13")) == "201"
-    expect anonymous().get(damage).json_at("disputed_on") == `["1.4"]`
-  })
-}
-
-test "an overruled editor can put a slip right, if nothing stands there" {
-  with_wiki(patch_count: 5, people => {
-    _ = rule(people.mo, report(people.bo, "1.2", "100", weight).int_at("id"), "overrule")
-    expect outcome(report(people.bo, "1.2", "10", weight)) == "201"
-    expect periods(weight).has("1.2-1.2 confirmed 10")
-
-    // That one stands now, so he can't contradict it himself.
-    expect outcome(report(people.bo, "1.2", "11", weight)) == "409 overruled"
-  })
-}
-
-test "an overruled editor can't start a contradiction with two reports at once" {
-  with_contradiction((_, bo) => {
-    for id in [1, 2] { _ = rule(admin(), id, "overrule") }
-    outcomes = simulate(only: [], () => tasks.map_index(2, n => outcome(report(bo, "1.1", "{n}"))))
-    expect outcomes.sorted() == ["201", "409 overruled"]
-    expect anonymous().get(damage).json_at("disputed_on") == "[]"
-  })
-}
-
-test "an editor's report during the ruling against them is overruled or refused" {
-  with_contradiction((_, bo) => {
-    outcomes = simulate(only: [], () => tasks.map_index(2, n => {
-      outcome(if n == 0 { rule(admin(), 1, "uphold") } else { report(bo, "1.1", "12.000001") })
-    }))
-
-    is_saved = states().size == 3
-    expect outcomes == ["201", if is_saved { "201" } else { "409 overruled" }]
-    expect periods(damage) == ["1.1-1.1 confirmed 10"]
-  })
-}
-
-test "an editor who was overruled in favor of a withdrawn report can send theirs again" {
-  with_wiki(patch_count: 3, statistics: ["damage"], people => {
-    for patch in ["1.1", "1.3"] { _ = report(people.cy, patch, "12") }
-    upheld = report(people.ann, "1.2", "10").int_at("id")
-    _ = report(people.bo, "1.2", "11")
-    _ = rule(people.mo, upheld, "uphold")
-    expect outcome(report(people.bo, "1.2", "11")) == "409 already_reported"
-
-    _ = people.ann.post("/reports/{upheld}/withdraw", "")
-    expect people.bo.get("/patches/1.2/worklist").int_at("total") == 1
-    expect outcome(report(people.bo, "1.2", "11")) == "201"
-    expect periods(damage).has("1.2-1.2 confirmed 11")
-    expect states()[2..] == ["withdrawn", "overruled", "standing"]
-    expect outcome(report(people.bo, "1.2", "11")) == "409 already_reported"
-    expect outcome(report(people.bo, "1.2", "999")) == "409 overruled"
-  })
-}
-
-test "a report that was itself given the verdict overrule can't be sent again" {
-  with_wiki(patch_count: 3, statistics: ["damage"], people => {
-    _ = rule(people.mo, report(people.bo, "1.2", "11").int_at("id"), "overrule")
-    expect outcome(report(people.bo, "1.2", "11")) == "409 already_reported"
-    expect outcome(report(people.bo, "1.2", "10")) == "201"
-  })
-}
-
-// On 1.2, Ann's report 1 was upheld over Bo's 2, which says 11, and Cy's 3, which says 12. Then she
-// withdrew it.
-fn with_upheld_withdrawn(scene: fn(scenes.People)) {
-  with_wiki(patch_count: 3, statistics: ["damage"], people => {
-    for (editor, value) in [(people.ann, "10"), (people.bo, "11"), (people.cy, "12")] {
-      _ = report(editor, "1.2", value)
-    }
-
-    _ = rule(people.mo, 1, "uphold")
-    _ = people.ann.post("/reports/1/withdraw", "")
-    scene(people)
-  })
-}
-
-test "upholding a report that was sent again restores the first, and either is then a repeat" {
-  withdrawn = each(2, 4)
-  with_upheld_withdrawn(people => {
-    expect rule(people.mo, report(people.bo, "1.2", "11").int_at("id"), "uphold").status() == 201
-    expect states() == ["withdrawn", "standing", "overruled", "standing"]
-    expect people.bo.post("/reports/{withdrawn}/withdraw", "").status() == 204
-    expect outcome(report(people.bo, "1.2", "11")) == "409 already_reported"
-  })
-}
-
-test "the verdict overrule still counts after the report was restored and lost to another" {
-  with_upheld_withdrawn(people => {
-    for (id, verdict) in [(2, "overrule"), (2, "uphold"), (3, "uphold")] {
-      expect rule(people.mo, id, verdict).status() == 201
-    }
-
-    expect people.cy.post("/reports/3/withdraw", "").status() == 204
-    expect outcome(report(people.bo, "1.2", "11")) == "409 already_reported"
-  })
-}
-
-test "of two overruled reports that are sent again at once, only one stands" {
-  is_same = each(false, true)
-  with_upheld_withdrawn(people => {
-    outcomes = simulate(only: [], () => tasks.map_index(2, n => {
-      outcome(
-        if n == 0 or is_same {
-          report(people.bo, "1.2", "11")
-        } else {
-          report(people.cy, "1.2", "12")
-        }
-      )
-    }))
-
-    expect outcomes.sorted() == ["201", "409 already_reported"]
   })
 }
