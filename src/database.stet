@@ -1,4 +1,12 @@
 // The tables, and the rules that the database keeps for every route.
+//
+// The steps are a history, and later ones change what earlier ones made. This is what holds today:
+// - No index stops a repeated report. `reported_once` was dropped, and `check_may_report` in
+//   reports.stet refuses repeats, with the help of the plain index `report_by_value`.
+// - A report's `patch_id` has no foreign key, and names a row of `patch` or of `removed_patch`. The
+//   triggers `standing_report_has_a_patch` and `removal_loses_no_report` take the key's place.
+// - Items and statistics also have the columns `retired_by`, `retired_because` and `retired_at`.
+// Every other table, index and rule is still as its step made it.
 import server/db
 import server/db_rules
 import server/idempotency_sql
@@ -45,6 +53,7 @@ pub Migrations is db.Schema {
           unique (item_id, slug))
         """,
     ),
+    // The foreign key to `patch` and the index `reported_once` are both dropped below.
     db.step(
       "create_report",
       """
