@@ -1,10 +1,6 @@
 #!/usr/bin/env python3
 """A guide cites a statistic just as it's retired, and exactly one of the two goes through."""
-import json
-import urllib.error
-from concurrent.futures import ThreadPoolExecutor
-
-from wiki import call, serving, sql
+from wiki import at_once, serving, sql
 
 ROUNDS = 400
 
@@ -13,22 +9,13 @@ insert into item (slug, name) select n, n from generate_series(1, {ROUNDS}) n;
 insert into statistic (item_id, slug) select id, 'damage' from item;
 """
 
-
-def outcome(path, body):
-    try:
-        call("POST", path, body)
-    except urllib.error.HTTPError as error:
-        return json.load(error).get("code", error.code)
-    return "done"
-
-
-with serving(ITEMS), ThreadPoolExecutor(2) as callers:
+with serving(ITEMS):
     for item in range(1, ROUNDS + 1):
         target = f"/items/{item}" if item % 2 else f"/items/{item}/statistics/damage"
         citation = {"item": str(item), "statistic": "damage", "value": 1}
-        bodies = [{"title": "Trolls", "text": "", "citations": [citation]}, {"reason": "Junk"}]
-        outcomes = list(callers.map(outcome, ["/guides", f"{target}/retire"], bodies))
-        assert outcomes in (["done", "cited"], ["retired", "done"]), outcomes
+        guide = {"title": "Trolls", "text": "", "citations": [citation]}
+        outcomes = at_once([("POST", "/guides", guide), ("POST", f"{target}/retire", {"reason": "Junk"})])
+        assert outcomes in (["done", "409 cited"], ["409 retired", "done"]), outcomes
 
     assert "0" == sql("""
         select count(*) from citation

@@ -1,6 +1,6 @@
 #!/usr/bin/env python3
 """Twenty accounts spend their quotas on different values of one statistic, and it's still read."""
-from wiki import call, read, refusal, serving
+from wiki import call, outcome, read, serving
 
 # The rows are loaded without the checks on each, which would take most of a minute.
 CROWD = """
@@ -37,8 +37,8 @@ with serving(CROWD):
     reports = "/items/sword/statistics/damage/reports"
     slip = call("POST", reports, {"patch": "p0", "value": -1})
     call("POST", f"/reports/{slip['id']}/rulings", {"verdict": "overrule", "reason": "A slip"})
-    assert refusal("POST", reports, {"patch": "p0", "value": -2}) == "overruled"
+    assert outcome("POST", reports, {"patch": "p0", "value": -2}) == "409 overruled"
     call("POST", reports, {"patch": "p0", "value": 1999999})
-    assert refusal("POST", reports, {"patch": "p0", "value": -1}) == "already_reported"
+    assert outcome("POST", reports, {"patch": "p0", "value": -1}) == "409 already_reported"
     assert len(read(reports)["items"]) == 100
-    assert refusal("DELETE", "/patches/p0") == "tested"
+    assert outcome("DELETE", "/patches/p0") == "409 tested"

@@ -1,8 +1,6 @@
 #!/usr/bin/env python3
 """A new patch's notes are sent twice at once, on a wiki that Postgres has sampled."""
-from concurrent.futures import ThreadPoolExecutor
-
-from wiki import call, read, serving
+from wiki import at_once, call, read, serving
 
 # `analyze` does what Postgres would do by itself within about a minute.
 WIKI = """
@@ -22,17 +20,17 @@ def add_moderator(name):
     return call("POST", f"/accounts/{account['id']}/token")["token"]
 
 
-def note(version, value, token):
+def noting(version, value, token):
     changes = [{"item": "item0", "statistic": "s0", "value": value}]
-    call("PUT", f"/patches/{version}/notes", {"changes": changes}, token)
+    return "PUT", f"/patches/{version}/notes", {"changes": changes}, token
 
 
-with serving(WIKI), ThreadPoolExecutor(2) as callers:
+with serving(WIKI):
     mo, max_ = add_moderator("Mo"), add_moderator("Max")
     rounds = [(["12", "13"], [mo, max_])] * 20 + [(["12", "12"], [mo, mo])] * 20
     for n, (values, tokens) in enumerate(rounds, start=1):
         version = f"2.{n}"
         call("POST", "/patches", {"version": version, "released_on": "2021-01-01", "number_in_day": n})
-        list(callers.map(note, [version] * 2, values, tokens))
+        assert at_once([noting(version, *each) for each in zip(values, tokens)]) == ["done", "done"]
         [change] = read(f"/patches/{version}/notes")["changes"]
         assert change["value"] in values

@@ -1,6 +1,6 @@
 #!/usr/bin/env python3
 """Fills the wiki to its quotas, and sends the built program its largest requests."""
-from wiki import call, read, refusal, serving, sql
+from wiki import call, outcome, read, serving, sql
 
 # Every statistic is tested on every hundredth patch. Those on the first page of the item table,
 # which are also the ones that the guides cite, are tested on every patch. Each has its id
@@ -82,7 +82,7 @@ def check_worklists():
 
 def check_retiring():
     why = {"reason": "🗡" * 2000}
-    assert refusal("POST", "/items/i00020/retire", why) == "cited"
+    assert outcome("POST", "/items/i00020/retire", why) == "409 cited"
     call("DELETE", "/guides/20")
     call("POST", "/items/i00020/statistics/s1/retire", why)
     call("POST", "/items/i00020/retire", why)
@@ -92,7 +92,7 @@ def check_retiring():
     # The item's 49 fit again, but then there's no room for the one that was retired singly.
     call("POST", "/items/i09999/statistics", {"slug": "speed"})
     call("POST", "/items/i00020/reinstate")
-    assert refusal("POST", "/items/i00020/statistics/s1/reinstate") == "quota_reached"
+    assert outcome("POST", "/items/i00020/statistics/s1/reinstate") == "409 quota_reached"
 
 
 def check_disputes():
@@ -114,7 +114,7 @@ def check_future_and_removal():
     call("PUT", "/patches/p999", {"version": "p999", "released_on": "9999-12-31"})
     assert read("/patches/latest/items")["patch"] == "p998"
 
-    assert refusal("DELETE", "/patches/p0") == "tested"
+    assert outcome("DELETE", "/patches/p0") == "409 tested"
     sql("update report set state = 'withdrawn' where patch_id = 1")
     call("DELETE", "/patches/p0")
     reports = read("/items/i00021/statistics/s1/reports")["items"]

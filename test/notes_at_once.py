@@ -1,10 +1,6 @@
 #!/usr/bin/env python3
 """Moderators replace a patch's notes at once, while a statistic in them is retired or removed."""
-import json
-import urllib.error
-from concurrent.futures import ThreadPoolExecutor
-
-from wiki import call, read, serving
+from wiki import at_once, read, serving
 
 ROUNDS = 200
 
@@ -16,14 +12,6 @@ insert into statistic (item_id, slug) select id, unnest(array['a', 'b', 'c', 'd'
 """
 
 
-def outcome(request):
-    try:
-        call(*request)
-    except urllib.error.HTTPError as error:
-        return json.load(error)["code"] if error.code == 409 else error.code
-    return "done"
-
-
 def noting(n, slugs, value):
     changes = [{"item": str(n), "statistic": slug, "value": value} for slug in slugs]
     return "PUT", f"/patches/{n}/notes", {"changes": changes}
@@ -33,15 +21,15 @@ def noted(n):
     return " ".join(each["statistic"] + each["value"] for each in read(f"/patches/{n}/notes")["changes"])
 
 
-with serving(WIKI), ThreadPoolExecutor(3) as moderators:
+with serving(WIKI):
     for n in range(1, ROUNDS + 1):
         statistic = f"/items/{n}/statistics/d"
         if n % 2:
-            ending, refusal = ("POST", f"{statistic}/retire", {"reason": "Junk"}), "retired"
+            ending, refusal = ("POST", f"{statistic}/retire", {"reason": "Junk"}), "409 retired"
         else:
-            ending, refusal = ("DELETE", statistic), 404
+            ending, refusal = ("DELETE", statistic), "404"
 
-        outcomes = list(moderators.map(outcome, [noting(n, "ab", 1), noting(n, "bcd", 2), ending]))
+        outcomes = at_once([noting(n, "ab", 1), noting(n, "bcd", 2), ending])
         if outcomes == ["done", refusal, "done"]:
             assert noted(n) == "a1 b1"
         else:

@@ -1,10 +1,6 @@
 #!/usr/bin/env python3
 """A report is added or restored just as its patch is removed, and exactly one of the two goes through."""
-import json
-import urllib.error
-from concurrent.futures import ThreadPoolExecutor
-
-from wiki import call, serving, sql
+from wiki import at_once, call, serving, sql
 
 ROUNDS = 400
 
@@ -17,26 +13,17 @@ insert into statistic (item_id, slug) values (1, 'damage');
 
 REPORTS = "/items/sword/statistics/damage/reports"
 
-
-def outcome(request):
-    try:
-        call(*request)
-    except urllib.error.HTTPError as error:
-        return json.load(error)["code"] if error.code == 409 else error.code
-    return "done"
-
-
-with serving(WIKI), ThreadPoolExecutor(2) as callers:
+with serving(WIKI):
     for n in range(1, ROUNDS + 1):
-        request, refusal = ("POST", REPORTS, {"patch": str(n), "value": 10}), 404
+        request, refusal = ("POST", REPORTS, {"patch": str(n), "value": 10}), "404"
         if n % 2:
             rulings = f"/reports/{call(*request)['id']}/rulings"
             call("POST", rulings, {"verdict": "overrule", "reason": "A slip"})
             request = "POST", rulings, {"verdict": "uphold", "reason": "It was right"}
-            refusal = "patch_removed"
+            refusal = "409 patch_removed"
 
-        outcomes = list(callers.map(outcome, [request, ("DELETE", f"/patches/{n}")]))
-        assert outcomes in (["done", "tested"], [refusal, "done"]), outcomes
+        outcomes = at_once([request, ("DELETE", f"/patches/{n}")])
+        assert outcomes in (["done", "409 tested"], [refusal, "done"]), outcomes
 
     assert "0" == sql("""
         select count(*) from report join removed_patch on removed_patch.id = patch_id

@@ -4,9 +4,8 @@
 A scene doesn't reach the overlaps that break this, so it races real requests.
 """
 import random
-from concurrent.futures import ThreadPoolExecutor
 
-from wiki import call, read, serving
+from wiki import at_once, read, serving
 
 ROUNDS = 600
 
@@ -21,8 +20,8 @@ select id, 1, author, author % 2, '' from statistic, generate_series(2, 4) autho
 """
 
 
-def rule(report, verdict):
-    call("POST", f"/reports/{report['id']}/rulings", {"verdict": verdict, "reason": "why"})
+def ruling_on(report, verdict):
+    return "POST", f"/reports/{report['id']}/rulings", {"verdict": verdict, "reason": "why"}
 
 
 def replay(rulings, reports):
@@ -37,12 +36,13 @@ def replay(rulings, reports):
     return standing
 
 
-with serving(CONTRADICTIONS), ThreadPoolExecutor(4) as moderators:
+with serving(CONTRADICTIONS):
     draw = random.Random(1)
     for item in range(1, ROUNDS + 1):
         statistic = f"/items/{item}/statistics/damage"
         subjects = draw.choices(read(f"{statistic}/reports")["items"], k=4)
-        list(moderators.map(rule, subjects, draw.choices(["uphold", "overrule"], k=4)))
+        verdicts = draw.choices(["uphold", "overrule"], k=4)
+        assert at_once(list(map(ruling_on, subjects, verdicts))) == ["done"] * 4
 
         reports = read(f"{statistic}/reports")["items"]
         rulings = read(f"{statistic}/rulings")["items"]

@@ -4,12 +4,9 @@
 Whether Postgres has such a write run again or refuses it can depend on which indexes were read
 first. So each pair is tried as Postgres chooses, and with it kept from scanning whole tables.
 """
-import json
-import urllib.error
-from concurrent.futures import ThreadPoolExecutor
 from itertools import count
 
-from wiki import call, serving, sql
+from wiki import at_once, call, outcome, serving, sql
 
 ROUNDS = 20
 
@@ -57,14 +54,6 @@ def pairs(n):
     yield [("DELETE", f"/patches/c{n}")] * 2
 
 
-def outcome(request):
-    try:
-        call(*request)
-    except urllib.error.HTTPError as error:
-        return f"{error.code} {json.load(error).get('code')}"
-    return "done"
-
-
 numbers = count(1)
 wrong = set()
 for may_scan, rows in [("on", WIKI), ("off", "")]:
@@ -72,12 +61,12 @@ for may_scan, rows in [("on", WIKI), ("off", "")]:
         select current_database() as name \\gset
         alter role current_user in database :"name" set enable_seqscan = {may_scan}
         """)
-    with serving(rows), ThreadPoolExecutor(2) as callers:
-        in_turn = [sorted(map(outcome, pair)) for pair in pairs(next(numbers))]
+    with serving(rows):
+        in_turn = [sorted(outcome(*request) for request in pair) for pair in pairs(next(numbers))]
         for _ in range(ROUNDS):
             for pair, expected in zip(pairs(next(numbers)), in_turn):
-                at_once = sorted(callers.map(outcome, pair))
-                if at_once != expected:
-                    wrong.add(f"{pair[0][:2]} got {at_once}, not {expected}, with scans {may_scan}")
+                raced = sorted(at_once(pair))
+                if raced != expected:
+                    wrong.add(f"{pair[0][:2]} got {raced}, not {expected}, with scans {may_scan}")
 
 assert not wrong, "\n".join(sorted(wrong))

@@ -6,8 +6,13 @@ import subprocess
 import time
 import urllib.error
 import urllib.request
+from concurrent.futures import ThreadPoolExecutor
 
 TOKEN = "the-admin-token-for-this-script"
+
+# The threads are kept from one race to the next, so that none has to start first.
+MOST_AT_ONCE = 4
+CALLERS = ThreadPoolExecutor(MOST_AT_ONCE)
 
 
 def call(method, path, body=None, token=TOKEN):
@@ -27,14 +32,20 @@ def read(path):
     return call("GET", path, token=None)
 
 
-def refusal(method, path, body=None):
-    """The code of the 409 that this request gets."""
+def outcome(method, path, body=None, token=TOKEN):
+    """Either "done", or a refusal's status with any code, as in "404" or "409 retired"."""
     try:
-        call(method, path, body)
+        call(method, path, body, token)
     except urllib.error.HTTPError as error:
-        assert error.code == 409, error
-        return json.load(error)["code"]
-    raise AssertionError(f"{method} {path} wasn't refused")
+        code = json.load(error).get("code")
+        return f"{error.code} {code}" if code else str(error.code)
+    return "done"
+
+
+def at_once(requests):
+    """Races these, each of which has the arguments for `call`, and returns their outcomes."""
+    assert len(requests) <= MOST_AT_ONCE
+    return list(CALLERS.map(lambda request: outcome(*request), requests))
 
 
 def sql(statements):
