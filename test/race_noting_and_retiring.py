@@ -1,5 +1,8 @@
 #!/usr/bin/env python3
-"""Moderators replace a patch's notes at once, while a statistic in them is retired or removed."""
+"""Moderators replace a patch's notes at once, while a statistic in them is retired or removed.
+
+Notes that only race other notes are in race_for_a_unique_key.py.
+"""
 from wiki import at_once, read, serving
 
 ROUNDS = 200

@@ -3,13 +3,16 @@
 
 Whether Postgres has such a write run again or refuses it can depend on which indexes were read
 first. So each pair is tried as Postgres chooses, and with it kept from scanning whole tables.
+
+Two sets of notes for one statistic and patch are such a pair, so their races are here.
 """
 from itertools import count
 
-from wiki import at_once, call, outcome, serving, sql
+from wiki import at_once, call, outcome, read, serving, sql
 
 ROUNDS = 20
 
+# `analyze` does what Postgres would do by itself within about a minute.
 WIKI = """
 insert into item (slug, name) select n, n from generate_series(1, 200) n;
 insert into statistic (item_id, slug) select id, n from item, generate_series(1, 6) n order by id, n;
@@ -54,19 +57,52 @@ def pairs(n):
     yield [("DELETE", f"/patches/c{n}")] * 2
 
 
-numbers = count(1)
-wrong = set()
-for may_scan, rows in [("on", WIKI), ("off", "")]:
-    sql(f"""
-        select current_database() as name \\gset
-        alter role current_user in database :"name" set enable_seqscan = {may_scan}
-        """)
-    with serving(rows):
-        in_turn = [sorted(outcome(*request) for request in pair) for pair in pairs(next(numbers))]
-        for _ in range(ROUNDS):
-            for pair, expected in zip(pairs(next(numbers)), in_turn):
-                raced = sorted(at_once(pair))
-                if raced != expected:
-                    wrong.add(f"{pair[0][:2]} got {raced}, not {expected}, with scans {may_scan}")
+def race_pairs(numbers):
+    """Returns what went differently at once."""
+    wrong = set()
+    in_turn = [sorted(outcome(*request) for request in pair) for pair in pairs(next(numbers))]
+    for _ in range(ROUNDS):
+        for pair, expected in zip(pairs(next(numbers)), in_turn):
+            raced = sorted(at_once(pair))
+            if raced != expected:
+                wrong.add(f"{pair[0][:2]} got {raced}, not {expected}")
+    return wrong
 
-assert not wrong, "\n".join(sorted(wrong))
+
+def add_moderator(name):
+    account = call("POST", "/accounts", {"name": name, "role": "moderator"})
+    return call("POST", f"/accounts/{account['id']}/token")["token"]
+
+
+def race_first_notes():
+    """A new patch's notes are sent by two moderators or twice by one, and one set is kept."""
+    mo, max_ = add_moderator("Mo"), add_moderator("Max")
+    rounds = [[("12", mo), ("13", max_)]] * ROUNDS + [[("12", mo), ("12", mo)]] * ROUNDS
+    for n, senders in enumerate(rounds, start=1):
+        call("POST", "/patches", patch(f"new{n}", 2021, n))
+        notes = f"/patches/new{n}/notes"
+        requests = [("PUT", notes, {"changes": values(value)[:1]}, token) for value, token in senders]
+        outcomes = at_once(requests)
+        assert outcomes == ["done", "done"], outcomes
+        [change] = read(notes)["changes"]
+        assert change["value"] in [value for value, _ in senders]
+
+
+def forbid_scans():
+    """This applies to servers that start afterwards."""
+    sql("""
+        select current_database() as name \\gset
+        alter role current_user in database :"name" set enable_seqscan = off
+        """)
+
+
+numbers = count(1)
+with serving(WIKI):
+    race_first_notes()
+    with_scans = race_pairs(numbers)
+
+forbid_scans()
+with serving(""):
+    without_scans = race_pairs(numbers)
+
+assert not with_scans and not without_scans, f"with scans: {with_scans}\nwithout: {without_scans}"
