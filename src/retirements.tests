@@ -41,7 +41,7 @@ test "a moderator makes room in a wiki that one editor has filled" {
 const typo: Str = "/items/swrod"
 const typo_damage: Str = "/items/swrod/statistics/damage"
 
-// Adds a mistyped item, whose damage is disputed on 1.2 by reports 2 and 3. Report 1 comes first.
+// Adds a mistyped item to a wiki with one report. Its damage is disputed on 1.2 by reports 2 and 3.
 fn add_typo(people: People) {
   item = `{"slug":"swrod","name":"Sword","statistics":["damage"]}`
   expect people.ann.post("/items", item).status() == 201
